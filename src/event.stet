@@ -1,0 +1,89 @@
+// One line of the log:
+//
+//     TIME alloc ADDRESS SIZE PLACE
+//     TIME free ADDRESS PLACE
+//     TIME start
+
+pub const second = 1_000_000
+
+// A time or an age in microseconds. The limit is some 30,000 years.
+pub type Micros = Int where 0 <= it <= 1_000_000_000_000_000_000
+
+// An exbibyte, which no machine holds. Staying below it keeps every sum of bytes exact.
+pub const max_bytes = 1 << 60
+pub type ByteCount = Int where 0 <= it <= max_bytes
+
+pub type Address = u64
+
+pub type Action =
+  | alloc(address: Address, size: ByteCount, place: Str)
+  | free(address: Address, place: Str)
+  | start
+
+pub data Event { time: Micros, action: Action }
+
+// Why a line wasn't used.
+pub table Problem | message: Str {
+  bad_time        | "it doesn't begin with a time in seconds"
+  bad_action      | "expected alloc, free or start after the time"
+  bad_address     | "the address isn't a 64-bit hexadecimal number"
+  bad_size        | "the size isn't a number of bytes"
+  no_place        | "it names no place"
+  not_utf8        | "the place isn't UTF-8"
+}
+
+// Returns none for a blank line or a comment.
+pub fn parse(line: [u8]) -> Event? {
+  text = line.trim()
+  if text.is_empty() or text.starts_with("#") { return none }
+
+  (time_word, after_time) = first_word(text)
+  time = parse_time(time_word) else fail Problem.bad_time
+  (verb, operands) = first_word(after_time)
+  if verb == "start" and operands.is_empty() { return Event { time, action: :start } }
+  if verb != "alloc" and verb != "free" { fail Problem.bad_action }
+
+  (address_word, after_address) = first_word(operands)
+  address = parse_address(address_word) else fail Problem.bad_address
+  if verb == "free" {
+    return Event { time, action: :free(address, parse_place(after_address)) }
+  }
+
+  (size_word, after_size) = first_word(after_address)
+  size = parse_size(size_word) else fail Problem.bad_size
+  Event { time, action: :alloc(address, size, parse_place(after_size)) }
+}
+
+const blanks = ascii_set(" \t")
+
+fn first_word(text: [u8]) -> ([u8], [u8]) {
+  end = text.find_in(blanks) else text.size
+  (text[..end], text[text.skip(end, blanks)..])
+}
+
+// Digits that are finer than a microsecond are dropped.
+fn parse_time(word: [u8]) -> Micros? {
+  (whole, after_point) = word.cut('.')
+  micros = try (try whole.parse_digits(10)).checked_mul(second)
+  fraction = after_point else return Micros.of(micros)
+  if not fraction.all(byte => byte.is_digit()) { return none }
+
+  digits = fraction.first_items(6)
+  Micros.of(try micros.checked_add((try digits.parse_digits(10)) * 10.pow(6 - digits.size)))
+}
+
+fn parse_address(word: [u8]) -> Address? {
+  digits = word.strip_prefix("0x") else word.strip_prefix("0X") else word
+  if digits.is_empty() or digits.size > 16 { return none }
+
+  var address: Address = 0
+  for digit in digits { address = (address << 4) | u64(try digit.to_digit(16)) }
+  address
+}
+
+fn parse_size(word: [u8]) -> ByteCount? { ByteCount.of(try word.parse_digits(10)) }
+
+fn parse_place(rest: [u8]) -> Str {
+  if rest.is_empty() { fail Problem.no_place }
+  rest.utf8() else fail Problem.not_utf8
+}

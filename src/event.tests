@@ -1,0 +1,36 @@
+test "each kind of line is read" {
+  expect parse("1.5 alloc 0x1f 64 cache.c:10")
+    == Event { time: 1_500_000, action: :alloc(31, 64, "cache.c:10") }
+  expect parse("2 free 1F cache.c:20") == Event { time: 2_000_000, action: :free(31, "cache.c:20") }
+  expect parse("0 start") == Event { time: 0, action: :start }
+}
+
+test "a place is the rest of the line, and any blanks separate the fields" {
+  expect parse(" 1\talloc  ffffffffffffffff 0  Pool::grow(int, int) é\r")
+    == Event { time: 1_000_000, action: :alloc(u64.max_value(), 0, "Pool::grow(int, int) é") }
+}
+
+test "blank lines and comments are passed over" { expect parse(each("", " \r", "# hi")) is none }
+
+test "a Unix time keeps its microseconds" {
+  expect parse("1799455701.123456789 start")?.time == 1_799_455_701_123_456
+}
+
+test "a bad line says what's wrong with it" {
+  time = each("x", "-1", "1.", ".5", "1.2.3", "1.0000001x", "1e3", "9223372036854.999999")
+  expect parse("{time} start") fails :bad_time
+  expect parse(each("1", "1 malloc 1 1 a", "1 start now")) fails :bad_action
+  expect parse("1 free {each("0x", "g", "10000000000000000")} a") fails :bad_address
+  expect parse("1 alloc 1 {each("-1", "1k", "1152921504606846977")} a") fails :bad_size
+  expect parse(each("1 alloc 1 1", "1 free 1 ")) fails :no_place
+  expect parse(concat(["1 free 1 ", [0xff]])) fails :not_utf8
+}
+
+test "what's written reads back" (time: Micros, address: Address, size: ByteCount) {
+  line = "{time / second}.{(time % second).zero_pad(6)} alloc 0x{address.hex(1)} {size} a b"
+  expect parse(line) == Event { time, action: :alloc(address, size, "a b") }
+}
+
+test "no line causes a panic" (line: [u8]) {
+  _ = parse(line) catch _ { none }
+}
