@@ -1,0 +1,94 @@
+// Which blocks of memory are still allocated, and which releases matched none.
+import ./event { Address, ByteCount, Micros, max_bytes }
+
+// A place's position in `Ledger.places`.
+pub type PlaceId = Size
+
+// One allocation that hasn't been released. `born` counts from the start of the run.
+pub data Block { size: ByteCount, place: PlaceId, born: Micros }
+
+// The releases from one place that matched no allocation.
+pub data Unmatched { count: Int, last_address: Address, last_time: Micros }
+
+// Holding this allocation would take more memory than any machine has.
+pub data TooMuchMemory {}
+
+pub type Ledger {
+  pub readonly now: Micros = 0,
+  pub readonly blocks: Map<Address, Block> = Map(),
+  pub readonly bytes: ByteCount = 0,
+  pub readonly places: Map<Text, ()> = Map(),
+  pub readonly unmatched: Map<Text, Unmatched> = Map(),
+  // How often an address was allocated again with no release between.
+  pub readonly missed_releases: Int = 0,
+}
+  claim @bytes == @blocks.values().sum(block => block.size)
+
+pub fn Ledger.new() -> Ledger { Ledger {} }
+
+// The clock never goes back, so an event that's logged late happens at the latest time seen.
+pub fn Ledger.advance(edit self, time: Micros) {
+  claim @now == max(old @now, time)
+  claim identical(@blocks, old @blocks)
+
+  @now = max(@now, time)
+}
+
+pub fn Ledger.allocate(edit self, address: Address, size: ByteCount, place_name: Str) {
+  claim fails == (old @bytes + size > max_bytes)
+  claim if fails { identical(self, old self) }
+
+  // Whatever the address held before, this is a new life, and no other block is touched.
+  claim if succeeds {
+    @blocks.get(address) is some(block)
+      and block.size == size
+      and block.born == old @now
+      and @places.position(place_name) == block.place
+  }
+
+  claim every other: Address {
+    other == address or @blocks.get(other) == (old @blocks).get(other)
+  }
+
+  if size > max_bytes - @bytes { fail TooMuchMemory {} }
+
+  // An allocator only hands out an address that's free, so the log must have lost a release.
+  if @remove(address) is not none { @missed_releases += 1 }
+
+  place = @places.position_or_insert(place_name, ())
+  @blocks[address] = Block { size, place, born: @now }
+  @bytes += size
+}
+
+pub fn Ledger.release(edit self, address: Address, place_name: Str) {
+  claim not @blocks.has(address)
+  claim every other: Address {
+    other == address or @blocks.get(other) == (old @blocks).get(other)
+  }
+
+  // An unmatched release is counted under its own place, and changes nothing else.
+  claim if (old @blocks).has(address) {
+    identical(@unmatched, old @unmatched)
+  } else {
+    @unmatched_from(place_name) == (old self).unmatched_from(place_name) + 1
+      and identical(self, Ledger { ..old self, unmatched: @unmatched })
+  }
+
+  if not @blocks.has(address) {
+    count = @unmatched_from(place_name) + 1
+    @unmatched[place_name] = Unmatched { count, last_address: address, last_time: @now }
+    return
+  }
+
+  _ = @remove(address)
+}
+
+pub fn Ledger.unmatched_from(self, place_name: Str) -> Int {
+  @unmatched.get(place_name)?.count else 0
+}
+
+fn Ledger.remove(edit self, address: Address) -> Block? {
+  block = try @blocks.swap_remove(address)
+  @bytes -= block.size
+  block
+}

@@ -1,0 +1,50 @@
+test "a release gives back its block's bytes" {
+  var ledger = Ledger.new()
+  ledger.allocate(1, 100, "a")
+  ledger.allocate(2, 30, "b")
+  ledger.release(1, "c")
+  expect ledger.bytes == 30 and ledger.unmatched.is_empty()
+}
+
+test "an address reused after release starts a new life" {
+  var ledger = Ledger.new()
+  ledger.allocate(1, 100, "a")
+  ledger.release(1, "a")
+  ledger.advance(7)
+  ledger.allocate(1, 5, "b")
+  expect ledger.blocks[1] == Block { size: 5, place: 1, born: 7 }
+  expect ledger.bytes == 5 and ledger.missed_releases == 0
+}
+
+test "an address reused without a release replaces its block, and is counted" {
+  var ledger = Ledger.new()
+  ledger.allocate(1, 100, "a")
+  ledger.allocate(1, 5, "a")
+  expect ledger.bytes == 5 and ledger.missed_releases == 1
+}
+
+test "a double release and a stray one are unmatched" {
+  var ledger = Ledger.new()
+  ledger.allocate(1, 100, "a")
+  ledger.allocate(2, 30, "a")
+  ledger.release(1, "drop")
+  ledger.release(1, "drop")
+  ledger.advance(4)
+  ledger.release(9, "drop")
+  expect ledger.bytes == 30
+  expect ledger.unmatched["drop"] == Unmatched { count: 2, last_address: 9, last_time: 4 }
+}
+
+test "the clock never goes back" {
+  var ledger = Ledger.new()
+  ledger.advance(9)
+  ledger.advance(3)
+  expect ledger.now == 9
+}
+
+test "an impossible total is refused" {
+  var ledger = Ledger.new()
+  ledger.allocate(1, max_bytes, "a")
+  expect ledger.allocate(2, 1, "a") fails TooMuchMemory {}
+  expect ledger.bytes == max_bytes
+}
