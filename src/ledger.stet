@@ -1,11 +1,7 @@
-// Which blocks of memory are still allocated, and which releases matched none.
+// Which blocks of memory are still allocated, the layers that they lie in, and which releases
+// matched none.
 import ./event { Address, ByteCount, Micros, max_bytes }
-
-// A place's position in `Ledger.places`.
-pub type PlaceId = Size
-
-// One allocation that hasn't been released. `born` counts from the start of the run.
-pub data Block { size: ByteCount, place: PlaceId, born: Micros }
+import ./sediment { Block, Scale, Sediment }
 
 // The releases from one place that matched no allocation.
 pub data Unmatched { count: Int, last_address: Address, last_time: Micros }
@@ -17,6 +13,7 @@ pub type Ledger {
   pub readonly now: Micros = 0,
   pub readonly blocks: Map<Address, Block> = Map(),
   pub readonly bytes: ByteCount = 0,
+  pub readonly whole_run: Sediment,
   pub readonly places: Map<Text, ()> = Map(),
   pub readonly unmatched: Map<Text, Unmatched> = Map(),
   // How often an address was allocated again with no release between.
@@ -24,7 +21,14 @@ pub type Ledger {
 }
   claim @bytes == @blocks.values().sum(block => block.size)
 
-pub fn Ledger.new() -> Ledger { Ledger {} }
+  // The layers sum to exactly the bytes still allocated, and each byte is in the right one.
+  claim @whole_run.total.layers.sum() == @bytes
+  claim @whole_run.is_made_of(@blocks.values())
+
+// What's allocated in the first `startup` of the run is its bedrock.
+pub fn Ledger.new(startup: Micros) -> Ledger {
+  Ledger { whole_run: Sediment.new(Scale { origin: 0, bedrock_until: startup }) }
+}
 
 // The clock never goes back, so an event that's logged late happens at the latest time seen.
 pub fn Ledger.advance(edit self, time: Micros) {
@@ -32,6 +36,7 @@ pub fn Ledger.advance(edit self, time: Micros) {
   claim identical(@blocks, old @blocks)
 
   @now = max(@now, time)
+  @whole_run.reach(@now)
 }
 
 pub fn Ledger.allocate(edit self, address: Address, size: ByteCount, place_name: Str) {
@@ -40,10 +45,10 @@ pub fn Ledger.allocate(edit self, address: Address, size: ByteCount, place_name:
 
   // Whatever the address held before, this is a new life, and no other block is touched.
   claim if succeeds {
-    @blocks.get(address) is some(block)
-      and block.size == size
-      and block.born == old @now
-      and @places.position(place_name) == block.place
+    @blocks.get(address) is some(new)
+      and new.size == size
+      and new.born == old @now
+      and @places.position(place_name) == new.place
   }
 
   claim every other: Address {
@@ -56,8 +61,10 @@ pub fn Ledger.allocate(edit self, address: Address, size: ByteCount, place_name:
   if @remove(address) is not none { @missed_releases += 1 }
 
   place = @places.position_or_insert(place_name, ())
-  @blocks[address] = Block { size, place, born: @now }
+  block = Block { size, place, born: @now }
+  @blocks[address] = block
   @bytes += size
+  @whole_run.apply(:deposit, block)
 }
 
 pub fn Ledger.release(edit self, address: Address, place_name: Str) {
@@ -90,5 +97,6 @@ pub fn Ledger.unmatched_from(self, place_name: Str) -> Int {
 fn Ledger.remove(edit self, address: Address) -> Block? {
   block = try @blocks.swap_remove(address)
   @bytes -= block.size
+  @whole_run.apply(:erode, block)
   block
 }

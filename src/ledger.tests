@@ -1,5 +1,5 @@
 test "a release gives back its block's bytes" {
-  var ledger = Ledger.new()
+  var ledger = Ledger.new(0)
   ledger.allocate(1, 100, "a")
   ledger.allocate(2, 30, "b")
   ledger.release(1, "c")
@@ -7,7 +7,7 @@ test "a release gives back its block's bytes" {
 }
 
 test "an address reused after release starts a new life" {
-  var ledger = Ledger.new()
+  var ledger = Ledger.new(0)
   ledger.allocate(1, 100, "a")
   ledger.release(1, "a")
   ledger.advance(7)
@@ -17,14 +17,14 @@ test "an address reused after release starts a new life" {
 }
 
 test "an address reused without a release replaces its block, and is counted" {
-  var ledger = Ledger.new()
+  var ledger = Ledger.new(0)
   ledger.allocate(1, 100, "a")
   ledger.allocate(1, 5, "a")
   expect ledger.bytes == 5 and ledger.missed_releases == 1
 }
 
 test "a double release and a stray one are unmatched" {
-  var ledger = Ledger.new()
+  var ledger = Ledger.new(0)
   ledger.allocate(1, 100, "a")
   ledger.allocate(2, 30, "a")
   ledger.release(1, "drop")
@@ -36,15 +36,41 @@ test "a double release and a stray one are unmatched" {
 }
 
 test "the clock never goes back" {
-  var ledger = Ledger.new()
+  var ledger = Ledger.new(0)
   ledger.advance(9)
   ledger.advance(3)
   expect ledger.now == 9
 }
 
 test "an impossible total is refused" {
-  var ledger = Ledger.new()
+  var ledger = Ledger.new(0)
   ledger.allocate(1, max_bytes, "a")
   expect ledger.allocate(2, 1, "a") fails TooMuchMemory {}
   expect ledger.bytes == max_bytes
+}
+
+test "startup memory is the bedrock, and the rest lies in a layer for each second" {
+  var ledger = Ledger.new(2_000_000)
+  for address, time in [0, 2_000_000, 2_000_001, 3_000_000, 3_999_999] {
+    ledger.advance(time)
+    ledger.allocate(Address(address), 1 << address, "a")
+  }
+
+  expect ledger.whole_run.total.layers[..6] == [1 + 2, 0, 0, 4, 8 + 16, 0]
+}
+
+test "layers merge in pairs as the run grows, even after a leap of centuries" {
+  var ledger = Ledger.new(0)
+  for seconds in 1..=128 {
+    ledger.advance(seconds * 1_000_000)
+    ledger.allocate(Address(seconds), 1, "a")
+  }
+
+  expect ledger.whole_run.scale.slice_length == 2_000_000
+  expect ledger.whole_run.total.layers[..3] == [0, 1, 2]
+
+  ledger.advance(1_000_000_000_000_000_000)
+  ledger.allocate(0, 1, "a")
+  ledger.release(5, "a")
+  expect ledger.whole_run.total.layers[1] == 127 and ledger.bytes == 128
 }

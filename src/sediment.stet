@@ -1,0 +1,142 @@
+// The layers of a stretch of the run: in total, and for each place.
+import ./event { ByteCount, Micros, second }
+import ./strata { Layer, Strata, bedrock, layer_count, max_slices }
+
+// A place's position in `Ledger.places`.
+pub type PlaceId = Size
+
+// One allocation that hasn't been released. `born` counts from the start of the run.
+pub data Block { size: ByteCount, place: PlaceId, born: Micros }
+
+// How time is cut up. Slice 0 begins at `origin`, and whatever was born up to `bedrock_until` lies
+// in the bedrock.
+pub data Scale { origin: Micros, bedrock_until: Micros, slice_length: Int = second }
+  where origin <= bedrock_until and slice_length > 0
+
+pub fn Scale.slice_at(self, time: Micros) -> Int { (time - @origin) / @slice_length }
+
+fn Scale.layer_of(self, born: Micros) -> Layer {
+  if born <= @bedrock_until { bedrock } else { 1 + @slice_at(born) }
+}
+
+pub type Sediment {
+  pub readonly scale: Scale,
+  pub readonly total: Strata = Strata.new(),
+  pub readonly places: Map<PlaceId, Strata> = Map(),
+}
+
+// The layer in which something born at this time belongs.
+pub spec fn birth_layer(scale: Scale, born: Int) -> Int {
+  if born <= scale.bedrock_until { 0 } else { 1 + (born - scale.origin) / scale.slice_length }
+}
+
+// What a block adds to a layer: to that of one place, or to the total if `place` is none.
+pub spec fn share(block: Block, scale: Scale, place: PlaceId?, layer: Int) -> Int {
+  is_counted = place is none or place == block.place
+  if is_counted and birth_layer(scale, block.born) == layer { block.size } else { 0 }
+}
+
+pub spec fn born_in(blocks: [Block], scale: Scale, place: PlaceId?, layer: Int) -> Int {
+  blocks.sum(block => share(block, scale, place, layer))
+}
+
+pub spec fn Sediment.bytes_in(self, place: PlaceId?, layer: Int) -> Int {
+  id = place else return @total.layers.get(layer) else 0
+  own = @places.get(id) else return 0
+  own.layers.get(layer) else 0
+}
+
+// Each layer, of each place and of the total, has exactly the blocks that were born in it.
+pub spec fn Sediment.is_made_of(self, blocks: [Block]) -> Bool {
+  every place: PlaceId?, layer: Int {
+    @bytes_in(place, layer) == born_in(blocks, @scale, place, layer)
+  }
+}
+
+pub fn Sediment.new(scale: Scale) -> Sediment {
+  claim result.scale == scale and result.total.bytes == 0 and result.is_made_of([])
+
+  Sediment { scale }
+}
+
+pub type Direction = deposit | erode
+
+pub fn Sediment.apply(edit self, direction: Direction, block: Block) {
+  spec sign = if direction is :deposit { 1 } else { -1 }
+  claim @scale == old @scale and @total.bytes == old @total.bytes + sign * block.size
+  claim every place: PlaceId?, layer: Int {
+    @bytes_in(place, layer)
+      == (old self).bytes_in(place, layer) + sign * share(block, @scale, place, layer)
+  }
+
+  layer = @scale.layer_of(block.born)
+  change = if direction is :deposit { block.size } else { -block.size }
+  @total.add(layer, change)
+  @places.get_or_insert_by(block.place, Strata.new).add(layer, change)
+}
+
+// Lengthens the slices until there's one for this time.
+pub fn Sediment.reach(edit self, time: Micros) {
+  claim @total.bytes == old @total.bytes
+  claim @scale.bedrock_until == old @scale.bedrock_until
+  claim every blocks: [Block] {
+    if (old self).is_made_of(blocks) { @is_made_of(blocks) }
+  }
+
+  while @scale.slice_at(time) >= max_slices {
+    invariant every blocks: [Block] {
+      if (old self).is_made_of(blocks) { @is_made_of(blocks) }
+    }
+
+    spec finer = self
+    @coarsen()
+    prove every blocks: [Block] {
+      if finer.is_made_of(blocks) { @is_made_of(blocks) }
+    } by {
+      prove every place: PlaceId?, layer: Int {
+        born_in(blocks, @scale, place, layer)
+          == born_in(blocks, finer.scale, place, 2 * layer - 1)
+            + born_in(blocks, finer.scale, place, 2 * layer)
+      } by {
+        pairs_add_up(blocks, finer.scale, @scale, place, layer)
+      }
+    }
+  }
+}
+
+// Makes each slice twice as long.
+fn Sediment.coarsen(edit self) {
+  claim @scale == Scale { ..old @scale, slice_length: 2 * old @scale.slice_length }
+  claim @total.bytes == old @total.bytes
+  claim every place: PlaceId?, layer: Int {
+    @bytes_in(place, layer)
+      == (old self).bytes_in(place, 2 * layer - 1) + (old self).bytes_in(place, 2 * layer)
+  }
+
+  @scale.slice_length *= 2
+  @total.merge_pairs()
+  for _, edit own in @places { own.merge_pairs() }
+}
+
+spec fn is_coarser(coarse: Scale, fine: Scale) -> Bool {
+  coarse.origin == fine.origin
+    and coarse.bedrock_until == fine.bedrock_until
+    and coarse.slice_length == 2 * fine.slice_length
+}
+
+proof fn layers_halve(fine: Scale, coarse: Scale, born: Micros) {
+  require is_coarser(coarse, fine)
+  claim birth_layer(fine, born) >= 0
+    and birth_layer(coarse, born) == (birth_layer(fine, born) + 1) / 2
+}
+
+proof fn pairs_add_up(blocks: [Block], fine: Scale, coarse: Scale, place: PlaceId?, layer: Int) {
+  require is_coarser(coarse, fine)
+  claim born_in(blocks, coarse, place, layer)
+    == born_in(blocks, fine, place, 2 * layer - 1) + born_in(blocks, fine, place, 2 * layer)
+
+  if blocks.last() is some(last) {
+    layers_halve(fine, coarse, last.born)
+    pairs_add_up(blocks[..blocks.size - 1], fine, coarse, place, layer)
+  }
+}
