@@ -10,10 +10,12 @@ pub data Unmatched { count: Int, last_address: Address, last_time: Micros }
 pub data TooMuchMemory {}
 
 pub type Ledger {
+  pub readonly startup: Micros,
   pub readonly now: Micros = 0,
   pub readonly blocks: Map<Address, Block> = Map(),
   pub readonly bytes: ByteCount = 0,
   pub readonly whole_run: Sediment,
+  pub readonly since_baseline: Sediment? = none,
   pub readonly places: Map<Text, ()> = Map(),
   pub readonly unmatched: Map<Text, Unmatched> = Map(),
   // How often an address was allocated again with no release between.
@@ -24,10 +26,17 @@ pub type Ledger {
   // The layers sum to exactly the bytes still allocated, and each byte is in the right one.
   claim @whole_run.total.layers.sum() == @bytes
   claim @whole_run.is_made_of(@blocks.values())
+  claim if @since_baseline is some(recent) {
+    recent.total.layers.sum() == @bytes and recent.is_made_of(@blocks.values())
+  }
+
+  // Memory from startup is bedrock in both.
+  claim @whole_run.scale.bedrock_until == @startup
+  claim if @since_baseline is some(recent) { recent.scale.bedrock_until >= @startup }
 
 // What's allocated in the first `startup` of the run is its bedrock.
 pub fn Ledger.new(startup: Micros) -> Ledger {
-  Ledger { whole_run: Sediment.new(Scale { origin: 0, bedrock_until: startup }) }
+  Ledger { startup, whole_run: Sediment.of([], Scale { origin: 0, bedrock_until: startup }) }
 }
 
 // The clock never goes back, so an event that's logged late happens at the latest time seen.
@@ -37,6 +46,7 @@ pub fn Ledger.advance(edit self, time: Micros) {
 
   @now = max(@now, time)
   @whole_run.reach(@now)
+  if edit @since_baseline is some(recent) { recent.reach(@now) }
 }
 
 pub fn Ledger.allocate(edit self, address: Address, size: ByteCount, place_name: Str) {
@@ -65,6 +75,7 @@ pub fn Ledger.allocate(edit self, address: Address, size: ByteCount, place_name:
   @blocks[address] = block
   @bytes += size
   @whole_run.apply(:deposit, block)
+  if edit @since_baseline is some(recent) { recent.apply(:deposit, block) }
 }
 
 pub fn Ledger.release(edit self, address: Address, place_name: Str) {
@@ -90,6 +101,16 @@ pub fn Ledger.release(edit self, address: Address, place_name: Str) {
   _ = @remove(address)
 }
 
+// Starts a second set of layers, whose bedrock is all that's allocated now. Its slices start short
+// again, so that a fix can be judged in minutes, even after a run of days.
+pub fn Ledger.mark_baseline(edit self) {
+  claim identical(self, Ledger { ..old self, since_baseline: @since_baseline })
+  claim @since_baseline is some(fresh) and fresh.scale.bedrock_until == max(@now, @startup)
+
+  scale = Scale { origin: @now, bedrock_until: max(@now, @startup) }
+  @since_baseline = Sediment.of(@blocks.values(), scale)
+}
+
 pub fn Ledger.unmatched_from(self, place_name: Str) -> Int {
   @unmatched.get(place_name)?.count else 0
 }
@@ -98,5 +119,6 @@ fn Ledger.remove(edit self, address: Address) -> Block? {
   block = try @blocks.swap_remove(address)
   @bytes -= block.size
   @whole_run.apply(:erode, block)
+  if edit @since_baseline is some(recent) { recent.apply(:erode, block) }
   block
 }

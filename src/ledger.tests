@@ -74,3 +74,19 @@ test "layers merge in pairs as the run grows, even after a leap of centuries" {
   ledger.release(5, "a")
   expect ledger.whole_run.total.layers[1] == 127 and ledger.bytes == 128
 }
+
+test "a baseline turns what's allocated into bedrock, and leaves the whole run as it was" {
+  var ledger = Ledger.new(0)
+  ledger.advance(1_000_000_000)
+  ledger.allocate(1, 100, "a")
+  ledger.allocate(2, 20, "a")
+  ledger.mark_baseline()
+  ledger.advance(1_001_000_000)
+  ledger.allocate(3, 3, "a")
+  ledger.release(2, "a")
+
+  recent = ledger.since_baseline else panic("a baseline was marked")
+  expect recent.total.layers[..3] == [100, 0, 3]
+  expect ledger.whole_run.total.layers[0] == 0 and ledger.whole_run.total.bytes == 103
+  expect ledger.unmatched.is_empty()
+}

@@ -53,10 +53,19 @@ pub spec fn Sediment.is_made_of(self, blocks: [Block]) -> Bool {
   }
 }
 
-pub fn Sediment.new(scale: Scale) -> Sediment {
-  claim result.scale == scale and result.total.bytes == 0 and result.is_made_of([])
+pub fn Sediment.of(blocks: [Block], scale: Scale) -> Sediment {
+  claim result.scale == scale and result.is_made_of(blocks)
+  claim result.total.bytes == blocks.sum(block => block.size)
 
-  Sediment { scale }
+  var sediment = Sediment { scale }
+  for done, block in blocks {
+    invariant sediment.scale == scale and sediment.is_made_of(blocks[..done])
+    invariant sediment.total.bytes == blocks[..done].sum(each => each.size)
+
+    sediment.apply(:deposit, block)
+  }
+
+  sediment
 }
 
 pub type Direction = deposit | erode
