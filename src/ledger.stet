@@ -74,8 +74,8 @@ pub fn Ledger.allocate(edit self, address: Address, size: ByteCount, place_name:
   block = Block { size, place, born: @now }
   @blocks[address] = block
   @bytes += size
-  @whole_run.apply(:deposit, block)
-  if edit @since_baseline is some(recent) { recent.apply(:deposit, block) }
+  @whole_run.apply(:deposit, block, @now)
+  if edit @since_baseline is some(recent) { recent.apply(:deposit, block, @now) }
 }
 
 pub fn Ledger.release(edit self, address: Address, place_name: Str) {
@@ -118,7 +118,7 @@ pub fn Ledger.unmatched_from(self, place_name: Str) -> Int {
 fn Ledger.remove(edit self, address: Address) -> Block? {
   block = try @blocks.swap_remove(address)
   @bytes -= block.size
-  @whole_run.apply(:erode, block)
-  if edit @since_baseline is some(recent) { recent.apply(:erode, block) }
+  @whole_run.apply(:erode, block, @now)
+  if edit @since_baseline is some(recent) { recent.apply(:erode, block, @now) }
   block
 }

@@ -90,3 +90,86 @@ test "a baseline turns what's allocated into bedrock, and leaves the whole run a
   expect ledger.whole_run.total.layers[0] == 0 and ledger.whole_run.total.bytes == 103
   expect ledger.unmatched.is_empty()
 }
+
+// A slow model, which remembers every life and works each answer out from those.
+type Life { address: Int, size: Int, place: Str, born: Int, died: Int? = none }
+
+fn Life.is_alive_before(self, time: Int) -> Bool {
+  @born < time and (@died is none or @died is some(died) and died >= time)
+}
+
+fn model_layers(lives: [Life], scale: Scale, end: Int) -> List<Int> {
+  var layers = List.filled(129, 0)
+  for life in lives {
+    if not life.is_alive_before(end) { continue }
+    slice = (life.born - scale.origin) / scale.slice_length
+    layers[if life.born <= scale.bedrock_until { 0 } else { slice + 1 }] += life.size
+  }
+
+  layers
+}
+
+fn expect_same_past(ledger: Ledger, sediment: Sediment, lives: [Life]) {
+  scale = sediment.scale
+  current = scale.slice_at(ledger.now)
+  ends = List.filled_by(current + 1, slice => scale.origin + (slice + 1) * scale.slice_length)
+  expect sediment.total.past_layers(current) == ends.map(end => model_layers(lives, scale, end))
+  for place, own in sediment.places {
+    its_lives = lives.filter(life => life.place == ledger.places.key_at(place))
+    expect own.past_layers(current) == ends.map(end => model_layers(its_lives, scale, end))
+  }
+}
+
+type Spot = Int where 0 <= it < 5
+type Wait = Int where 0 <= it < 24
+type Step = allocate(Spot, u8, Bool) | release(Spot) | wait(Wait) | baseline
+
+test "the layers, now and at the end of every slice, agree with a list of lives" (
+  startup: Spot,
+  steps: List<Step>,
+) {
+  var ledger = Ledger.new(startup * 500_000), lives = List<Life>(), now = 0, unmatched = 0
+  for step in steps {
+    match step {
+      :allocate(address, size, is_first_place) => {
+        place = if is_first_place { "a" } else { "b" }
+        ledger.allocate(Address(address), size, place)
+        _ = end_life(edit lives, address, now)
+        lives.push(Life { address, size, place, born: now })
+      }
+      :release(address) => {
+        ledger.release(Address(address), "c")
+        if not end_life(edit lives, address, now) { unmatched += 1 }
+      }
+      :wait(length) => {
+        now += length * length * 250_000
+        ledger.advance(now)
+      }
+      :baseline => ledger.mark_baseline()
+    }
+  }
+
+  expect ledger.unmatched_from("c") == unmatched
+  expect_same_past(ledger, ledger.whole_run, lives)
+  if ledger.since_baseline is some(recent) { expect_same_past(ledger, recent, lives) }
+}
+
+fn end_life(edit lives: List<Life>, address: Int, now: Int) -> Bool {
+  edit life =
+    lives.first_where(each => each.address == address and each.died is none) else return false
+  life.died = now
+  true
+}
+
+test "a burst inside one slice is kept as its peak, and survives a merge" {
+  var ledger = Ledger.new(0)
+  ledger.allocate(1, 10, "a")
+  ledger.advance(2_000_000)
+  ledger.allocate(2, 500, "a")
+  ledger.release(2, "a")
+  ledger.advance(4_000_000)
+  expect ledger.whole_run.total.peaks(4) == [10, 10, 510, 10, 10]
+
+  ledger.advance(128_000_000)
+  expect ledger.whole_run.total.peaks(64) == [10, 510] + List.filled(63, 10)
+}

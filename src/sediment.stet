@@ -1,6 +1,6 @@
 // The layers of a stretch of the run: in total, and for each place.
 import ./event { ByteCount, Micros, second }
-import ./strata { Layer, Strata, bedrock, layer_count, max_slices }
+import ./strata { Layer, Strata, bedrock, layer_born_in, max_slices }
 
 // A place's position in `Ledger.places`.
 pub type PlaceId = Size
@@ -16,7 +16,7 @@ pub data Scale { origin: Micros, bedrock_until: Micros, slice_length: Int = seco
 pub fn Scale.slice_at(self, time: Micros) -> Int { (time - @origin) / @slice_length }
 
 fn Scale.layer_of(self, born: Micros) -> Layer {
-  if born <= @bedrock_until { bedrock } else { 1 + @slice_at(born) }
+  if born <= @bedrock_until { bedrock } else { layer_born_in(@slice_at(born)) }
 }
 
 pub type Sediment {
@@ -62,7 +62,7 @@ pub fn Sediment.of(blocks: [Block], scale: Scale) -> Sediment {
     invariant sediment.scale == scale and sediment.is_made_of(blocks[..done])
     invariant sediment.total.bytes == blocks[..done].sum(each => each.size)
 
-    sediment.apply(:deposit, block)
+    sediment.apply(:deposit, block, scale.origin)
   }
 
   sediment
@@ -70,7 +70,7 @@ pub fn Sediment.of(blocks: [Block], scale: Scale) -> Sediment {
 
 pub type Direction = deposit | erode
 
-pub fn Sediment.apply(edit self, direction: Direction, block: Block) {
+pub fn Sediment.apply(edit self, direction: Direction, block: Block, now: Micros) {
   spec sign = if direction is :deposit { 1 } else { -1 }
   claim @scale == old @scale and @total.bytes == old @total.bytes + sign * block.size
   claim every place: PlaceId?, layer: Int {
@@ -78,10 +78,11 @@ pub fn Sediment.apply(edit self, direction: Direction, block: Block) {
       == (old self).bytes_in(place, layer) + sign * share(block, @scale, place, layer)
   }
 
+  slice = @scale.slice_at(now)
   layer = @scale.layer_of(block.born)
   change = if direction is :deposit { block.size } else { -block.size }
-  @total.add(layer, change)
-  @places.get_or_insert_by(block.place, Strata.new).add(layer, change)
+  @total.add(slice, layer, change)
+  @places.get_or_insert_by(block.place, Strata.new).add(slice, layer, change)
 }
 
 // Lengthens the slices until there's one for this time.

@@ -10,8 +10,13 @@ pub const bedrock = 0
 
 pub type Layer = Int where 0 <= it < layer_count
 
-pub type Strata { pub readonly layers: List<Int>, pub readonly bytes: Int = 0 }
-  where layers.size == layer_count
+pub type SliceIndex = Int where 0 <= it < max_slices
+
+pub type Strata {
+  pub readonly layers: List<Int>,
+  pub readonly bytes: Int = 0,
+  history: History = History {},
+} where layers.size == layer_count
   claim @bytes == @layers.sum()
 
 pub fn Strata.new() -> Strata {
@@ -21,12 +26,13 @@ pub fn Strata.new() -> Strata {
 }
 
 // `change` is negative for a release.
-pub fn Strata.add(edit self, layer: Layer, change: Int) {
+pub fn Strata.add(edit self, slice: SliceIndex, layer: Layer, change: Int) {
   claim @bytes == old @bytes + change
   claim every each in 0..layer_count {
     @layers[each] == (old @layers)[each] + if each == layer { change } else { 0 }
   }
 
+  @history.record(slice, layer, @bytes, change)
   @layers[layer] += change
   @bytes += change
 }
@@ -52,4 +58,57 @@ pub fn Strata.merge_pairs(edit self) {
   }
 
   @layers = merged
+  @history.merge_pairs()
+}
+
+// The most that was held at any moment of each slice, up to the current one.
+pub fn Strata.peaks(self, current: SliceIndex) -> List<Int> {
+  var peaks = copy @history.peaks
+  peaks.grow_to(current + 1, @bytes)
+  peaks
+}
+
+// The layers as they stood at the end of each slice. The last entry is the present.
+pub fn Strata.past_layers(self, current: SliceIndex) -> List<List<Int>> {
+  var past = List<List<Int>>(), layers = copy @layers
+  for slice in reverse 0..current + 1 {
+    past.push(layers)
+    layers[layer_born_in(slice)] = 0
+    for layer in 0..layer_born_in(slice) {
+      layers[layer] -= @history.changes.get((slice, layer)) else 0
+    }
+  }
+
+  past.reverse()
+  past
+}
+
+pub fn layer_born_in(slice: SliceIndex) -> Layer { slice + 1 }
+
+// What it takes to work back from the present layers to earlier ones.
+type History {
+  // How much each layer changed in each slice. A slice's own layer is left out, since it began the
+  // slice empty. Most memory is released in the slice of its birth, so this stays small.
+  changes: Map<(SliceIndex, Layer), Int> = Map(),
+  // This ends at the last slice in which anything changed.
+  peaks: List<Int> = [],
+}
+
+fn History.record(edit self, slice: SliceIndex, layer: Layer, bytes_before: Int, change: Int) {
+  @peaks.grow_to(slice + 1, bytes_before)
+  @peaks[slice] = max(@peaks[slice], bytes_before + change)
+  @add_change(slice, layer, change)
+}
+
+fn History.add_change(edit self, slice: SliceIndex, layer: Layer, change: Int) {
+  if layer != layer_born_in(slice) { @changes.get_or_insert((slice, layer), 0) += change }
+}
+
+fn History.merge_pairs(edit self) {
+  finer = replace(edit self, History {})
+  for (slice, layer), change in finer.changes {
+    @add_change(slice / 2, merged_layer(layer), change)
+  }
+
+  @peaks = finer.peaks.chunks(2).filter_map(pair => pair.max())
 }
