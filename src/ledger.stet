@@ -1,7 +1,11 @@
 // Which blocks of memory are still allocated, the layers that they lie in, and which releases
 // matched none.
 import ./event { Address, ByteCount, Micros, max_bytes }
+import ./lifetimes { Lifetimes }
 import ./sediment { Block, Scale, Sediment }
+
+// What's known about a place that allocates. A baseline doesn't erase it.
+pub data Place { last_birth: Micros = 0, lifetimes: Lifetimes = Lifetimes.new() }
 
 // The releases from one place that matched no allocation.
 pub data Unmatched { count: Int, last_address: Address, last_time: Micros }
@@ -16,7 +20,7 @@ pub type Ledger {
   pub readonly bytes: ByteCount = 0,
   pub readonly whole_run: Sediment,
   pub readonly since_baseline: Sediment? = none,
-  pub readonly places: Map<Text, ()> = Map(),
+  pub readonly places: Map<Text, Place> = Map(),
   pub readonly unmatched: Map<Text, Unmatched> = Map(),
   // How often an address was allocated again with no release between.
   pub readonly missed_releases: Int = 0,
@@ -67,10 +71,12 @@ pub fn Ledger.allocate(edit self, address: Address, size: ByteCount, place_name:
 
   if size > max_bytes - @bytes { fail TooMuchMemory {} }
 
-  // An allocator only hands out an address that's free, so the log must have lost a release.
+  // An allocator only hands out an address that's free, so the log must have lost a release. Nobody
+  // knows when that was, so it teaches no lifetime.
   if @remove(address) is not none { @missed_releases += 1 }
 
-  place = @places.position_or_insert(place_name, ())
+  place = @places.position_or_insert(place_name, Place {})
+  @places.value_at(place).last_birth = @now
   block = Block { size, place, born: @now }
   @blocks[address] = block
   @bytes += size
@@ -92,13 +98,13 @@ pub fn Ledger.release(edit self, address: Address, place_name: Str) {
       and identical(self, Ledger { ..old self, unmatched: @unmatched })
   }
 
-  if not @blocks.has(address) {
+  block = @remove(address) else {
     count = @unmatched_from(place_name) + 1
     @unmatched[place_name] = Unmatched { count, last_address: address, last_time: @now }
     return
   }
 
-  _ = @remove(address)
+  @places.value_at(block.place).lifetimes.learn(@now - block.born, block.size)
 }
 
 // Starts a second set of layers, whose bedrock is all that's allocated now. Its slices start short

@@ -23,6 +23,17 @@ test "an address reused without a release replaces its block, and is counted" {
   expect ledger.bytes == 5 and ledger.missed_releases == 1
 }
 
+test "a life is learned by the place that allocated, and counts from the latest birth" {
+  var ledger = Ledger.new(0)
+  ledger.allocate(1, 100, "lost")
+  ledger.advance(50_000_000)
+  ledger.allocate(1, 100, "maker")
+  ledger.advance(51_000_000)
+  ledger.release(1, "dropper")
+  expect ledger.places["maker"].lifetimes.usual() is some(usual) and 900_000 < usual < 1_100_000
+  expect ledger.places["lost"].lifetimes.usual() is none and not ledger.places.has("dropper")
+}
+
 test "a double release and a stray one are unmatched" {
   var ledger = Ledger.new(0)
   ledger.allocate(1, 100, "a")
