@@ -1,0 +1,67 @@
+// Tells a leak from a warming pool or a passing burst, by the shape of what a place leaves behind.
+
+// These are in the order of the ranking.
+pub type Verdict = leak | growing | warming | burst | settled | learning | healthy | bedrock
+
+pub const period_count = 8
+
+// The slices from `first` up to `end`. Its residue is the overdue memory that was born in them.
+pub data Period { first: Int, end: Int, residue: Int }
+
+pub data Evidence {
+  // What the place holds now.
+  bytes: Int,
+  // It holds memory, and has allocated none since the bedrock was laid.
+  is_dormant: Bool = false,
+  // The time that's old enough to judge, oldest first. It's empty while there's too little of that.
+  periods: List<Period> = [],
+  // Each of the last few slices of that time left a residue.
+  has_fresh_residue: Bool = false,
+  // The least that it holds has risen from each period to the next, as a backlog's does.
+  is_rising: Bool = false,
+  // Lately it has held several times what it usually does.
+  has_spiked: Bool = false,
+} where periods.size == 0 or periods.size == period_count
+
+pub fn Evidence.verdict(self) -> Verdict {
+  claim (result is :leak)
+    == (not @is_dormant
+      and @periods.size == period_count
+      and @periods.all(period => period.residue > 0)
+      and not is_tapering(@periods))
+
+  if @is_dormant { return :bedrock }
+  if @residue_trend() is some(trend) { return trend }
+  if @is_rising { return :growing }
+  if @has_spiked { return :burst }
+  if @periods.is_empty() and @bytes > 0 { return :learning }
+  if @residue() > @bytes / 10 { :settled } else { :healthy }
+}
+
+// Returns none unless the place is still leaving a residue.
+fn Evidence.residue_trend(self) -> Verdict? {
+  if not @periods.last_items(2).any(period => period.residue > 0) { return none }
+  if is_tapering(@periods) { return :warming }
+  if @periods.all(period => period.residue > 0) { return :leak }
+
+  // A single burst can straddle two periods, but not three.
+  began_lately = @has_fresh_residue or @periods.last_items(3).all(period => period.residue > 0)
+  if began_lately or @periods_with_residue() > period_count / 2 { :growing } else { none }
+}
+
+pub fn Evidence.residue(self) -> Int { @periods.sum(period => period.residue) }
+
+pub fn Evidence.periods_with_residue(self) -> Int { @periods.count(period => period.residue > 0) }
+
+// Whether each quarter of the time left less than the one before, and by a clear margin. A steady
+// leak on top of a pool levels off, and so fails the last test once the pool is full.
+fn is_tapering(periods: [Period]) -> Bool {
+  [first, second, third, fourth] =
+    periods.chunks(2).map(pair => residue_per_slice(pair)) else return false
+  first > second > third >= fourth and fourth <= 0.5 * first and fourth <= 0.75 * second
+}
+
+// Periods can differ in length by a slice, so they're compared by this and not by their residue.
+pub fn residue_per_slice(periods: [Period]) -> F64 {
+  F64(periods.sum(period => period.residue)) / F64(periods.sum(period => period.end - period.first))
+}
