@@ -117,6 +117,13 @@ pub fn Ledger.mark_baseline(edit self) {
   @since_baseline = Sediment.of(@blocks.values(), scale)
 }
 
+pub type Span = whole_run | since_baseline
+
+// Until a baseline is marked, both spans are the whole run.
+pub fn Ledger.sediment(self, span: Span) -> read Sediment {
+  if span is :since_baseline and @since_baseline is some(recent) { recent } else { @whole_run }
+}
+
 pub fn Ledger.unmatched_from(self, place_name: Str) -> Int {
   @unmatched.get(place_name)?.count else 0
 }

@@ -1,0 +1,227 @@
+// Gathers the evidence on each place, and puts the likeliest leaks first.
+import ./event { second }
+import ./ledger { Ledger, Span }
+import ./sediment { Block, PlaceId, Scale, Sediment, birth_layer, born_in }
+import ./strata { Strata, layer_born_in }
+import ./verdict { Evidence, Period, Verdict, period_count, residue_per_slice }
+
+// How many slices in a row have to leave a residue to show that something new has begun.
+const fresh_slices = 4
+
+// How many times its usual level a place has to reach for a burst.
+const spike_factor = 4
+
+pub data Finding {
+  place: PlaceId,
+  verdict: Verdict,
+  evidence: Evidence,
+  overdue_age: Int,
+  peak: Int,
+  // In bytes a second. It's 0 unless the verdict says that the place is gaining memory.
+  growth: F64,
+}
+
+pub fn rank(ledger: Ledger, span: Span) -> List<Finding> {
+  // Memory taken at startup is never ranked as a leak, and nor is memory taken all at once.
+  claim every finding in result {
+    if finding.verdict is :leak { keeps_taking(ledger, finding.place) }
+  }
+
+  claim every earlier in 0..result.size, later in earlier..result.size {
+    if result[later].verdict is :leak { result[earlier].verdict is :leak }
+  }
+
+  var findings = List<Finding>()
+  for place, _ in ledger.sediment(span).places { findings.push(examine(ledger, span, place)) }
+
+  // Ties go by the peak and not by what's held now, so that rows don't swap at every frame.
+  findings.sort_by(finding => (-finding.growth, -finding.peak))
+  findings.sort_by(finding => Int(finding.verdict))
+  findings
+}
+
+// The place still holds two blocks that it took at different times, both after startup.
+spec fn keeps_taking(ledger: Ledger, place: PlaceId) -> Bool {
+  any one in ledger.blocks.values(), other in ledger.blocks.values() {
+    one.place == place and other.place == place and ledger.startup < one.born < other.born
+  }
+}
+
+// The place still holds a block that was born in this period.
+spec fn left_residue(blocks: [Block], scale: Scale, place: PlaceId, period: Period) -> Bool {
+  any block in blocks {
+    block.place == place
+      and block.born > scale.bedrock_until
+      and period.first <= (block.born - scale.origin) / scale.slice_length < period.end
+  }
+}
+
+fn examine(ledger: Ledger, span: Span, place: PlaceId) -> Finding {
+  claim result.place == place
+  claim if result.verdict is :leak { keeps_taking(ledger, place) }
+  claim if result.verdict is :leak {
+    result.evidence.periods.size == period_count and every period in result.evidence.periods {
+      left_residue(ledger.blocks.values(), ledger.sediment(span).scale, place, period)
+    }
+  }
+
+  sediment = ledger.sediment(span)
+  scale = sediment.scale
+  own = sediment.places[place]
+
+  // The whole run knows more of the past, and the baseline's layers see recent ages more sharply.
+  overdue_age = min(overdue_age_in(ledger, :whole_run, place), overdue_age_in(ledger, span, place))
+
+  first = scale.slice_at(scale.bedrock_until)
+  overdue_until = ledger.now - overdue_age
+  overdue_end = if can_judge(ledger, overdue_until) {
+    slices_before(scale, overdue_until)
+  } else {
+    0
+  }
+
+  periods = residue_by_period(own, first, overdue_end)
+
+  peaks = own.peaks(scale.slice_at(ledger.now))
+  levels = if can_judge(ledger, ledger.now) { peaks[first..] } else { [] }
+  rise = steady_rise(levels)
+
+  evidence = Evidence {
+    bytes: own.bytes,
+    is_dormant: own.bytes > 0 and ledger.places.value_at(place).last_birth <= scale.bedrock_until,
+    periods,
+    has_fresh_residue: not periods.is_empty()
+      and born_in_slices(own, overdue_end - fresh_slices, overdue_end).all(bytes => bytes > 0),
+    is_rising: rise is not none,
+    has_spiked: has_spiked(levels),
+  }
+
+  verdict = evidence.verdict()
+  proof if verdict is :leak { leak_has_blocks(ledger, span, place, periods) }
+  growth = growth_per_slice(verdict, periods, rise) * F64(second) / F64(scale.slice_length)
+  peak = peaks.max() else panic("there's always a current slice")
+  Finding { place, verdict, evidence, overdue_age, peak, growth }
+}
+
+// Waiting this long keeps a startup that takes twice the time allowed out of the latest period.
+fn can_judge(ledger: Ledger, until: Int) -> Bool { until >= 3 * ledger.startup }
+
+fn overdue_age_in(ledger: Ledger, span: Span, place: PlaceId) -> Int {
+  sediment = ledger.sediment(span)
+  own = sediment.places[place]
+
+  // Entry n is what survives from the first n slices.
+  var survivors: List<Int> = [0]
+  for slice, bytes in own.layers[layer_born_in(0)..] { survivors.push(survivors[slice] + bytes) }
+
+  lifetimes = ledger.places.value_at(place).lifetimes
+  lifetimes.overdue_age(age => survivors[slices_before(sediment.scale, ledger.now - age)])
+}
+
+// How many slices had ended by this time.
+fn slices_before(scale: Scale, time: Int) -> Int {
+  if time <= scale.origin { 0 } else { scale.slice_at(time) }
+}
+
+fn born_in_slices(own: Strata, first: Int, end: Int) -> [Int] { own.layers[first + 1..end + 1] }
+
+// Where the nth of the equal parts of `size` slices begins.
+fn period_start(size: Int, nth: Int) -> Int { size * nth / period_count }
+
+fn residue_by_period(own: Strata, first: Size, end: Int) -> List<Period> {
+  claim result.size == 0 or result.size == period_count
+  claim every nth in 1..result.size { result[nth].first == result[nth - 1].end }
+  claim every period in result { is_residue_of(own, period) }
+
+  if end - first < period_count { return [] }
+
+  List.filled_by(period_count, nth => {
+    from = first + period_start(end - first, nth)
+    to = first + period_start(end - first, nth + 1)
+    Period { first: from, end: to, residue: born_in_slices(own, from, to).sum() }
+  })
+}
+
+// The gain for each slice, if the lowest level of each period is above that of the one before.
+fn steady_rise(levels: [Int]) -> F64? {
+  if levels.size < period_count { return none }
+
+  lows = List.filled_by(period_count, nth => {
+    period = levels[period_start(levels.size, nth)..period_start(levels.size, nth + 1)]
+    period.min() else panic("each period has a slice")
+  })
+
+  for nth in 1..period_count {
+    if lows[nth] <= lows[nth - 1] { return none }
+  }
+
+  F64(lows[period_count - 1] - lows[0]) / F64(period_start(levels.size, period_count - 1))
+}
+
+// Whether the latest quarter of the levels went far above the usual one. A step up that has lasted
+// all that quarter is no longer a spike.
+fn has_spiked(levels: [Int]) -> Bool {
+  if levels.size < period_count { return false }
+
+  latest = levels.last_items(levels.size / 4).sorted()
+  usual = max(levels.sorted()[levels.size / 2], latest[0])
+  latest[latest.size - 1] > spike_factor * usual
+}
+
+fn growth_per_slice(verdict: Verdict, periods: [Period], rise: F64?) -> F64 {
+  if verdict is not :leak | :growing | :warming { return 0.0 }
+
+  latest = periods.last_items(2)
+  if latest.any(period => period.residue > 0) { return residue_per_slice(latest) }
+  rise else panic("a place gains memory by a residue or by a rise")
+}
+
+spec fn is_residue_of(own: Strata, period: Period) -> Bool {
+  0 <= period.first <= period.end < own.layers.size
+    and period.residue == own.layers[period.first + 1..period.end + 1].sum()
+}
+
+proof fn residue_has_block(blocks: [Block], sediment: Sediment, place: PlaceId, period: Period) {
+  require sediment.is_made_of(blocks), sediment.places.has(place)
+  require is_residue_of(sediment.places[place], period), period.residue > 0
+  claim left_residue(blocks, sediment.scale, place, period)
+  decreases period.end
+
+  spec layers = sediment.places[place].layers
+  if layers[period.end] > 0 {
+    prove sediment.bytes_in(place, period.end) > 0
+    layer_has_block(blocks, sediment.scale, place, period.end)
+  } else {
+    residue_has_block(blocks, sediment, place, Period {
+      ..period,
+      end: period.end - 1,
+      residue: period.residue - layers[period.end],
+    })
+  }
+}
+
+proof fn layer_has_block(blocks: [Block], scale: Scale, place: PlaceId, layer: Int) {
+  require born_in(blocks, scale, place, layer) > 0
+  claim any block in blocks {
+    block.place == place and birth_layer(scale, block.born) == layer
+  }
+}
+
+proof fn leak_has_blocks(ledger: Ledger, span: Span, place: PlaceId, periods: [Period]) {
+  require ledger.sediment(span).places.has(place), periods.size == period_count
+  require periods[1].first == periods[0].end
+  require every period in periods {
+    is_residue_of(ledger.sediment(span).places[place], period) and period.residue > 0
+  }
+
+  claim every period in periods {
+    left_residue(ledger.blocks.values(), ledger.sediment(span).scale, place, period)
+  } by {
+    residue_has_block(ledger.blocks.values(), ledger.sediment(span), place, period)
+  }
+
+  claim keeps_taking(ledger, place) by {
+    residue_has_block(ledger.blocks.values(), ledger.sediment(span), place, periods[0])
+    residue_has_block(ledger.blocks.values(), ledger.sediment(span), place, periods[1])
+  }
+}

@@ -1,0 +1,147 @@
+import ./event { ByteCount, Micros }
+
+// A program that's played into a ledger a second at a time.
+type Run {
+  ledger: Ledger = Ledger.new(60 * second),
+  seconds: Int = 0,
+  next_address: u64 = 0,
+  due: Map<Int, List<u64>> = Map(),
+}
+
+fn Run.keep(edit self, place: Str, size: Int) {
+  @next_address += 1
+  @ledger.allocate(@next_address, size, place)
+}
+
+fn Run.borrow(edit self, place: Str, size: Int, life: Int) {
+  @keep(place, size)
+  @due.get_or_insert(@seconds + life, []).push(@next_address)
+}
+
+fn Run.play_until(edit self, end: Int, each_second: fn(edit Run)) {
+  while @seconds < end {
+    each_second(edit self)
+    @seconds += 1
+    @ledger.advance(@seconds * second)
+    for address in @due.swap_remove(@seconds) else [] { @ledger.release(address, "release") }
+  }
+}
+
+fn Run.verdicts(self, span: Span = :whole_run) -> List<(Text, Verdict)> {
+  rank(@ledger, span).map(finding => (copy @ledger.places.key_at(finding.place), finding.verdict))
+}
+
+test "a small leak outranks a large pool, burst and startup table" {
+  var run = Run {}
+  run.play_until(1200, (edit now) => {
+    if now.seconds < 50 { now.keep("table", 1 << 30) }
+    now.borrow("requests", 1 << 20, 3)
+    now.keep("pool", (1 << 20) >> (now.seconds / 150))
+    if 1180 <= now.seconds < 1190 { now.borrow("burst", 1 << 25, 60) }
+    if now.seconds % 100 == 0 { now.keep("leak", 16) }
+  })
+
+  expect run.verdicts() == [
+    ("leak", :leak),
+    ("pool", :warming),
+    ("burst", :burst),
+    ("requests", :healthy),
+    ("table", :bedrock),
+  ]
+}
+
+test "a leak is found among its place's own healthy traffic, with its rate" {
+  var run = Run {}
+  run.play_until(600, (edit now) => {
+    now.borrow("handler", 1 << 20, 5)
+    now.keep("handler", 10)
+  })
+
+  [finding] = rank(run.ledger, :whole_run) else panic("there's one place")
+  expect finding.verdict == :leak and finding.growth == 10.0
+}
+
+test "the faster of two leaks is first" {
+  var run = Run {}
+  run.play_until(300, (edit now) => {
+    now.keep("slow", 1)
+    now.keep("fast", 2)
+  })
+
+  expect run.verdicts() == [("fast", :leak), ("slow", :leak)]
+}
+
+test "a startup is never a leak, even one that overruns by its own length" {
+  length = each(1, 60, 119, 120)
+  var run = Run {}
+  run.play_until(600, (edit now) => {
+    if now.seconds < length { now.keep("init", 4096) }
+    expect now.verdicts()[0].1 != :leak
+  })
+
+  expect run.verdicts()[0].1 == if length <= 60 { :bedrock } else { :settled }
+}
+
+test "a cache is cleared of suspicion once its life is learned, even after a new baseline" {
+  var run = Run {}
+  run.play_until(3000, (edit now) => {
+    now.borrow("cache", 100, 300)
+    now.borrow("cache", 1 << 20, 1)
+    if now.seconds > 450 and now.seconds % 10 == 0 {
+      expect now.verdicts(:since_baseline)[0].1 is :learning | :healthy
+    }
+
+    if now.seconds == 2000 { now.ledger.mark_baseline() }
+  })
+
+  expect run.verdicts() == [("cache", :healthy)]
+}
+
+test "a backlog is growing, though each of its blocks is released in the end" {
+  var run = Run {}
+  run.play_until(1000, (edit now) => now.borrow("queue", 100, 1 + now.seconds))
+  expect run.verdicts() == [("queue", :growing)]
+}
+
+test "a baseline shows that one leak was fixed and another has begun" {
+  var run = Run {}
+  run.play_until(3000, (edit now) => now.keep("fixed", 100))
+  run.ledger.mark_baseline()
+  run.play_until(3030, (edit now) => now.keep("new", 1))
+  expect run.verdicts(:since_baseline) == [("new", :leak), ("fixed", :bedrock)]
+  expect run.verdicts(:whole_run)[0] == ("fixed", :leak)
+}
+
+test "a leak that begins late in a long run is growing" {
+  var run = Run {}
+  run.play_until(2000, (edit now) => if now.seconds > 1880 { now.keep("late", 100) })
+  expect run.verdicts() == [("late", :growing)]
+}
+
+test "something taken once, long after startup, ends up settled" {
+  var run = Run {}
+  run.play_until(1000, (edit now) => if now.seconds == 600 { now.keep("lazy", 1 << 20) })
+  expect run.verdicts() == [("lazy", :settled)]
+}
+
+type Few = Int where 0 <= it < 4
+type Step = allocate(Few, ByteCount, Few) | release(Few) | wait(u8) | leap(Micros) | baseline
+
+test "each place is ranked once, whatever has happened" (startup: u32, steps: List<Step>) {
+  var ledger = Ledger.new(startup)
+  for step in steps {
+    match step {
+      :allocate(address, size, place) => ledger.allocate(u64(address), size, "{place}") catch _ {}
+      :release(address) => ledger.release(u64(address), "release")
+      :wait(seconds) => if Micros.of(ledger.now + Int(seconds) * second) is some(time) {
+        ledger.advance(time)
+      }
+      :leap(time) => ledger.advance(time)
+      :baseline => ledger.mark_baseline()
+    }
+  }
+
+  expect rank(ledger, :whole_run).map(finding => Int(finding.place)).sorted()
+    == List.filled_by(ledger.places.size, place => place)
+  expect rank(ledger, :since_baseline).sum(finding => finding.evidence.bytes) == ledger.bytes
+}
