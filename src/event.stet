@@ -30,6 +30,8 @@ pub table Problem | message: Str {
   bad_size        | "the size isn't a number of bytes"
   no_place        | "it names no place"
   not_utf8        | "the place isn't UTF-8"
+  too_much        | "it would bring the total above an exbibyte"
+  cut_off         | "its file ended before it did"
 }
 
 // Returns none for a blank line or a comment.
