@@ -1,0 +1,59 @@
+import system { FakeDisk }
+
+with Fs, Disk, FileInfo, FileControl = FakeDisk.new()
+
+// Returns all that's new, with a bar where the file changed.
+fn Follower.drain(edit self) -> Text {
+  var seen = ""
+  loop {
+    match @next() {
+      :bytes(bytes) => seen.add(bytes.utf8_lossy())
+      :new_file => seen.add("|")
+      :caught_up => return seen
+    }
+  }
+}
+
+fn following(contents: Str) -> Follower {
+  run_as_written()
+  io.save("log", contents)
+  var follower = Follower.open("log")
+  expect follower.drain() == contents
+  follower
+}
+
+test "each byte is read once as the file grows" {
+  var follower = following("0123456789".repeat(30_000))
+  expect follower.drain() == "" and follower.progress() == 1.0
+  io.open_to_write("log").add("more")
+  expect follower.drain() == "more"
+}
+
+test "a file that was emptied is read from its start, even if it has grown longer since" {
+  var follower = following("first\n")
+  rewritten = each("2\n", "a second, longer one\n")
+  file = io.open_to_write("log")
+  file.resize(0)
+  file.add(rewritten)
+  expect follower.drain() == "|{rewritten}"
+}
+
+test "a renamed file is read to its end before its successor" {
+  var follower = following("one\n")
+  writer = io.open_to_write("log")
+  io.rename("log", "log.1")
+  expect follower.drain() == ""
+
+  io.save("log", "")
+  expect follower.drain() == ""
+
+  writer.add("two\n")
+  io.save("log", "three\n")
+  expect follower.drain() == "two\n|three\n"
+}
+
+test "a folder is refused" {
+  run_as_written()
+  io.make_folders("logs")
+  expect Follower.open("logs") fails io.Error { reason: :not_file, .. }
+}
