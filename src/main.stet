@@ -1,4 +1,4 @@
-// sediment
+// sediment LOG
 //
 // Shows a program's surviving memory in layers by birth time.
 import cli
@@ -6,19 +6,37 @@ import io
 import screen_io { ScreenIo }
 import terminal
 import extra/term_ui as ui
+import ./app { App }
+import ./event { Micros }
+import ./follower { Follower }
+import ./source
 import ./view
 
-// Shows a program's surviving memory in layers by birth time.
-data Options is cli.Cli {}
+// Follows a log of allocations and releases, and shows the surviving memory in layers by birth
+// time.
+data Options {
+  log: cli.File,
+  startup: Startup = 30s,  // how long the program takes to start
+}
+
+type Startup = Duration where 0s <= it and Micros.of(it.micros()) is not none, "is out of range"
+
+Options is cli.Cli { log as "LOG", startup as "--startup TIME" }
+
+const poll_interval = 100ms
 
 // How long the program has to finish after a signal such as SIGTERM.
 const time_to_stop = 5s
 
-// The state will hold every live allocation, which is too much to copy for each event as `ui.run`
+// The state holds every live allocation, which is too much to copy for each event as `ui.run`
 // does.
-fn run_on_screen() -> ui.Ending {
+fn run_on_screen(edit follower: Follower, edit app: App) -> ui.Ending {
   (ending, received) = terminal.full_screen(time_to_stop, screen => with ScreenIo = screen.io() {
-    ui.run_without_undo((edit provider) => with ui.View = edit provider { view.show() })
+    ui.run_without_undo((edit provider) => with ui.View = edit provider {
+      pause = if app.reading is :behind(_) { 1ms } else { poll_interval }
+      if ui.every("read", pause) { source.read_log(edit follower, edit app) }
+      view.show(edit app)
+    })
   })
 
   if received is some(signal) { Signals.exit_with_signal(signal) }
@@ -26,8 +44,12 @@ fn run_on_screen() -> ui.Ending {
 }
 
 fn main() -> u8 {
-  _ = cli.read<Options>("sediment") catch e { return cli.report(e) }
-  ending = run_on_screen() catch e { return io.report(1, "sediment: can't use the terminal: {e}") }
+  options = cli.read<Options>("sediment") catch e { return cli.report(e) }
+  var follower = Follower.open(options.log.path()) catch e { return io.report(1, "sediment: {e}") }
+  var app = App.new(options.log.text(), options.startup.micros())
+  ending = run_on_screen(edit follower, edit app) catch e {
+    return io.report(1, "sediment: can't use the terminal: {e}")
+  }
 
   match ending {
     :quit => 0

@@ -1,21 +1,29 @@
 // These tests run the real main on a fake terminal. Time is simulated, so waiting takes no time.
 import sockets { FakeSignals }
-import system { FakeEnv, FakeLog, FakeStdin, FakeStdout }
+import system { FakeDisk, FakeEnv, FakeLog, FakeStdin, FakeStdout }
+import tasks
 import unix { FakeTerminal }
 
-with Env = FakeEnv.new(),
+with Env = FakeEnv { vars: Map(), arguments: ["log"] },
+  Fs, Disk, FileInfo, FileControl = disk_with_log(),
   Log = FakeLog.new(),
   Signals = FakeSignals.new(),
   Stdin = FakeStdin { input: [], stays_open: true },
   Stdout, Console = FakeStdout.new(),
   Terminal = FakeTerminal.new()
 
+fn disk_with_log() -> FakeDisk {
+  var disk = FakeDisk.new()
+  disk.files["log"] = copy "0 alloc a 100 first_place\n".bytes
+  disk
+}
+
 test "q quits, and the terminal is put back" {
   // If the q were lost, the program would rightly keep running.
   run_as_written()
   Stdin.after(2s, "q")
   expect main() == 0 and Terminal.mode is :normal
-  expect Stdout.out.contains("sediment")
+  expect Stdout.out.contains("first_place")
 }
 
 test "Ctrl-C isn't a success" {
@@ -34,4 +42,25 @@ test "the terminal is put back after SIGTERM" {
 test "it says so if there's no terminal" {
   Terminal.attached = false
   expect main() == 1 and Log.lines.any(line => line.contains("can't use the terminal"))
+}
+
+test "lines that are added later appear" {
+  run_as_written()
+  Stdin.after(5s, "q")
+  (code, _) = tasks.all(main, () => {
+    _ = tasks.sleep(2s)
+    io.append_lines("log", "1 alloc b 7 second_place\n")
+  })
+
+  expect code == 0 and Stdout.out.contains("second_place")
+}
+
+test "it says so if the log is missing" {
+  Env.arguments = ["elsewhere"]
+  expect main() == 1 and Log.lines.any(line => line.contains("no such file"))
+}
+
+test "a startup that's out of range is refused" {
+  Env.arguments = ["log", "--startup={each("-1s", "9999999999h")}"]
+  expect main() == 2
 }

@@ -1,9 +1,43 @@
 // What the screen shows, and what each key does.
 import extra/term_ui as ui
+import extra/tui { Run, Style }
+import ./app { App }
+import ./place_table
+import ./units
 
-pub fn show() {
-  ui.label("sediment")
-  ui.spacer()
+// This runs several times for each key or timer, so the state only changes inside a handler.
+pub fn show(edit app: App) {
+  ui.column(height: :fill, padding: (1, 0), () => {
+    header(app)
+    place_table.show(edit app)
+    ui.key_help()
+  })
+
   if ui.is_pressed(:char('q'), help: "quit") { ui.quit() }
-  ui.key_help()
+}
+
+fn header(app: App) {
+  ledger = app.replay.ledger
+  ui.row(gap: 2, () => {
+    ui.styled_text(
+      [Run { text: "sediment ", style: Style { bold: true } }, reading_status(app)],
+      wraps: false,
+      width: :fill,
+    )
+    ui.label(
+      "{units.size(ledger.bytes)} in {ledger.blocks.size.with_commas()} {if ledger.blocks.size == 1 { "block" } else { "blocks" }} after {units.span(ledger.now)}",
+      style: Style { bold: true },
+    )
+  })
+}
+
+fn reading_status(app: App) -> Run {
+  match app.reading {
+    :caught_up => Run { text: "following {app.log_name}", style: Style { dim: true } }
+    :behind(share) => Run {
+      text: "has read {(100.0 * share).floor()}% of {app.log_name}",
+      style: Style { color: :yellow },
+    }
+    :failing(reason) => Run { text: "can't read {reason}", style: Style { color: :red } }
+  }
 }

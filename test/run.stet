@@ -2,6 +2,7 @@
 //
 // Keep this to starting, a key or two and quitting. Test whole screens with a ui.Session.
 import exec
+import io
 import net
 import settings
 import tasks
@@ -25,11 +26,11 @@ fn main() {
     input_permit: exec.any_input(),
   }
 
-  // To pass arguments, write "{program} ARG" in place of `program`.
-  :started(child) = exec.start(program, options) else panic("it didn't start")
+  io.save("log", "0 alloc a 100 first_place\n")
+  :started(child) = exec.start("{program} log", options) else panic("it didn't start")
   terminal = Exec.stream(child, :input) else panic("it has no terminal")
   var screen = tui.Pane.new(80, 24, 0)
-  wait_for(terminal, edit screen, "sediment")
+  wait_for(terminal, edit screen, "first_place")
   terminal.add("q".bytes)
 
   // Read to the end, since it can't end while the terminal's buffer is full.
