@@ -1,4 +1,4 @@
-// sediment LOG
+// sediment LOG, or sediment --demo
 //
 // Shows a program's surviving memory in layers by birth time.
 import cli
@@ -7,17 +7,19 @@ import screen_io { ScreenIo }
 import terminal
 import extra/term_ui as ui
 import ./app { App }
+import ./demo { Service }
 import ./event { Micros }
 import ./follower { Follower }
-import ./source
+import ./source { Source }
 import ./view
 
 // Follows a log of allocations and releases, and shows the surviving memory in layers by birth
 // time.
 data Options {
-  log: cli.File,
+  log: cli.File?,
+  demo: Bool,              // watch a made-up service, at 30 times its speed
   startup: Startup = 30s,  // how long the program takes to start
-}
+} where demo == (log is none), "give either a LOG or --demo"
 
 type Startup = Duration where 0s <= it and Micros.of(it.micros()) is not none, "is out of range"
 
@@ -30,11 +32,11 @@ const time_to_stop = 5s
 
 // The state holds every live allocation, which is too much to copy for each event as `ui.run`
 // does.
-fn run_on_screen(edit follower: Follower, edit app: App) -> ui.Ending {
+fn run_on_screen(edit source: Source, edit app: App) -> ui.Ending {
   (ending, received) = terminal.full_screen(time_to_stop, screen => with ScreenIo = screen.io() {
     ui.run_without_undo((edit provider) => with ui.View = edit provider {
       pause = if app.reading is :behind(_) { 1ms } else { poll_interval }
-      if ui.every("read", pause) { source.read_log(edit follower, edit app) }
+      if ui.every("read", pause) { source.read_into(edit app) }
       view.show(edit app)
     })
   })
@@ -43,11 +45,15 @@ fn run_on_screen(edit follower: Follower, edit app: App) -> ui.Ending {
   ending
 }
 
+fn open_source(log: cli.File?) -> Source {
+  if log is some(file) { :log(Follower.open(file.path())) } else { :demo(Service.new()) }
+}
+
 fn main() -> u8 {
   options = cli.read<Options>("sediment") catch e { return cli.report(e) }
-  var follower = Follower.open(options.log.path()) catch e { return io.report(1, "sediment: {e}") }
-  var app = App.new(options.log.text(), options.startup.micros())
-  ending = run_on_screen(edit follower, edit app) catch e {
+  var source = open_source(options.log) catch e { return io.report(1, "sediment: {e}") }
+  var app = App.new(options.log?.text() else "the demo", options.startup.micros())
+  ending = run_on_screen(edit source, edit app) catch e {
     return io.report(1, "sediment: can't use the terminal: {e}")
   }
 

@@ -64,3 +64,15 @@ test "a startup that's out of range is refused" {
   Env.arguments = ["log", "--startup={each("-1s", "9999999999h")}"]
   expect main() == 2
 }
+
+test "the demo needs no log" {
+  run_as_written()
+  Env.arguments = ["--demo"]
+  Stdin.after(1s, "q")
+  expect main() == 0 and Stdout.out.contains("open_session")
+}
+
+test "it takes a log or the demo, and not both" {
+  Env.arguments = if each(true, false) { [] } else { ["--demo", "log"] }
+  expect main() == 2 and Log.lines.any(line => line.contains("either a LOG or --demo"))
+}

@@ -1,11 +1,29 @@
 // Where the log's lines come from.
 import ./app { App, Reading }
+import ./demo { Service }
 import ./follower { Follower }
 
 // Reading stops after this many chunks, so that keys still work while a long log is caught up with.
 const chunks_in_a_turn = 64
+const demo_seconds_in_a_turn = 3
 
-pub fn read_log(edit follower: Follower, edit app: App) {
+pub type Source = log(Follower) | demo(Service)
+
+pub fn Source.read_into(edit self, edit app: App) {
+  match edit self {
+    :log(follower) => read_log(edit follower, edit app)
+    :demo(service) => {
+      app.update((edit replay) => {
+        replay.push(service.run(demo_seconds_in_a_turn))
+        true
+      })
+
+      app.reading = :caught_up
+    }
+  }
+}
+
+fn read_log(edit follower: Follower, edit app: App) {
   var reading = Reading.caught_up
   app.update((edit replay) => {
     var has_changed = false
