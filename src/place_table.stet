@@ -25,12 +25,14 @@ table verdict_style(verdict: Verdict) -> Style {
   :learning or :bedrock => Style { dim: true }
 }
 
-pub fn show(edit app: App) {
+pub fn show(edit app: App, max_rows: Size) {
+  height = ui.Length.fixed(min(app.findings.size + 1, max_rows))
   row = ui.table_list(
     "places",
     columns,
     app.findings.size,
     app.selected_row(),
+    height: height,
     (at, column) => cell(app, app.findings[at], column),
   )
   app.select_row(row)

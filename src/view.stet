@@ -1,7 +1,8 @@
 // What the screen shows, and what each key does.
 import extra/term_ui as ui
-import extra/tui { Run, Style }
+import extra/tui { Frame, Run, Style }
 import ./app { App }
+import ./chart { Chart }
 import ./place_table
 import ./units
 
@@ -9,7 +10,11 @@ import ./units
 pub fn show(edit app: App) {
   ui.column(height: :fill, padding: (1, 0), () => {
     header(app)
-    place_table.show(edit app)
+    ui.with_size((_, rows) => {
+      ui.canvas((edit frame) => draw_chart(app, edit frame))
+      place_table.show(edit app, max_rows: rows / 3)
+    })
+
     ui.key_help()
   })
 
@@ -40,4 +45,15 @@ fn reading_status(app: App) -> Run {
     }
     :failing(reason) => Run { text: "can't read {reason}", style: Style { color: :red } }
   }
+}
+
+fn draw_chart(app: App, edit frame: Frame) {
+  ledger = app.replay.ledger
+  sediment = ledger.whole_run
+  Chart {
+    title: "All places",
+    strata: sediment.total,
+    scale: sediment.scale,
+    now: ledger.now,
+  }.draw(edit frame)
 }
