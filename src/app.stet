@@ -1,5 +1,6 @@
 // The state of the screen, and what the user and the log can do to it.
 import ./event { Micros }
+import ./ledger { Span }
 import ./ranking { Finding, rank }
 import ./replay { Replay }
 
@@ -10,6 +11,8 @@ pub type App {
   pub readonly log_name: Text,
   pub readonly replay: Replay,
   pub readonly findings: List<Finding> = [],
+  pub readonly span: Span = :whole_run,
+  pub readonly charts_one_place: Bool = false,
   pub reading: Reading = :behind(0.0),
   // The selection stays on its place as the ranking changes. Until the user moves it, it stays at
   // the top.
@@ -26,7 +29,22 @@ pub fn App.update(edit self, play: fn(edit Replay) -> Bool) {
   if play(edit @replay) { @refresh() }
 }
 
-fn App.refresh(edit self) { @findings = rank(@replay.ledger, :whole_run) }
+pub fn App.mark_baseline(edit self) {
+  @replay.mark_baseline()
+  @span = :since_baseline
+  @refresh()
+}
+
+pub fn App.switch_span(edit self) {
+  @span = if @span is :whole_run { :since_baseline } else { :whole_run }
+  @refresh()
+}
+
+fn App.refresh(edit self) {
+  // A new run has no baseline.
+  if @replay.ledger.since_baseline is none { @span = :whole_run }
+  @findings = rank(@replay.ledger, @span)
+}
 
 pub fn App.place_name(self, finding: Finding) -> Str { @replay.ledger.places.key_at(finding.place) }
 
@@ -38,4 +56,16 @@ pub fn App.selected_row(self) -> Size {
 
 pub fn App.select_row(edit self, row: Size) {
   if row != @selected_row() { @chosen_place = copy @place_name(@findings[row]) }
+}
+
+pub fn App.toggle_one_place(edit self) {
+  @charts_one_place = not @charts_one_place
+
+  // The chart shouldn't jump to another place when the top of the ranking changes.
+  if @findings.get(@selected_row()) is some(finding) { @chosen_place = copy @place_name(finding) }
+}
+
+// Returns none if the chart is of all places.
+pub fn App.charted_finding(self) -> read Finding? {
+  if @charts_one_place { @findings.get(@selected_row()) } else { none }
 }

@@ -1,6 +1,6 @@
 // Draws the layers over time. Each column is the memory that was allocated at one moment, stacked
 // from oldest to youngest.
-import extra/tui { Color, Frame, Style }
+import extra/tui { Color, Frame, Style, truncate }
 import ./bands { Bands, max_age_bands }
 import ./event { Micros }
 import ./sediment { Scale }
@@ -19,14 +19,20 @@ const legend_label_width = 13
 const legend_height = max_age_bands + 3
 const min_plot_width = 30
 
-pub data Chart { title: Str, strata: read Strata, scale: Scale, now: Micros }
+pub data Chart {
+  title: Str,
+  strata: read Strata,
+  scale: Scale,
+  now: Micros,
+  baseline: Micros? = none,
+}
 
 // The bytes at the bottom and the top of the plot.
 data Range { low: Int, high: Int } where low < high
 
 pub fn Chart.draw(self, edit frame: Frame) {
-  frame.put(0, 0, @title, Style { bold: true })
   legend = @legend(frame)
+  frame.put(0, 0, truncate(@title, frame.columns - legend.columns), Style { bold: true })
   width = frame.columns - axis_width - legend.columns
   height = frame.rows - 3
   if width < 1 or height < 1 { return }
@@ -37,6 +43,10 @@ pub fn Chart.draw(self, edit frame: Frame) {
   range = @range(past, peaks)
 
   var plot = Frame.new((width, height))
+  if @baseline is some(time) {
+    draw_baseline(edit plot, @scale.slice_at(time) * width / (current + 1))
+  }
+
   for column in 0..width {
     (first, last) = slices_in_column(column, width, current + 1)
     peak = peaks[first..last + 1].max() else panic("each column has a slice")
@@ -131,6 +141,19 @@ fn Chart.draw_column(self, edit plot: Frame, column: Int, tops: [Int], peak: Int
       })
     }
   }
+}
+
+// The label goes on whichever side has more room.
+fn draw_baseline(edit plot: Frame, column: Int) {
+  label = "baseline"
+  style = Style { color: :cyan }
+  for row in 0..plot.rows { plot.put(column, row, "┊", style) }
+  plot.put(
+    if column > plot.columns / 2 { column - label.size } else { column + 1 },
+    0,
+    label,
+    style,
+  )
 }
 
 fn band_at(tops: [Int], level: Int) -> Size { tops.partition_point(top => top <= level) }

@@ -18,6 +18,21 @@ pub fn show(edit app: App) {
     ui.key_help()
   })
 
+  handle_keys(edit app)
+}
+
+fn handle_keys(edit app: App) {
+  if ui.is_pressed(:char('b'), help: "baseline") { app.mark_baseline() }
+
+  other_span = if app.span is :whole_run { "since baseline" } else { "whole run" }
+  if app.replay.ledger.since_baseline is not none and ui.is_pressed(:char('w'), help: other_span) {
+    app.switch_span()
+  }
+
+  if ui.is_pressed(:enter, help: if app.charts_one_place { "all" } else { "one place" }) {
+    app.toggle_one_place()
+  }
+
   if ui.is_pressed(:char('q'), help: "quit") { ui.quit() }
 }
 
@@ -49,11 +64,18 @@ fn reading_status(app: App) -> Run {
 
 fn draw_chart(app: App, edit frame: Frame) {
   ledger = app.replay.ledger
-  sediment = ledger.whole_run
+  sediment = ledger.sediment(app.span)
+  finding = app.charted_finding()
+  subject = if finding is some(one) { app.place_name(one) } else { "All places" }
   Chart {
-    title: "All places",
-    strata: sediment.total,
+    title: if app.span is :whole_run {
+      "{subject}, whole run"
+    } else {
+      "{subject}, since the baseline"
+    },
+    strata: if finding is some(one) { sediment.places[one.place] } else { sediment.total },
     scale: sediment.scale,
     now: ledger.now,
+    baseline: if app.span is :whole_run { ledger.since_baseline?.scale.origin } else { none },
   }.draw(edit frame)
 }

@@ -70,3 +70,35 @@ test "the header says when the log is behind or can't be read" {
   screen.app.reading = :failing("log: denied")
   expect screen.after("").contains("can't read log: denied")
 }
+
+test "b marks a baseline, and w goes between it and the whole run" {
+  var screen = Screen.of(sample_log())
+  marked = screen.after("b")
+  expect marked.contains("All places, since the baseline")
+  expect line_with(marked, "remember_user") == "bedrock remember_user 3.0 kB -"
+  expect line_with(marked, " total ").ends_with("total 9,000")
+
+  for time in 300..310 { screen.append("{time}.5 alloc {time}01 1 new_leak\n") }
+  expect line_with(screen.after(""), "new_leak").starts_with("leak new_leak 10 B")
+
+  whole = screen.after("w")
+  expect whole.contains("All places, whole run") and whole.contains("baseline┊")
+  expect line_with(whole, "remember_user").starts_with("leak")
+  expect screen.after("w").contains("All places, since the baseline")
+}
+
+test "Enter charts the selected place alone" {
+  var screen = Screen.of(sample_log())
+  alone = screen.after("\r")
+  expect alone.contains("remember_user, whole run")
+  expect line_with(alone, " total ").ends_with("total 3,000")
+  expect screen.after("\x1b[B").contains("begin_request, whole run")
+  expect line_with(screen.after("\r"), " total ").ends_with("total 9,000")
+}
+
+test "a new run drops the baseline and a selection that's gone" {
+  var screen = Screen.of(sample_log())
+  _ = screen.after("b\x1b[B\r")
+  screen.append("0 start\n")
+  expect screen.after("").contains("All places, whole run")
+}
