@@ -7,12 +7,16 @@ import ./replay { Replay }
 // How the reading of the log is going.
 pub type Reading = behind(share_read: F64) | caught_up | failing(reason: Text)
 
+pub type Page = chart | anomalies
+
 pub type App {
   pub readonly log_name: Text,
   pub readonly replay: Replay,
   pub readonly findings: List<Finding> = [],
   pub readonly span: Span = :whole_run,
   pub readonly charts_one_place: Bool = false,
+  pub page: Page = :chart,
+  pub unmatched_row: Size = 0,
   pub reading: Reading = :behind(0.0),
   // The selection stays on its place as the ranking changes. Until the user moves it, it stays at
   // the top.

@@ -1,6 +1,7 @@
 // What the screen shows, and what each key does.
 import extra/term_ui as ui
 import extra/tui { Frame, Run, Style }
+import ./anomalies
 import ./app { App }
 import ./chart { Chart }
 import ./place_table
@@ -10,18 +11,32 @@ import ./units
 pub fn show(edit app: App) {
   ui.column(height: :fill, padding: (1, 0), () => {
     header(app)
-    ui.with_size((_, rows) => {
-      ui.canvas((edit frame) => draw_chart(app, edit frame))
-      place_table.show(edit app, max_rows: rows / 3)
-    })
+    match app.page {
+      :chart => chart_page(edit app)
+      :anomalies => {
+        anomalies.show_page(app.replay, edit app.unmatched_row)
+        back_key(edit app, 'u')
+      }
+    }
 
+    anomalies.show_summary(app.replay)
     ui.key_help()
   })
 
-  handle_keys(edit app)
+  if ui.is_pressed(:char('q'), help: "quit") { ui.quit() }
 }
 
-fn handle_keys(edit app: App) {
+// The key that opened a page also closes it.
+fn back_key(edit app: App, opener: Char) {
+  if ui.is_pressed(:escape, help: "back") or ui.is_pressed(:char(opener)) { app.page = :chart }
+}
+
+fn chart_page(edit app: App) {
+  ui.with_size((_, rows) => {
+    ui.canvas((edit frame) => draw_chart(app, edit frame))
+    place_table.show(edit app, max_rows: rows / 3)
+  })
+
   if ui.is_pressed(:char('b'), help: "baseline") { app.mark_baseline() }
 
   other_span = if app.span is :whole_run { "since baseline" } else { "whole run" }
@@ -33,7 +48,7 @@ fn handle_keys(edit app: App) {
     app.toggle_one_place()
   }
 
-  if ui.is_pressed(:char('q'), help: "quit") { ui.quit() }
+  if ui.is_pressed(:char('u'), help: "unmatched") { app.page = :anomalies }
 }
 
 fn header(app: App) {

@@ -102,3 +102,24 @@ test "a new run drops the baseline and a selection that's gone" {
   screen.append("0 start\n")
   expect screen.after("").contains("All places, whole run")
 }
+
+test "unmatched releases are reported apart from the ranking" {
+  var screen = Screen.of(sample_log())
+  expect screen.after("").contains("No unmatched releases")
+
+  screen.append("300 free beef rare\n300 free dead often\n301 free cafe often\n305 alloc 9 0 a\n")
+  chart = screen.after("")
+  expect chart.contains("3 unmatched releases") and not chart.contains("often")
+  expect line_with(chart, " total ").ends_with("total 9,000")
+
+  page = screen.after("u")
+  expect ui.highlighted_text(screen.frame()).words().list() == ["2", "often", "0xcafe", "4s"]
+  expect line_with(page, "rare") == "1 rare 0xbeef 5s"
+  expect screen.after("u").contains("All places")
+}
+
+test "missed releases, bad lines and late lines are reported" {
+  var screen = Screen.of("9 alloc 1 5 a\n1 alloc 1 5 a\n9 alloc 2 many a\n")
+  expect screen.after("").contains("1 missed release, 1 bad line, 1 late line")
+  expect screen.after("u").contains("line 3: the size isn't a number of bytes")
+}
