@@ -7,7 +7,7 @@ import ./replay { Replay }
 // How the reading of the log is going.
 pub type Reading = behind(share_read: F64) | caught_up | failing(reason: Text)
 
-pub type Page = chart | anomalies
+pub type Page = chart | anomalies | help
 
 pub type App {
   pub readonly log_name: Text,

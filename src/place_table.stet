@@ -15,7 +15,7 @@ const columns = [
   ui.TableColumn { title: "Lives", width: :fixed(7), align: :right },
 ]
 
-table verdict_style(verdict: Verdict) -> Style {
+pub table verdict_style(verdict: Verdict) -> Style {
   :leak                 => Style { color: :red, bold: true }
   :growing              => Style { color: :magenta }
   :warming              => Style { color: :yellow }

@@ -4,6 +4,7 @@ import extra/tui { Frame, Run, Style }
 import ./anomalies
 import ./app { App }
 import ./chart { Chart }
+import ./help
 import ./place_table
 import ./units
 
@@ -16,6 +17,10 @@ pub fn show(edit app: App) {
       :anomalies => {
         anomalies.show_page(app.replay, edit app.unmatched_row)
         back_key(edit app, 'u')
+      }
+      :help => {
+        help.show_page()
+        back_key(edit app, '?')
       }
     }
 
@@ -49,6 +54,7 @@ fn chart_page(edit app: App) {
   }
 
   if ui.is_pressed(:char('u'), help: "unmatched") { app.page = :anomalies }
+  if ui.is_pressed(:char('?'), help: "help") { app.page = :help }
 }
 
 fn header(app: App) {

@@ -123,3 +123,39 @@ test "missed releases, bad lines and late lines are reported" {
   expect screen.after("").contains("1 missed release, 1 bad line, 1 late line")
   expect screen.after("u").contains("line 3: the size isn't a number of bytes")
 }
+
+test "? explains the verdicts" {
+  var screen = Screen.of("")
+  expect line_with(screen.after("?"), "healthy") == "healthy gives its memory back"
+  expect screen.after("\x1b").contains("All places")
+}
+
+test "every key is listed on a screen of 80 columns" {
+  var screen = Screen.of(sample_log())
+  expect line_with(screen.after("bw"), "quit")
+    == "b baseline w since baseline enter one place u unmatched ? help q quit"
+}
+
+type Move = key(u8) | resize(u8, u8) | allocate(u8, u16) | release(u8) | wait(u16) | restart
+
+test "any keys work at any size, as the log goes on" (moves: List<Move>) {
+  var screen = Screen {}, time = 0
+  for move in moves.first_items(40) {
+    _ = screen.frame()
+    match move {
+      :key(choice) => {
+        events = screen.session.active_events()
+        if not events.is_empty() { screen.session.send_event(events[choice % events.size]) }
+      }
+      :resize(columns, rows) => screen.session.resize((columns, rows % 50))
+      :allocate(address, size) => screen.append("{time} alloc {address} {size} p{address % 5}\n")
+      :release(address) => screen.append("{time} free {address} p{address % 5}\n")
+      :wait(seconds) => time += seconds
+      :restart => screen.append("{time} start\n")
+    }
+  }
+
+  _ = screen.frame()
+  expect screen.app.findings.sum(finding => finding.evidence.bytes)
+    == screen.app.replay.ledger.bytes
+}
