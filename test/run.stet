@@ -1,6 +1,5 @@
 // Types into the built program, PROGRAM, on a terminal of its own, and checks what it draws.
-//
-// Keep this to starting, a key or two and quitting. Test whole screens with a ui.Session.
+// It follows a log of four days on a real disk, as that grows and is rotated.
 import exec
 import io
 import net
@@ -11,9 +10,22 @@ import extra/tui
 // Plays the program's output on `screen`, which is a terminal emulator, until that shows `text`.
 fn wait_for(terminal: net.Conn, edit screen: tui.Pane, text: Str) {
   while not screen.frame(0).text().contains(text) {
-    output = tasks.limit_waits(10s, () => terminal.next()) catch _ { none }
+    output = tasks.limit_waits(60s, () => terminal.next()) catch _ { none }
     _ = screen.push(output else panic("it didn't show {text}, but {screen.frame(0).text()}"))
   }
+}
+
+// Two million lines, which leak 100 bytes a second beside some healthy traffic.
+fn write_long_log() {
+  io.save_with("log", add => {
+    add("1800000000 alloc 1 1000000 load_table\n")
+    for second in 1..=4 * 86_400 {
+      time = 1_800_000_000 + second
+      add("{time} alloc {second}00 100 remember_user\n")
+      add("{time}.1 alloc 2 {second} begin_request\n{time}.2 alloc 3 64 parse_request\n")
+      add("{time}.3 free 3 finish_request\n{time}.4 free 2 finish_request\n{time}.5 free 2 again\n")
+    }
+  })
 }
 
 fn main() {
@@ -26,14 +38,27 @@ fn main() {
     input_permit: exec.any_input(),
   }
 
-  io.save("log", "0 alloc a 100 first_place\n")
+  write_long_log()
   :started(child) = exec.start("{program} log", options) else panic("it didn't start")
   terminal = Exec.stream(child, :input) else panic("it has no terminal")
   var screen = tui.Pane.new(80, 24, 0)
-  wait_for(terminal, edit screen, "first_place")
+  wait_for(terminal, edit screen, "345,600 unmatched releases")
+  wait_for(terminal, edit screen, "35,560,000")
+  wait_for(terminal, edit screen, "leak     remember_user")
+
+  terminal.add("b".bytes)
+  wait_for(terminal, edit screen, "bedrock  remember_user")
+
+  io.append_lines("log", "1800345601 alloc 4 7 appended\n")
+  wait_for(terminal, edit screen, "35,560,007")
+
+  io.rename("log", "log.1")
+  io.save("log", "1800345602 free 1 rotated\n")
+  wait_for(terminal, edit screen, "34,560,007")
+
   terminal.add("q".bytes)
 
   // Read to the end, since it can't end while the terminal's buffer is full.
-  while tasks.limit_waits(10s, () => terminal.next()) is not none {}
+  while tasks.limit_waits(60s, () => terminal.next()) is not none {}
   if not exec.wait_for_end(child) is :exited(0) { panic("it didn't end cleanly") }
 }
