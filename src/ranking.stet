@@ -73,13 +73,7 @@ fn examine(ledger: Ledger, span: Span, place: PlaceId) -> Finding {
   overdue_age = min(overdue_age_in(ledger, :whole_run, place), overdue_age_in(ledger, span, place))
 
   first = scale.slice_at(scale.bedrock_until)
-  overdue_until = ledger.now - overdue_age
-  overdue_end = if can_judge(ledger, overdue_until) {
-    slices_before(scale, overdue_until)
-  } else {
-    0
-  }
-
+  overdue_end = overdue_slices(ledger, scale, overdue_age)
   periods = residue_by_period(own, first, overdue_end)
 
   peaks = own.peaks(scale.slice_at(ledger.now))
@@ -105,6 +99,16 @@ fn examine(ledger: Ledger, span: Span, place: PlaceId) -> Finding {
 
 // Waiting this long keeps a startup that takes twice the time allowed out of the latest period.
 fn can_judge(ledger: Ledger, until: Int) -> Bool { until >= 3 * ledger.startup }
+
+// How many slices are old enough to judge.
+fn overdue_slices(ledger: Ledger, scale: Scale, overdue_age: Int) -> Int {
+  until = ledger.now - overdue_age
+
+  // The oldest blocks of a run always seem overdue, since nothing has yet had the time to be
+  // released later than they. So an age is only trusted once the run is twice as long.
+  if until < overdue_age or not can_judge(ledger, until) { return 0 }
+  slices_before(scale, until)
+}
 
 fn overdue_age_in(ledger: Ledger, span: Span, place: PlaceId) -> Int {
   sediment = ledger.sediment(span)

@@ -1,3 +1,4 @@
+import random
 import ./event { ByteCount, Micros }
 
 // A program that's played into a ledger a second at a time.
@@ -95,6 +96,26 @@ test "a cache is cleared of suspicion once its life is learned, even after a new
   })
 
   expect run.verdicts() == [("cache", :healthy)]
+}
+
+test "a cache that evicts at random isn't a leak, though some of its oldest entries survive" {
+  var run = Run {}, rng = random.new(1)
+  run.play_until(6000, (edit now) => {
+    for _ in 0..10 {
+      life = (-600.0 * (1.0 - rng.float()).ln()).ceil().to_int() else panic("it's finite")
+      now.borrow("cache", 100, life)
+    }
+
+    if now.seconds > 750 and now.seconds % 10 == 0 { expect now.verdicts()[0].1 != :leak }
+  })
+}
+
+test "a batch that's built up and then dropped isn't a leak once it has been seen to go" {
+  var run = Run {}
+  run.play_until(3000, (edit now) => {
+    now.borrow("batch", 100, 500 - now.seconds % 500)
+    if now.seconds > 500 and now.seconds % 10 == 0 { expect now.verdicts()[0].1 != :leak }
+  })
 }
 
 test "a backlog is growing, though each of its blocks is released in the end" {
