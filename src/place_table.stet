@@ -84,8 +84,8 @@ fn explanation(finding: Finding) -> Text {
   periods = "{evidence.periods_with_residue()} of {period_count} periods"
   reason = match finding.verdict {
     :leak => "It still holds memory from every period, {residue} in all."
-    :growing if evidence.residue() == 0 =>
-      "It has no residue, but its level has risen in every period."
+    :growing if evidence.is_rising and evidence.periods_with_residue() <= 1 =>
+      "What it holds keeps rising, like a backlog or an array that's reallocated."
     :growing => "It's still gaining, and holds {residue} from {periods}. A new baseline will tell sooner whether that's a leak."
     :warming =>
       "It holds {residue} from {periods}, but keeps less and less, like a pool that's filling."

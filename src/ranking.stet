@@ -11,6 +11,9 @@ const fresh_slices = 4
 // How many times its usual level a place has to reach for a burst.
 const spike_factor = 4
 
+// An array lies in one layer, and its place may also have some bedrock and some passing traffic.
+const array_layers = 3
+
 pub data Finding {
   place: PlaceId,
   verdict: Verdict,
@@ -78,7 +81,8 @@ fn examine(ledger: Ledger, span: Span, place: PlaceId) -> Finding {
 
   peaks = own.peaks(scale.slice_at(ledger.now))
   levels = if can_judge(ledger, ledger.now) { peaks[first..] } else { [] }
-  rise = steady_rise(levels)
+  could_be_array = own.layers.count(bytes => bytes > 0) <= array_layers
+  rise = steady_rise(levels) else if could_be_array { stepwise_rise(levels) } else { none }
 
   evidence = Evidence {
     bytes: own.bytes,
@@ -146,20 +150,39 @@ fn residue_by_period(own: Strata, first: Size, end: Int) -> List<Period> {
   })
 }
 
-// The gain for each slice, if the lowest level of each period is above that of the one before.
-fn steady_rise(levels: [Int]) -> F64? {
-  if levels.size < period_count { return none }
+// The lowest level of each period, or nothing if there are too few levels.
+fn period_lows(levels: [Int]) -> List<Int> {
+  if levels.size < period_count { return [] }
 
-  lows = List.filled_by(period_count, nth => {
+  List.filled_by(period_count, nth => {
     period = levels[period_start(levels.size, nth)..period_start(levels.size, nth + 1)]
     period.min() else panic("each period has a slice")
   })
+}
 
-  for nth in 1..period_count {
+// The gain for each slice, if each period's low is above that of the one before.
+fn steady_rise(levels: [Int]) -> F64? {
+  lows = period_lows(levels)
+  [first, .., last] = lows else return none
+  for nth in 1..lows.size {
     if lows[nth] <= lows[nth - 1] { return none }
   }
 
-  F64(lows[period_count - 1] - lows[0]) / F64(period_start(levels.size, period_count - 1))
+  F64(last - first) / F64(period_start(levels.size, period_count - 1))
+}
+
+// The gain for each slice, if the level never falls and is a quarter higher each time that the span
+// has tripled. An array that's reallocated as it grows rises like that, in ever longer steps.
+fn stepwise_rise(levels: [Int]) -> F64? {
+  lows = period_lows(levels)
+  if lows.is_empty() or not lows.is_sorted() { return none }
+
+  marks = [9, 3, 1].map(part => levels[(levels.size - 1) / part])
+  for nth in 1..marks.size {
+    if marks[nth] <= marks[nth - 1] + marks[nth - 1] / 4 { return none }
+  }
+
+  F64(marks[2] - marks[0]) / F64(levels.size - 1)
 }
 
 // Whether the latest quarter of the levels went far above the usual one. A step up that has lasted

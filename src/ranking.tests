@@ -124,6 +124,20 @@ test "a backlog is growing, though each of its blocks is released in the end" {
   expect run.verdicts() == [("queue", :growing)]
 }
 
+test "an array that doubles as it grows is growing, though it's only ever one block" {
+  var run = Run {}, capacity = 1
+  run.keep("array", capacity)
+  run.play_until(5000, (edit now) => {
+    if now.seconds > capacity {
+      capacity *= 2
+      now.keep("array", capacity)
+      now.ledger.release(now.next_address - 1, "array")
+    }
+
+    if now.seconds > 1000 and now.seconds % 100 == 0 { expect now.verdicts()[0].1 == :growing }
+  })
+}
+
 test "a baseline shows that one leak was fixed and another has begun" {
   var run = Run {}
   run.play_until(3000, (edit now) => now.keep("fixed", 100))

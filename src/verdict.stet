@@ -17,7 +17,7 @@ pub data Evidence {
   periods: List<Period> = [],
   // Each of the last few slices of that time left a residue.
   has_fresh_residue: Bool = false,
-  // The least that it holds has risen from each period to the next, as a backlog's does.
+  // What it holds keeps rising, as a backlog or a growing array does without leaving a residue.
   is_rising: Bool = false,
   // Lately it has held several times what it usually does.
   has_spiked: Bool = false,
