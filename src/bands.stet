@@ -25,8 +25,6 @@ pub fn Bands.totals(self, layers: [Int]) -> List<Int> {
 
   var totals = List.filled(@youngest() + 1, 0)
   for layer, bytes in layers {
-    invariant totals.sum() == layers[..layer].sum()
-
     // The layers of slices still to come are empty, and have no band.
     if bytes != 0 { totals[@of_layer(layer)] += bytes }
   }

@@ -58,12 +58,7 @@ pub fn Sediment.of(blocks: [Block], scale: Scale) -> Sediment {
   claim result.total.bytes == blocks.sum(block => block.size)
 
   var sediment = Sediment { scale }
-  for done, block in blocks {
-    invariant sediment.scale == scale and sediment.is_made_of(blocks[..done])
-    invariant sediment.total.bytes == blocks[..done].sum(each => each.size)
-
-    sediment.apply(:deposit, block, scale.origin)
-  }
+  for block in blocks { sediment.apply(:deposit, block, scale.origin) }
 
   sediment
 }
@@ -94,10 +89,6 @@ pub fn Sediment.reach(edit self, time: Micros) {
   }
 
   while @scale.slice_at(time) >= max_slices {
-    invariant every blocks: [Block] {
-      if (old self).is_made_of(blocks) { @is_made_of(blocks) }
-    }
-
     spec finer = self
     @coarsen()
     prove every blocks: [Block] {

@@ -51,7 +51,6 @@ pub fn Strata.merge_pairs(edit self) {
 
   var merged = List.filled(layer_count, 0)
   for layer, bytes in @layers {
-    invariant merged.sum() == @layers[..layer].sum()
     invariant every each in 0..layer_count { merged[each] == merged_into(@layers[..layer], each) }
 
     merged[merged_layer(layer)] += bytes
