@@ -159,3 +159,66 @@ test "any keys work at any size, as the log goes on" (moves: List<Move>) {
   expect screen.app.findings.sum(finding => finding.evidence.bytes)
     == screen.app.replay.ledger.bytes
 }
+
+const hour = 3600
+
+// Something that job.c:9 allocates. Times are in seconds, and it's never released if `life` is
+// none.
+data Taken { at: Int, size: Int, life: Int? = none }
+
+// A block at 2 o'clock on each of the first few nights.
+fn nights(count: Int, size: Int = 60_000_000, life: Int? = none) -> List<Taken> {
+  List.filled_by(count, night => Taken { at: (2 + 24 * night) * hour, size, life })
+}
+
+const startup_table = Taken { at: 1, size: 100_000_000 }
+
+fn job_screen(blocks: [Taken], hours: Int) -> Screen {
+  var lines = List<(Int, Text)>()
+  for address, block in blocks {
+    lines.push((block.at, "alloc {address.hex(8)} {block.size} job.c:9"))
+    if block.life is some(life) {
+      lines.push((block.at + life, "free {address.hex(8)} job.c:9"))
+    }
+  }
+
+  lines.retain(line => line.0 <= hours * hour)
+  lines.sort_by(line => line.0)
+  log = lines.map(line => "{line.0} {line.1}\n").join("")
+  Screen.of("0 start\n{log}{hours * hour} alloc ffffffff 0 clock\n")
+}
+
+fn job_verdict(blocks: [Taken], hours: Int) -> Text {
+  var screen = job_screen(blocks, hours)
+  line_with(screen.after(""), "job.c:9").cut(' ').0
+}
+
+test "a job that leaks every night is growing, and the screen says how fast and how often" {
+  var screen = job_screen(nights(4), 96)
+  text = screen.after("")
+  expect line_with(text, "job.c:9") == "growing job.c:9 240.0 MB ▇·▇·▇·▇· +2.5 MB/h -"
+  expect text.contains("It keeps memory again and again, about 60.0 MB every 1d.")
+
+  expect line_with(screen.after("b"), "job.c:9").starts_with("bedrock")
+  expect line_with(screen.after("w"), "job.c:9").starts_with("growing")
+}
+
+test "a nightly leak is gaining at every hour, wherever its nights fall among the periods" {
+  for hours in 52..=240 { expect job_verdict(nights(10), hours) is "growing" | "leak" }
+}
+
+test "a nightly leak isn't hidden by its place's traffic or startup table" {
+  traffic = List.filled_by(96 * 60, minute => Taken { at: 60 * minute, size: 1000, life: 1 })
+  expect job_verdict(nights(4) + traffic, 96) == "growing"
+  expect job_verdict(nights(4, 1_000_000) + [startup_table], 96) == "growing"
+}
+
+test "a nightly leak that has stopped is settled two days later" {
+  expect [110, 121, 125, 130, 240].map(hours => job_verdict(nights(4), hours))
+    == ["growing", "growing", "settled", "settled", "settled"]
+}
+
+test "a nightly job that releases its memory isn't growing" {
+  expect job_verdict(nights(4, life: hour), 96) == "burst"
+  expect job_verdict(nights(4, life: 24 * hour), 96) == "healthy"
+}
