@@ -180,3 +180,66 @@ test "each place is ranked once, whatever has happened" (startup: u32, steps: Li
     == List.filled_by(ledger.places.size, place => place)
   expect rank(ledger, :since_baseline).sum(finding => finding.evidence.bytes) == ledger.bytes
 }
+
+// Something that the place "job" allocates. It's never released if `life` is none.
+data Taken { at: Int, size: Int, life: Int? = none }
+
+type Change = allocate(u64, Int) | release(u64) | baseline
+
+// Ranks the job at the time `end`, since the baseline if there is one.
+fn job_finding(blocks: [Taken], end: Int, baseline: Int? = none) -> Finding {
+  var changes = List<(Int, Change)>()
+  if baseline is some(at) { changes.push((at, :baseline)) }
+  for address, block in blocks {
+    changes.push((block.at, :allocate(u64(address), block.size)))
+    if block.life is some(life) { changes.push((block.at + life, :release(u64(address)))) }
+  }
+
+  var ledger = Ledger.new(30 * second)
+  for (at, change) in changes.filter(each => each.0 <= end).sorted_by(each => each.0) {
+    ledger.advance(at)
+    match change {
+      :allocate(address, size) => ledger.allocate(address, size, "job")
+      :release(address) => ledger.release(address, "job")
+      :baseline => ledger.mark_baseline()
+    }
+  }
+
+  ledger.advance(end)
+  rank(ledger, :since_baseline)[0]
+}
+
+const minute = 60 * second
+const hour = 60 * minute
+
+// Draws a job's spacing, size and first time, and what else its place has done.
+test "a place that keeps memory at regular times is gaining, at the pace that it keeps it" (
+  seed: u32,
+) {
+  var rng = random.new(seed)
+  for _ in 0..10 {
+    spacing = rng.between(5, 500) * minute * rng.between(1, 20)
+    size = rng.between(1, 1000) * 1000
+    baseline = if rng.chance(0.3) { rng.below(100 * spacing) } else { none }
+    begin = (baseline else 0) + minute + rng.below(12 * spacing)
+    var blocks =
+      List.filled_by(30, nth => Taken { at: begin + nth * spacing + rng.below(spacing / 20), size })
+
+    if rng.chance(0.5) { blocks.push(Taken { at: second, size: 1 << 30 }) }
+
+    // The job is judged some time after its third block has outlived the place's traffic.
+    life = if rng.chance(0.5) { rng.below(2 * spacing) } else { 0 }
+    end = blocks[2].at + life * 6 / 5 + spacing / 3 + rng.below(spacing << rng.below(4))
+    if life > 0 {
+      for at in (baseline else 0)..end by spacing / 7 {
+        blocks.push(Taken { at, size: 100 * size, life })
+      }
+    }
+
+    finding = job_finding(blocks, end, baseline)
+    expect finding.verdict is :leak | :growing | :warming
+
+    pace = F64(size) * F64(second) / F64(spacing)
+    if finding.verdict is :growing { expect 0.75 * pace < finding.growth < 1.25 * pace }
+  }
+}
