@@ -1,6 +1,7 @@
 // Gathers the evidence on each place, and puts the likeliest leaks first.
 import ./event { second }
 import ./ledger { Ledger, Span }
+import ./rhythm
 import ./sediment { Block, PlaceId, Scale, Sediment, birth_layer, born_in }
 import ./strata { Strata, layer_born_in }
 import ./verdict { Evidence, Period, Verdict, period_count, residue_per_slice }
@@ -79,7 +80,8 @@ fn examine(ledger: Ledger, span: Span, place: PlaceId) -> Finding {
   overdue_end = overdue_slices(ledger, scale, overdue_age)
   periods = residue_by_period(own, first, overdue_end)
 
-  peaks = own.peaks(scale.slice_at(ledger.now))
+  current = scale.slice_at(ledger.now)
+  peaks = own.peaks(current)
   levels = if can_judge(ledger, ledger.now) { peaks[first..] } else { [] }
   could_be_array = own.layers.count(bytes => bytes > 0) <= array_layers
   rise = steady_rise(levels) else if could_be_array { stepwise_rise(levels) } else { none }
@@ -90,13 +92,23 @@ fn examine(ledger: Ledger, span: Span, place: PlaceId) -> Finding {
     periods,
     has_fresh_residue: not periods.is_empty()
       and born_in_slices(own, overdue_end - fresh_slices, overdue_end).all(bytes => bytes > 0),
+    rhythm: if periods.is_empty() {
+      none
+    } else {
+      rhythm.find(born_in_slices(own, first, current + 1), overdue_end - first, scale.slice_length)
+    },
     is_rising: rise is not none,
     has_spiked: has_spiked(levels),
   }
 
   verdict = evidence.verdict()
   proof if verdict is :leak { leak_has_blocks(ledger, span, place, periods) }
-  growth = growth_per_slice(verdict, periods, rise) * F64(second) / F64(scale.slice_length)
+  growth = if verdict is :growing and evidence.rhythm is some(regular) {
+    regular.growth()
+  } else {
+    growth_per_slice(verdict, periods, rise) * F64(second) / F64(scale.slice_length)
+  }
+
   peak = peaks.max() else panic("there's always a current slice")
   Finding { place, verdict, evidence, overdue_age, peak, growth }
 }

@@ -32,6 +32,12 @@ pub fn span(micros: Int) -> Text {
   if micros > 0 { "<1ms" } else { "0s" }
 }
 
+// For an estimate. It's rounded to the largest unit that fits ten times, so 23h53m is 1d.
+pub fn rough_span(micros: Int) -> Text {
+  unit = [day, hour, minute].first_where(each => micros >= 10 * each) else second
+  span((micros + unit / 2) / unit * unit)
+}
+
 fn two_units(large: Int, large_unit: Str, small: Int, small_unit: Str) -> Text {
   if small == 0 { "{large}{large_unit}" } else { "{large}{large_unit}{small}{small_unit}" }
 }
@@ -39,6 +45,11 @@ fn two_units(large: Int, large_unit: Str, small: Int, small_unit: Str) -> Text {
 test "a span has at most two units" {
   expect [0, 999, 1500, 59 * second, hour, hour + 61 * second, 3 * day + 5 * hour].map(span)
     == ["0s", "<1ms", "1ms", "59s", "1h", "1h1m", "3d5h"]
+}
+
+test "a rough span leaves out the small change" {
+  expect [1_500_000, 90 * minute + second, day - 7 * minute, 30 * day + hour].map(rough_span)
+    == ["2s", "1h30m", "1d", "30d"]
 }
 
 test "growth is by the hour" {

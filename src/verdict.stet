@@ -1,4 +1,5 @@
 // Tells a leak from a warming pool or a passing burst, by the shape of what a place leaves behind.
+import ./rhythm { Rhythm }
 
 // These are in the order of the ranking.
 pub type Verdict = leak | growing | warming | burst | settled | learning | healthy | bedrock
@@ -17,6 +18,8 @@ pub data Evidence {
   periods: List<Period> = [],
   // Each of the last few slices of that time left a residue.
   has_fresh_residue: Bool = false,
+  // It has left a residue at regular times, and seems to be doing so still.
+  rhythm: Rhythm? = none,
   // What it holds keeps rising, as a backlog or a growing array does without leaving a residue.
   is_rising: Bool = false,
   // Lately it has held several times what it usually does.
@@ -32,7 +35,7 @@ pub fn Evidence.verdict(self) -> Verdict {
 
   if @is_dormant { return :bedrock }
   if @residue_trend() is some(trend) { return trend }
-  if @is_rising { return :growing }
+  if @rhythm is not none or @is_rising { return :growing }
   if @has_spiked { return :burst }
   if @periods.is_empty() and @bytes > 0 { return :learning }
   if @residue() > @bytes / 10 { :settled } else { :healthy }
