@@ -243,3 +243,25 @@ test "a place that keeps memory at regular times is gaining, at the pace that it
     if finding.verdict is :growing { expect 0.75 * pace < finding.growth < 1.25 * pace }
   }
 }
+
+test "one more block, at any hour, doesn't hide a nightly leak or set its pace" {
+  for extra in 1..96 {
+    blocks = [2, 26, 50, 74].map(at => Taken { at: at * hour, size: 60_000_000 })
+      + [Taken { at: extra * hour, size: 1 << 30 }]
+
+    for end in [52, 72, 96, 120] {
+      finding = job_finding(blocks, end * hour)
+      expect finding.verdict is :growing | :warming
+
+      // A block at hour 66 is about evenly spaced with those at 26 and 50, so the pace can be off.
+      if finding.verdict is :growing { expect 2e6 < 3600.0 * finding.growth < 3e6 }
+    }
+  }
+}
+
+test "memory that's kept at irregular times is settled" {
+  hours =
+    each<List<Int>>([2, 26], [2, 6, 70], [2, 50, 60], [2, 6, 14, 30, 62], [1, 2, 4, 8, 16, 32])
+  blocks = hours.map(at => Taken { at: at * hour, size: 1000 })
+  expect job_finding(blocks, 72 * hour).verdict == :settled
+}

@@ -16,7 +16,7 @@ data Series { first: Int, middle: Int, last: Int } where 0 <= first < middle < l
 // are old enough to be residue. Returns none unless the place is still keeping to a rhythm.
 pub fn find(held: [Int], judged: Size, slice_length: Int) -> Rhythm? {
   residue = held[..judged]
-  series = try even_series(residue)
+  series = try even_series(occasions(residue))
     .filter(each => each.is_going_on(held, judged))
     .max_by(each => each.deadline())
 
@@ -32,15 +32,31 @@ fn occasions(residue: [Int]) -> List<Int> {
   starts
 }
 
-fn even_series(residue: [Int]) -> List<Series> {
-  starts = occasions(residue)
+// A series may skip a single one-off, or the later steps of a job. If it could skip anything, every
+// other night of a nightly job would be a series too, and would last twice as long.
+fn even_series(starts: [Int]) -> List<Series> {
   var found = List<Series>()
-  for last in 2..starts.size {
-    series = Series { first: starts[last - 2], middle: starts[last - 1], last: starts[last] }
-    if series.is_about_even() { found.push(series) }
+  for last in 0..starts.size {
+    for middle in min(job_start(starts, last), max(last - 2, 0))..last {
+      for first in min(job_start(starts, middle), max(middle - 2, 0))..middle {
+        series = Series { first: starts[first], middle: starts[middle], last: starts[last] }
+        skipped = last - first - 2
+        skips_steps = first >= job_start(starts, middle) and middle >= job_start(starts, last)
+        is_even = if skipped == 0 { series.is_about_even() } else { series.is_nearly_exact() }
+        if is_even and (skipped <= 1 or skips_steps) { found.push(series) }
+      }
+    }
   }
 
   found
+}
+
+// The earliest occasion that could have begun the job before this one. A job's steps all come in
+// the first two fifths of the time until the next.
+fn job_start(starts: [Int], next: Size) -> Size {
+  starts[..next].partition_point(
+    start => 5 * (starts[next - 1] - start) >= 2 * (starts[next] - start)
+  )
 }
 
 // This is twice the spacing.
@@ -54,6 +70,11 @@ fn Series.unevenness(self) -> Int { 2 * @longer_gap() - @length() }
 // Where the slices happen to begin can make each gap seem a slice longer or shorter.
 fn Series.is_about_even(self) -> Bool { @unevenness() <= max(2, @longer_gap() / 3) }
 
+// Among many occasions, some three are often about even by chance. So a series that skips any has
+// to be even to within a tenth, to the nearest slice. Gaps of 4 and 5 aren't, since occasions that
+// are about 3 slices apart can give those.
+fn Series.is_nearly_exact(self) -> Bool { @unevenness() <= (@longer_gap() + 4) / 10 }
+
 // The slice in which twice the spacing has passed.
 fn Series.deadline(self) -> Int { @last + @length() }
 
@@ -66,13 +87,13 @@ fn Series.is_going_on(self, held: [Int], judged: Size) -> Bool {
   judged <= latest_next and held[judged..latest_next + 1].any(bytes => bytes > 0)
 }
 
-// The median isn't thrown by a one-off beside one occasion, or by a last one that isn't over yet.
+// An occasion has all the residue of one spacing, from a quarter of that before it. The median
+// isn't thrown by a one-off beside one of them, or by a last one that isn't over yet.
 fn Series.usual_size(self, residue: [Int]) -> Int {
-  sizes = [
-    residue[@first..@middle].sum(),
-    residue[@middle..@last].sum(),
-    residue[@last..].first_items(@length() / 2).sum(),
-  ]
+  sizes = [@first, @middle, @last].map(start => {
+    from = start - @length() / 8
+    residue[max(from, 0)..min(from + @length() / 2, residue.size)].sum()
+  })
 
   sizes.sorted()[1]
 }

@@ -34,3 +34,29 @@ test "an occasion may take several slices, and one odd size doesn't set the pace
   expect rhythm_of("222...222...2|2") == Rhythm { size: 6, spacing: 60 }
   expect rhythm_of("91....1.....1|.") == Rhythm { size: 1, spacing: 60 }
 }
+
+test "a one-off before, among or after the occasions doesn't hide them" {
+  chart = each(
+    "9...1...........1...........1.....|.",
+    "1.....9.....1...........1.....|.",
+    "1...........1..9........1.....|.",
+    "1...........1...........1...9.|.",
+  )
+
+  expect rhythm_of(chart) == Rhythm { size: 1, spacing: 120 }
+}
+
+test "the steps of a job count together" {
+  expect rhythm_of("1.1.1...........1.1.1...........1.1.1..........|.")
+    == Rhythm { size: 3, spacing: 160 }
+}
+
+test "skipping occasions doesn't make a slower rhythm of one that has stopped" {
+  expect rhythm_of("1...1...1...1...1...1...1........|.") is none
+  expect rhythm_of("1.1.1..1.1.1..1.1.1....|.") is none
+  expect rhythm_of("1.1..1...1.......|.") is none
+}
+
+test "occasions that come ever further apart have no rhythm" {
+  expect rhythm_of("1..1.....1...........1.......................1|.") is none
+}
