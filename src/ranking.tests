@@ -265,3 +265,12 @@ test "memory that's kept at irregular times is settled" {
   blocks = hours.map(at => Taken { at: at * hour, size: 1000 })
   expect job_finding(blocks, 72 * hour).verdict == :settled
 }
+
+test "a job that begins late, and comes too often to tell apart, is growing within a few slices" {
+  slice = 4096 * second
+  spacing = each(1..=22) * slice / 10
+  blocks =
+    List.filled_by(400, nth => Taken { at: 90 * slice + slice / 3 + nth * spacing, size: 1000 })
+  ends = List.filled_by(128, nth => nth * slice).filter(end => end >= blocks[2].at + slice)
+  expect ends.count(end => job_finding(blocks, end).verdict is not :growing) <= 4
+}

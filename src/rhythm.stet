@@ -16,7 +16,7 @@ data Series { first: Int, middle: Int, last: Int } where 0 <= first < middle < l
 // are old enough to be residue. Returns none unless the place is still keeping to a rhythm.
 pub fn find(held: [Int], judged: Size, slice_length: Int) -> Rhythm? {
   residue = held[..judged]
-  series = try even_series(occasions(residue))
+  series = try (even_series(occasions(residue)) + close_series(residue))
     .filter(each => each.is_going_on(held, judged))
     .max_by(each => each.deadline())
 
@@ -57,6 +57,22 @@ fn job_start(starts: [Int], next: Size) -> Size {
   starts[..next].partition_point(
     start => 5 * (starts[next - 1] - start) >= 2 * (starts[next] - start)
   )
+}
+
+// Occasions that are one to two slices apart mostly run together, so it would take many to make
+// three runs. But they soon show as three slices out of four, with a quiet one among them.
+fn close_series(residue: [Int]) -> List<Series> {
+  var found = List<Series>()
+  for last in 3..residue.size {
+    first = last - 3
+    middle = if residue[first + 1] > 0 { first + 1 } else { first + 2 }
+    has_both_ends = residue[first] > 0 and residue[last] > 0
+    if has_both_ends and residue[first + 1..last].count(bytes => bytes > 0) == 1 {
+      found.push(Series { first, middle, last })
+    }
+  }
+
+  found
 }
 
 // This is twice the spacing.

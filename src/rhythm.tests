@@ -60,3 +60,8 @@ test "skipping occasions doesn't make a slower rhythm of one that has stopped" {
 test "occasions that come ever further apart have no rhythm" {
   expect rhythm_of("1..1.....1...........1.......................1|.") is none
 }
+
+test "three occasions are told apart once a quiet slice shows among them" {
+  expect rhythm_of(each("..55.5|.", "..5.55|.")) == Rhythm { size: 5, spacing: 15 }
+  expect rhythm_of(each("..5555|.", "..5..5|.", "...5.5|.")) is none
+}
