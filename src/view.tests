@@ -222,3 +222,10 @@ test "a nightly job that releases its memory isn't growing" {
   expect job_verdict(nights(4, life: hour), 96) == "burst"
   expect job_verdict(nights(4, life: 24 * hour), 96) == "healthy"
 }
+
+test "a place that has never released a byte isn't healthy, however little it has added" {
+  var screen = job_screen(nights(1, 1_000_000) + [startup_table], 96)
+  expect line_with(screen.after(""), "job.c:9").starts_with("settled job.c:9 101.0 MB")
+  expect not screen.after("").contains("gives its memory back")
+  expect job_verdict([startup_table], 96) == "bedrock"
+}
