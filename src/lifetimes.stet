@@ -26,7 +26,11 @@ pub type Lifetimes { released: List<F64> = [] }
 
 pub fn Lifetimes.new() -> Lifetimes { Lifetimes {} }
 
+pub fn Lifetimes.has_released(self) -> Bool { not @released.is_empty() }
+
 pub fn Lifetimes.learn(edit self, age: Micros, size: ByteCount) {
+  claim @has_released() == ((old self).has_released() or size > 0)
+
   if size == 0 { return }
 
   bucket = bucket_ends.partition_point(end => end <= age)

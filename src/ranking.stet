@@ -35,6 +35,11 @@ pub fn rank(ledger: Ledger, span: Span) -> List<Finding> {
     if result[later].verdict is :leak { result[earlier].verdict is :leak }
   }
 
+  // Only a place that holds nothing, or has released something, is said to give its memory back.
+  claim every finding in result {
+    if finding.verdict is :healthy { is_empty_or_has_released(ledger, span, finding.place) }
+  }
+
   var findings = List<Finding>()
   for place, _ in ledger.sediment(span).places { findings.push(examine(ledger, span, place)) }
 
@@ -51,6 +56,11 @@ spec fn keeps_taking(ledger: Ledger, place: PlaceId) -> Bool {
   }
 }
 
+spec fn is_empty_or_has_released(ledger: Ledger, span: Span, place: PlaceId) -> Bool {
+  ledger.sediment(span).places[place].bytes <= 0
+    or (place < ledger.places.size and ledger.places.value_at(place).lifetimes.has_released())
+}
+
 // The place still holds a block that was born in this period.
 spec fn left_residue(blocks: [Block], scale: Scale, place: PlaceId, period: Period) -> Bool {
   any block in blocks {
@@ -62,6 +72,7 @@ spec fn left_residue(blocks: [Block], scale: Scale, place: PlaceId, period: Peri
 
 fn examine(ledger: Ledger, span: Span, place: PlaceId) -> Finding {
   claim result.place == place
+  claim if result.verdict is :healthy { is_empty_or_has_released(ledger, span, place) }
   claim if result.verdict is :leak { keeps_taking(ledger, place) }
   claim if result.verdict is :leak {
     result.evidence.periods.size == period_count and every period in result.evidence.periods {

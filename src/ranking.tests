@@ -181,6 +181,34 @@ test "each place is ranked once, whatever has happened" (startup: u32, steps: Li
   expect rank(ledger, :since_baseline).sum(finding => finding.evidence.bytes) == ledger.bytes
 }
 
+type Deed = take_block(Few, Few, u8) | give_back(Few) | wait(u8) | baseline
+
+// Who holds and has released what is worked out here from the deeds, and not asked of the ledger.
+test "a place that holds memory and has never released any is never healthy" (deeds: List<Deed>) {
+  var ledger = Ledger.new(second), held = Map<Int, (Text, Int)>(), givers = Set<Text>()
+  for deed in deeds {
+    match deed {
+      :take_block(address, place, size) => {
+        ledger.allocate(u64(address), Int(size), "{place}")
+        held[address] = ("{place}", Int(size))
+      }
+      :give_back(address) => {
+        ledger.release(u64(address), "{address}")
+        if held.swap_remove(address) is some((place, size)) and size > 0 { givers.add(place) }
+      }
+      :wait(seconds) => ledger.advance(ledger.now + Int(seconds) * second)
+      :baseline => ledger.mark_baseline()
+    }
+
+    for finding in rank(ledger, :whole_run) + rank(ledger, :since_baseline) {
+      name = ledger.places.key_at(finding.place)
+      if held.any((_, block) => block.0 == name and block.1 > 0) and not givers.has(name) {
+        expect finding.verdict != :healthy
+      }
+    }
+  }
+}
+
 // Something that the place "job" allocates. It's never released if `life` is none.
 data Taken { at: Int, size: Int, life: Int? = none }
 
