@@ -83,6 +83,7 @@ fn examine(ledger: Ledger, span: Span, place: PlaceId) -> Finding {
   sediment = ledger.sediment(span)
   scale = sediment.scale
   own = sediment.places[place]
+  known = ledger.places.value_at(place)
 
   // The whole run knows more of the past, and the baseline's layers see recent ages more sharply.
   overdue_age = min(overdue_age_in(ledger, :whole_run, place), overdue_age_in(ledger, span, place))
@@ -99,7 +100,8 @@ fn examine(ledger: Ledger, span: Span, place: PlaceId) -> Finding {
 
   evidence = Evidence {
     bytes: own.bytes,
-    is_dormant: own.bytes > 0 and ledger.places.value_at(place).last_birth <= scale.bedrock_until,
+    is_dormant: own.bytes > 0 and known.last_birth <= scale.bedrock_until,
+    keeps_everything: own.bytes > 0 and not known.lifetimes.has_released(),
     periods,
     has_fresh_residue: not periods.is_empty()
       and born_in_slices(own, overdue_end - fresh_slices, overdue_end).all(bytes => bytes > 0),

@@ -14,6 +14,8 @@ pub data Evidence {
   bytes: Int,
   // It holds memory, and has allocated none since the bedrock was laid.
   is_dormant: Bool = false,
+  // It holds memory, and has never released any.
+  keeps_everything: Bool = false,
   // The time that's old enough to judge, oldest first. It's empty while there's too little of that.
   periods: List<Period> = [],
   // Each of the last few slices of that time left a residue.
@@ -38,7 +40,7 @@ pub fn Evidence.verdict(self) -> Verdict {
   if @rhythm is not none or @is_rising { return :growing }
   if @has_spiked { return :burst }
   if @periods.is_empty() and @bytes > 0 { return :learning }
-  if @residue() > @bytes / 10 { :settled } else { :healthy }
+  if @keeps_everything or @residue() > @bytes / 10 { :settled } else { :healthy }
 }
 
 // Returns none unless the place is still leaving a residue.

@@ -229,3 +229,9 @@ test "a place that has never released a byte isn't healthy, however little it ha
   expect not screen.after("").contains("gives its memory back")
   expect job_verdict([startup_table], 96) == "bedrock"
 }
+
+test "a place that has released nothing is settled even before what it added is a residue" {
+  var screen = job_screen(nights(1, 1_000_000) + [startup_table], 2)
+  expect line_with(screen.after(""), "job.c:9").starts_with("settled")
+  expect screen.after("").contains("It has released none of its 101.0 MB")
+}
