@@ -105,7 +105,8 @@ fn examine(ledger: Ledger, span: Span, place: PlaceId) -> Finding {
     periods,
     has_fresh_residue: not periods.is_empty()
       and born_in_slices(own, overdue_end - fresh_slices, overdue_end).all(bytes => bytes > 0),
-    rhythm: if periods.is_empty() {
+    // A place with a residue from every period is a leak or warming, so it needs no search.
+    rhythm: if periods.is_empty() or periods.all(period => period.residue > 0) {
       none
     } else {
       rhythm.find(born_in_slices(own, first, current + 1), overdue_end - first, scale.slice_length)

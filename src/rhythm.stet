@@ -35,13 +35,14 @@ fn occasions(residue: [Int]) -> List<Int> {
 // A series may skip a single one-off, or the later steps of a job. If it could skip anything, every
 // other night of a nightly job would be a series too, and would last twice as long.
 fn even_series(starts: [Int]) -> List<Series> {
+  job_starts = List.filled_by(starts.size, next => job_start(starts, next))
   var found = List<Series>()
   for last in 0..starts.size {
-    for middle in min(job_start(starts, last), max(last - 2, 0))..last {
-      for first in min(job_start(starts, middle), max(middle - 2, 0))..middle {
+    for middle in min(job_starts[last], max(last - 2, 0))..last {
+      for first in min(job_starts[middle], max(middle - 2, 0))..middle {
         series = Series { first: starts[first], middle: starts[middle], last: starts[last] }
         skipped = last - first - 2
-        skips_steps = first >= job_start(starts, middle) and middle >= job_start(starts, last)
+        skips_steps = first >= job_starts[middle] and middle >= job_starts[last]
         is_even = if skipped == 0 { series.is_about_even() } else { series.is_nearly_exact() }
         if is_even and (skipped <= 1 or skips_steps) { found.push(series) }
       }

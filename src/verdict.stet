@@ -20,7 +20,8 @@ pub data Evidence {
   periods: List<Period> = [],
   // Each of the last few slices of that time left a residue.
   has_fresh_residue: Bool = false,
-  // It has left a residue at regular times, and seems to be doing so still.
+  // It has left a residue at regular times, though not in every period, and seems to be doing so
+  // still.
   rhythm: Rhythm? = none,
   // What it holds keeps rising, as a backlog or a growing array does without leaving a residue.
   is_rising: Bool = false,
