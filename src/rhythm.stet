@@ -43,7 +43,11 @@ fn even_series(starts: [Int]) -> List<Series> {
         series = Series { first: starts[first], middle: starts[middle], last: starts[last] }
         skipped = last - first - 2
         skips_steps = first >= job_starts[middle] and middle >= job_starts[last]
-        is_even = if skipped == 0 { series.is_about_even() } else { series.is_nearly_exact() }
+
+        // Steps within a fifth of the spacing are as good as one occasion.
+        spread = max(starts[middle - 1] - series.first, starts[last - 1] - series.middle)
+        is_compact = 10 * spread <= series.length()
+        is_even = if is_compact { series.is_about_even() } else { series.is_nearly_exact() }
         if is_even and (skipped <= 1 or skips_steps) { found.push(series) }
       }
     }
@@ -87,9 +91,9 @@ fn Series.unevenness(self) -> Int { 2 * @longer_gap() - @length() }
 // Where the slices happen to begin can make each gap seem a slice longer or shorter.
 fn Series.is_about_even(self) -> Bool { @unevenness() <= max(2, @longer_gap() / 3) }
 
-// Among many occasions, some three are often about even by chance. So a series that skips any has
-// to be even to within a tenth, to the nearest slice. Gaps of 4 and 5 aren't, since occasions that
-// are about 3 slices apart can give those.
+// Among many occasions, some three are often about even by chance. So a series that isn't compact
+// has to be even to within a tenth, to the nearest slice. Gaps of 4 and 5 aren't, since occasions
+// that are about 3 slices apart can give those.
 fn Series.is_nearly_exact(self) -> Bool { @unevenness() <= (@longer_gap() + 4) / 10 }
 
 // The slice in which twice the spacing has passed.

@@ -51,6 +51,11 @@ test "the steps of a job count together" {
     == Rhythm { size: 3, spacing: 160 }
 }
 
+test "a job whose steps are close together may be as uneven as a job of one step" {
+  expect rhythm_of("1.1.............1.1...................1.1|.")
+    == Rhythm { size: 2, spacing: 190 }
+}
+
 test "skipping occasions doesn't make a slower rhythm of one that has stopped" {
   expect rhythm_of("1...1...1...1...1...1...1........|.") is none
   expect rhythm_of("1.1.1..1.1.1..1.1.1....|.") is none
