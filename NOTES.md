@@ -1,9 +1,7 @@
 # Notes
 
 ## Open questions
-- **What does the log look like?** SPEC.md gives no format, so the program has a plain one of its own, with a line for each allocation or release.
-- **When does startup end?** A log can't tell a slow startup from a leak while it's going on. Startup is taken to be the log's first 30 seconds, and `--startup` changes that. A startup that overruns by up to its own length isn't called a leak either, but a longer one can be while it lasts.
-- **Is memory a leak before any of it has been due?** A cache whose entries live an hour looks just like a leak until a little after that hour, and so does a pool that fills at an even pace until it's full. Both are called leaks until then, since the log shows no difference.
+None.
 
 ## Rules that must always hold
 1. The layers sum to exactly the bytes still allocated, and each byte lies in the layer of its birth.
@@ -13,12 +11,17 @@
 5. A place is called a leak only if it left a residue from every period, and leaks are listed first.
 6. Marking a baseline loses nothing: the same bytes are still allocated, and the whole run can still be seen.
 7. Each line of the log counts once, however its bytes arrive, and one that can't be read is reported.
+8. A place that keeps memory at regular times, and is still doing so, is never shown as settled or healthy once it has done so three times and the third is old enough to judge. README.md gives the limits of "regular".
+9. A place that holds memory and has never released any is never healthy, and the screen never says that it gives its memory back.
 
 ## Other rules
+- The log is plain text, with a line for each allocation or release, in the format that README.md gives.
+- Startup is the log's first 30 seconds, unless `--startup` says otherwise. A startup that overruns by up to its own length isn't called a leak either, but a longer one can be while it lasts.
+- A cache before its first expiries, and a pool that fills at an even pace, may be called leaks until the log shows otherwise.
 - Time is the log's own. If no lines come, the chart stands still.
 - Lines count in the order of the file. One that's stamped earlier than the latest time counts at that time, and is reported as late if it's over a second behind. So after one line that's wrongly stamped far ahead, all the rest are late.
 - A line counts once its newline is written. A bad line is skipped and reported, and so is one that would bring the total above an exbibyte.
-- An allocation at an address that's still in use ends the old block, and is reported as a missed release. It teaches no lifetime.
+- An allocation at an address that's still in use ends the old block, and is reported as a missed release. It teaches no lifetime, and doesn't count as its place having released anything.
 - Address 0 is like any other, so a log should leave out failed allocations and releases of null.
 - Memory belongs to the place that allocated it. A release's place only matters if it's unmatched.
 - The log has to be a regular file. If it's emptied or replaced, the new contents continue the same run, unless they have a `start` line. Only the file that has the log's name is ever opened, so one that comes and goes while an older one is still being read is missed.
@@ -28,6 +31,8 @@
 - A place's residue is its memory that's past the overdue age: the age at which four fifths of the bytes that ever reached it are still held. The time that's old enough is cut into eight periods.
 - No place's residue is judged until that time has eight slices, reaches to three times the startup, and reaches to the overdue age.
 - A place that left a residue from every period is warming, and not a leak, if each quarter left less than the one before, and the last left at most three quarters of the second.
-- The order is leak, growing, warming, burst, settled, learning, healthy, bedrock. Ties go by growth over the latest two periods, and then by peak.
+- If a place's occasions make several rhythms, the one that lasts longest gives its growth and its reason. What it keeps each time is the median of that rhythm's three occasions.
+- A place that would be healthy, but holds memory and has never released any, is settled. A release before the baseline counts, and one of 0 bytes doesn't.
+- The order is leak, growing, warming, burst, settled, learning, healthy, bedrock. Ties go by the growth that's shown, and then by peak. It's that of the latest two periods, unless a rhythm or a rising level gives it.
 - A baseline is marked at the last line read, and replaces any earlier one. Learned lifetimes and unmatched releases are kept.
 - It exits with 0 after q, 130 after Ctrl-C, 1 if it can't use the log or the terminal, and 2 for a wrong option.

@@ -302,3 +302,18 @@ test "a job that begins late, and comes too often to tell apart, is growing with
   ends = List.filled_by(128, nth => nth * slice).filter(end => end >= blocks[2].at + slice)
   expect ends.count(end => job_finding(blocks, end).verdict is not :growing) <= 4
 }
+
+test "a pool that filled at an even pace stops passing for a leak soon after it's full" {
+  full = each(5, 7, 9, 30, 100) * hour
+  blocks = List.filled_by(1000, nth => Taken { at: full * nth / 1000, size: 1000 })
+  expect job_finding(blocks, full).verdict == :leak
+  expect job_finding(blocks, full + full / 5).verdict != :leak
+  expect job_finding(blocks, full + full / 2).verdict == :settled
+}
+
+test "gaps of 20 and 28 hours are about even, and 12 and 24 aren't" {
+  expect [[2, 22, 50], [2, 30, 50], [14, 26, 50], [14, 38, 50]].map(hours => {
+    blocks = hours.map(at => Taken { at: at * hour, size: 1000 })
+    job_finding(blocks, 72 * hour).evidence.rhythm is not none
+  }) == [true, true, false, false]
+}
