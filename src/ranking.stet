@@ -31,6 +31,13 @@ pub fn rank(ledger: Ledger, span: Span) -> List<Finding> {
     if finding.verdict is :leak { keeps_taking(ledger, finding.place) }
   }
 
+  claim every finding in result {
+    if finding.verdict is :leak { left_residue_from_every_period(ledger, span, finding) }
+  }
+
+  // The periods that a place is judged by cover all the time that's old enough.
+  claim every finding in result { has_fair_periods(ledger, span, finding) }
+
   claim every earlier in 0..result.size, later in earlier..result.size {
     if result[later].verdict is :leak { result[earlier].verdict is :leak }
   }
@@ -61,10 +68,37 @@ spec fn is_empty_or_has_released(ledger: Ledger, span: Span, place: PlaceId) -> 
     or (place < ledger.places.size and ledger.places.value_at(place).lifetimes.has_released())
 }
 
-// The place still holds a block that was born in this period.
+// There are eight periods of about the same length, back to back from the end of the bedrock up to
+// the memory that isn't overdue yet. There are none only while it's too soon to judge.
+spec fn has_fair_periods(ledger: Ledger, span: Span, finding: Finding) -> Bool {
+  scale = ledger.sediment(span).scale
+  periods = finding.evidence.periods
+  until = ledger.now - finding.overdue_age
+  first = (scale.bedrock_until - scale.origin) / scale.slice_length
+  end = (until - scale.origin) / scale.slice_length
+  is_too_soon = end - first < 8 or until < 3 * ledger.startup or until < finding.overdue_age
+  if is_too_soon { periods.is_empty() } else { are_eighths(periods, first, end) }
+}
+
+spec fn are_eighths(periods: [Period], first: Int, end: Int) -> Bool {
+  periods.size == 8
+    and periods[0].first == first
+    and periods[7].end == end
+    and (every nth in 1..8 { periods[nth].first == periods[nth - 1].end })
+    and every period in periods { -8 < 8 * (period.end - period.first) - (end - first) < 8 }
+}
+
+spec fn left_residue_from_every_period(ledger: Ledger, span: Span, finding: Finding) -> Bool {
+  finding.evidence.periods.size == 8 and every period in finding.evidence.periods {
+    left_residue(ledger.blocks.values(), ledger.sediment(span).scale, finding.place, period)
+  }
+}
+
+// The place still holds some bytes that were born in this period.
 spec fn left_residue(blocks: [Block], scale: Scale, place: PlaceId, period: Period) -> Bool {
   any block in blocks {
     block.place == place
+      and block.size > 0
       and block.born > scale.bedrock_until
       and period.first <= (block.born - scale.origin) / scale.slice_length < period.end
   }
@@ -74,11 +108,8 @@ fn examine(ledger: Ledger, span: Span, place: PlaceId) -> Finding {
   claim result.place == place
   claim if result.verdict is :healthy { is_empty_or_has_released(ledger, span, place) }
   claim if result.verdict is :leak { keeps_taking(ledger, place) }
-  claim if result.verdict is :leak {
-    result.evidence.periods.size == period_count and every period in result.evidence.periods {
-      left_residue(ledger.blocks.values(), ledger.sediment(span).scale, place, period)
-    }
-  }
+  claim if result.verdict is :leak { left_residue_from_every_period(ledger, span, result) }
+  claim has_fair_periods(ledger, span, result)
 
   sediment = ledger.sediment(span)
   scale = sediment.scale
@@ -163,8 +194,7 @@ fn born_in_slices(own: Strata, first: Int, end: Int) -> [Int] { own.layers[first
 fn period_start(size: Int, nth: Int) -> Int { size * nth / period_count }
 
 fn residue_by_period(own: Strata, first: Size, end: Int) -> List<Period> {
-  claim result.size == 0 or result.size == period_count
-  claim every nth in 1..result.size { result[nth].first == result[nth - 1].end }
+  claim if end - first < 8 { result.is_empty() } else { are_eighths(result, first, end) }
   claim every period in result { is_residue_of(own, period) }
 
   if end - first < period_count { return [] }
@@ -255,7 +285,7 @@ proof fn residue_has_block(blocks: [Block], sediment: Sediment, place: PlaceId, 
 proof fn layer_has_block(blocks: [Block], scale: Scale, place: PlaceId, layer: Int) {
   require born_in(blocks, scale, place, layer) > 0
   claim any block in blocks {
-    block.place == place and birth_layer(scale, block.born) == layer
+    block.place == place and block.size > 0 and birth_layer(scale, block.born) == layer
   }
 }
 
