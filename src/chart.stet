@@ -209,5 +209,5 @@ fn put_entry(edit legend: Frame, row: Int, label: Str, bytes: Str, style: Style)
 
 fn Chart.age_label(self, band: Size) -> Text {
   if band == 0 { return "bedrock" }
-  "≤ {units.span(@now - @scale.origin - @bands().first_slice(band) * @scale.slice_length)}"
+  "≤ {units.span(@bands().max_age(band, @scale, @now))}"
 }

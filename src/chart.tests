@@ -51,6 +51,48 @@ test "the legend gives each band's exact bytes, and their total" {
   }
 }
 
+test "the legend gives the bytes of each age, after slices have merged and since a baseline" {
+  var ledger = Ledger.new(30 * second)
+  for minute in 0..=60 {
+    ledger.advance(minute * 60 * second)
+    ledger.allocate(u64(minute), 100 + minute, "a")
+    if minute == 50 { ledger.mark_baseline() }
+  }
+
+  ledger.release(59, "a")
+  expect legend_of(drawn(ledger, :whole_run, (80, 12))) == [
+    "≤ 4m 631",     // minutes 56 to 60, less 59
+    "≤ 12m 1,212",  // 48 to 55
+    "≤ 20m 1,148",
+    "≤ 28m 1,084",
+    "≤ 36m 1,020",
+    "≤ 44m 956",
+    "≤ 52m 892",
+    "≤ 1h 728",  // 1 to 7
+    "bedrock 100",
+    "total 7,771",
+  ]
+  expect legend_of(drawn(ledger, :since_baseline, (80, 12))) == [
+    "≤ 40s 160",
+    "≤ 2m 158",
+    "≤ 3m20s 157",
+    "≤ 4m40s 156",
+    "≤ 6m 309",
+    "≤ 7m20s 153",
+    "≤ 8m40s 152",
+    "≤ 10m 151",
+    "bedrock 6,375",
+    "total 7,771",
+  ]
+}
+
+// Each band's row, from the youngest down, and then the total.
+fn legend_of(frame: Frame) -> List<Text> {
+  frame.text().lines()[1..11].map(line => {
+    line.char_list().last_items(20).map(char => "{char}").join("").words().list().join(" ")
+  })
+}
+
 test "thick bedrock is cut off, so that a little new memory can be seen" {
   var ledger = Ledger.new(0)
   ledger.allocate(0, 10_000_000_000, "a")

@@ -30,20 +30,47 @@ pub spec fn birth_layer(scale: Scale, born: Int) -> Int {
   if born <= scale.bedrock_until { 0 } else { 1 + (born - scale.origin) / scale.slice_length }
 }
 
-// What a block adds to a layer: to that of one place, or to the total if `place` is none.
+// A block counts for its own place, and for the total, whose `place` is none.
+pub spec fn Block.counts_for(self, place: PlaceId?) -> Bool { place is none or place == @place }
+
+// What a block adds to a layer.
 pub spec fn share(block: Block, scale: Scale, place: PlaceId?, layer: Int) -> Int {
-  is_counted = place is none or place == block.place
-  if is_counted and birth_layer(scale, block.born) == layer { block.size } else { 0 }
+  if block.counts_for(place) and birth_layer(scale, block.born) == layer { block.size } else { 0 }
 }
 
 pub spec fn born_in(blocks: [Block], scale: Scale, place: PlaceId?, layer: Int) -> Int {
   blocks.sum(block => share(block, scale, place, layer))
 }
 
+// The same for the layers from `first` up to `end`.
+pub spec fn born_between(
+  blocks: [Block],
+  scale: Scale,
+  place: PlaceId?,
+  first: Int,
+  end: Int,
+) -> Int {
+  blocks.sum(block => {
+    if block.counts_for(place) and first <= birth_layer(scale, block.born) < end {
+      block.size
+    } else {
+      0
+    }
+  })
+}
+
+pub spec fn sum_of_layers(layers: [Int], first: Int, end: Int) -> Int {
+  range_list(0, layers.size).sum(layer => if first <= layer < end { layers[layer] } else { 0 })
+}
+
+pub spec fn Sediment.layers_of(self, place: PlaceId?) -> [Int] {
+  id = place else return @total.layers
+  own = @places.get(id) else return []
+  own.layers
+}
+
 pub spec fn Sediment.bytes_in(self, place: PlaceId?, layer: Int) -> Int {
-  id = place else return @total.layers.get(layer) else 0
-  own = @places.get(id) else return 0
-  own.layers.get(layer) else 0
+  @layers_of(place).get(layer) else 0
 }
 
 // Each layer, of each place and of the total, has exactly the blocks that were born in it.
@@ -140,4 +167,30 @@ proof fn pairs_add_up(blocks: [Block], fine: Scale, coarse: Scale, place: PlaceI
     layers_halve(fine, coarse, last.born)
     pairs_add_up(blocks[..blocks.size - 1], fine, coarse, place, layer)
   }
+}
+
+// A run of layers has exactly the blocks that were born in any of them.
+pub proof fn layers_add_up(
+  sediment: Sediment,
+  blocks: [Block],
+  place: PlaceId?,
+  first: Size,
+  end: Size,
+) {
+  require sediment.is_made_of(blocks), first <= end
+  claim sum_of_layers(sediment.layers_of(place), first, end)
+    == born_between(blocks, sediment.scale, place, first, end)
+  decreases end
+
+  if first < end {
+    layers_add_up(sediment, blocks, place, first, end - 1)
+    one_more_layer(blocks, sediment.scale, place, first, end - 1)
+    prove sediment.bytes_in(place, end - 1) == born_in(blocks, sediment.scale, place, end - 1)
+  }
+}
+
+proof fn one_more_layer(blocks: [Block], scale: Scale, place: PlaceId?, first: Int, end: Int) {
+  require first <= end
+  claim born_between(blocks, scale, place, first, end + 1)
+    == born_between(blocks, scale, place, first, end) + born_in(blocks, scale, place, end)
 }
