@@ -38,8 +38,22 @@ pub type Ledger {
   claim @whole_run.scale.bedrock_until == @startup
   claim if @since_baseline is some(recent) { recent.scale.bedrock_until >= @startup }
 
+  // The length of startup is fixed, and only `advance` moves the clock.
+  claim every method { @startup == old @startup }
+  claim every method except [advance] { @now == old @now }
+
+  // Nothing but a release changes what's reported as unmatched.
+  claim every method except [release] { identical(@unmatched, old @unmatched) }
+
+  // Nothing but an allocation counts a missed release.
+  claim every method except [allocate] { @missed_releases == old @missed_releases }
+
 // What's allocated in the first `startup` of the run is its bedrock.
 pub fn Ledger.new(startup: Micros) -> Ledger {
+  claim result.startup == startup and result.now == 0 and result.since_baseline is none
+  claim result.blocks.is_empty() and result.places.is_empty()
+  claim result.unmatched.is_empty() and result.missed_releases == 0
+
   Ledger { startup, whole_run: Sediment.of([], Scale { origin: 0, bedrock_until: startup }) }
 }
 
@@ -69,6 +83,10 @@ pub fn Ledger.allocate(edit self, address: Address, size: ByteCount, place_name:
     other == address or @blocks.get(other) == (old @blocks).get(other)
   }
 
+  claim if succeeds {
+    @missed_releases == old @missed_releases + if (old @blocks).has(address) { 1 } else { 0 }
+  }
+
   if size > max_bytes - @bytes { fail TooMuchMemory {} }
 
   // An allocator only hands out an address that's free, so the log must have lost a release. Nobody
@@ -95,7 +113,13 @@ pub fn Ledger.release(edit self, address: Address, place_name: Str) {
     identical(@unmatched, old @unmatched)
   } else {
     @unmatched_from(place_name) == (old self).unmatched_from(place_name) + 1
+      and @unmatched[place_name].last_address == address
+      and @unmatched[place_name].last_time == @now
       and identical(self, Ledger { ..old self, unmatched: @unmatched })
+  }
+
+  claim every other: Text {
+    other == place_name or @unmatched.get(other) == (old @unmatched).get(other)
   }
 
   block = @remove(address) else {
