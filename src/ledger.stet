@@ -2,7 +2,7 @@
 // matched none.
 import ./event { Address, ByteCount, Micros, max_bytes }
 import ./lifetimes { Lifetimes }
-import ./sediment { Block, Scale, Sediment }
+import ./sediment { Block, PlaceId, Scale, Sediment }
 
 // What's known about a place that allocates. A baseline doesn't erase it.
 pub data Place { last_birth: Micros = 0, lifetimes: Lifetimes = Lifetimes.new() }
@@ -44,6 +44,21 @@ pub type Ledger {
 
   // Nothing but a release changes what's reported as unmatched.
   claim every method except [release] { identical(@unmatched, old @unmatched) }
+
+  // Nothing but a release teaches a place a lifetime, or counts as its having given memory back.
+  claim every method except [release] {
+    every place: PlaceId {
+      identical(@lifetimes_of(place), (old self).lifetimes_of(place))
+    }
+  }
+
+  // A block's place keeps its name.
+  claim every block in @blocks.values() { block.place < @places.size }
+  claim every method {
+    old @places.size <= @places.size and every place in 0..old @places.size {
+      @places.key_at(place) == (old @places).key_at(place)
+    }
+  }
 
   // Nothing but an allocation counts a missed release.
   claim every method except [allocate] { @missed_releases == old @missed_releases }
@@ -122,6 +137,16 @@ pub fn Ledger.release(edit self, address: Address, place_name: Str) {
     other == place_name or @unmatched.get(other) == (old @unmatched).get(other)
   }
 
+  // A release is recorded only if it matched, and only under the place that allocated the block.
+  spec freed = (old @blocks).get(address)
+  claim every place: PlaceId {
+    if freed is some(block) and block.place == place and block.size > 0 {
+      @has_released(place)
+    } else {
+      identical(@lifetimes_of(place), (old self).lifetimes_of(place))
+    }
+  }
+
   block = @remove(address) else {
     count = @unmatched_from(place_name) + 1
     @unmatched[place_name] = Unmatched { count, last_address: address, last_time: @now }
@@ -150,6 +175,14 @@ pub fn Ledger.sediment(self, span: Span) -> read Sediment {
 
 pub fn Ledger.unmatched_from(self, place_name: Str) -> Int {
   @unmatched.get(place_name)?.count else 0
+}
+
+pub spec fn Ledger.lifetimes_of(self, place: PlaceId) -> Lifetimes {
+  if place < @places.size { @places.value_at(place).lifetimes } else { Lifetimes.new() }
+}
+
+pub spec fn Ledger.has_released(self, place: PlaceId) -> Bool {
+  @lifetimes_of(place).has_released()
 }
 
 fn Ledger.remove(edit self, address: Address) -> Block? {

@@ -24,12 +24,17 @@ fn bucket_start(bucket: Size) -> Int {
 // floats.
 pub type Lifetimes { released: List<F64> = [] }
 
-pub fn Lifetimes.new() -> Lifetimes { Lifetimes {} }
+pub fn Lifetimes.new() -> Lifetimes {
+  claim not result.has_released()
+
+  Lifetimes {}
+}
 
 pub fn Lifetimes.has_released(self) -> Bool { not @released.is_empty() }
 
 pub fn Lifetimes.learn(edit self, age: Micros, size: ByteCount) {
   claim @has_released() == ((old self).has_released() or size > 0)
+  claim if size == 0 { identical(self, old self) }
 
   if size == 0 { return }
 

@@ -2,7 +2,7 @@
 import ./event { second }
 import ./ledger { Ledger, Span }
 import ./rhythm
-import ./sediment { Block, PlaceId, Scale, Sediment, birth_layer, born_in }
+import ./sediment { Block, PlaceId, Scale, Sediment, birth_layer, born_in, held_by, place_adds_up }
 import ./strata { Strata, layer_born_in }
 import ./verdict { Evidence, Period, Verdict, period_count, residue_per_slice }
 
@@ -44,7 +44,7 @@ pub fn rank(ledger: Ledger, span: Span) -> List<Finding> {
 
   // Only a place that holds nothing, or has released something, is said to give its memory back.
   claim every finding in result {
-    if finding.verdict is :healthy { is_empty_or_has_released(ledger, span, finding.place) }
+    if finding.verdict is :healthy { is_empty_or_has_released(ledger, finding.place) }
   }
 
   var findings = List<Finding>()
@@ -63,9 +63,8 @@ spec fn keeps_taking(ledger: Ledger, place: PlaceId) -> Bool {
   }
 }
 
-spec fn is_empty_or_has_released(ledger: Ledger, span: Span, place: PlaceId) -> Bool {
-  ledger.sediment(span).places[place].bytes <= 0
-    or (place < ledger.places.size and ledger.places.value_at(place).lifetimes.has_released())
+spec fn is_empty_or_has_released(ledger: Ledger, place: PlaceId) -> Bool {
+  held_by(ledger.blocks.values(), place) == 0 or ledger.has_released(place)
 }
 
 // There are eight periods of about the same length, back to back from the end of the bedrock up to
@@ -106,7 +105,7 @@ spec fn left_residue(blocks: [Block], scale: Scale, place: PlaceId, period: Peri
 
 fn examine(ledger: Ledger, span: Span, place: PlaceId) -> Finding {
   claim result.place == place
-  claim if result.verdict is :healthy { is_empty_or_has_released(ledger, span, place) }
+  claim if result.verdict is :healthy { is_empty_or_has_released(ledger, place) }
   claim if result.verdict is :leak { keeps_taking(ledger, place) }
   claim if result.verdict is :leak { left_residue_from_every_period(ledger, span, result) }
   claim has_fair_periods(ledger, span, result)
@@ -147,6 +146,7 @@ fn examine(ledger: Ledger, span: Span, place: PlaceId) -> Finding {
   }
 
   verdict = evidence.verdict()
+  proof place_adds_up(sediment, ledger.blocks.values(), place)
   proof if verdict is :leak { leak_has_blocks(ledger, span, place, periods) }
   growth = if verdict is :growing and evidence.rhythm is some(regular) {
     regular.growth()

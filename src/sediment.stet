@@ -33,6 +33,10 @@ pub spec fn birth_layer(scale: Scale, born: Int) -> Int {
 // A block counts for its own place, and for the total, whose `place` is none.
 pub spec fn Block.counts_for(self, place: PlaceId?) -> Bool { place is none or place == @place }
 
+pub spec fn held_by(blocks: [Block], place: PlaceId) -> Int {
+  blocks.sum(block => if block.place == place { block.size } else { 0 })
+}
+
 // What a block adds to a layer.
 pub spec fn share(block: Block, scale: Scale, place: PlaceId?, layer: Int) -> Int {
   if block.counts_for(place) and birth_layer(scale, block.born) == layer { block.size } else { 0 }
@@ -193,4 +197,29 @@ proof fn one_more_layer(blocks: [Block], scale: Scale, place: PlaceId?, first: I
   require first <= end
   claim born_between(blocks, scale, place, first, end + 1)
     == born_between(blocks, scale, place, first, end) + born_in(blocks, scale, place, end)
+}
+
+// A place's layers add up to all that it holds.
+pub proof fn place_adds_up(sediment: Sediment, blocks: [Block], place: PlaceId) {
+  require sediment.is_made_of(blocks)
+  claim held_by(blocks, place) == (sediment.places.get(place)?.bytes else 0)
+
+  spec layers = sediment.layers_of(place)
+  layers_add_up(sediment, blocks, place, 0, layers.size)
+  prove sum_of_layers(layers, 0, layers.size) == layers.sum()
+  prove every block in blocks {
+    if block.place == place and block.size > 0 {
+      0 <= birth_layer(sediment.scale, block.born) < layers.size
+    }
+  } by {
+    block_is_in_its_layer(sediment, blocks, block)
+  }
+}
+
+pub proof fn block_is_in_its_layer(sediment: Sediment, blocks: [Block], block: Block) {
+  require sediment.is_made_of(blocks), blocks.has(block)
+  claim sediment.bytes_in(block.place, birth_layer(sediment.scale, block.born)) >= block.size
+
+  prove born_in(blocks, sediment.scale, block.place, birth_layer(sediment.scale, block.born))
+    >= block.size
 }
