@@ -52,8 +52,14 @@ pub type Ledger {
     }
   }
 
-  // A block's place keeps its name.
-  claim every block in @blocks.values() { block.place < @places.size }
+  // No block is newer than its place's latest birth, or than the present.
+  claim every block in @blocks.values() {
+    block.place < @places.size
+      and block.born <= @places.value_at(block.place).last_birth
+      and block.born <= @now
+  }
+
+  // A place keeps its name.
   claim every method {
     old @places.size <= @places.size and every place in 0..old @places.size {
       @places.key_at(place) == (old @places).key_at(place)

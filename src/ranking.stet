@@ -2,7 +2,10 @@
 import ./event { second }
 import ./ledger { Ledger, Span }
 import ./rhythm
-import ./sediment { Block, PlaceId, Scale, Sediment, birth_layer, born_in, held_by, place_adds_up }
+import ./sediment {
+  Block, PlaceId, Scale, Sediment, birth_layer, born_in, held_by, layers_add_up, place_adds_up,
+  sums_a_slice,
+}
 import ./strata { Strata, layer_born_in }
 import ./verdict { Evidence, Period, Verdict, period_count, residue_per_slice }
 
@@ -26,6 +29,17 @@ pub data Finding {
 }
 
 pub fn rank(ledger: Ledger, span: Span) -> List<Finding> {
+  // Each place that holds memory is listed, once, with exactly the bytes that it holds.
+  claim every place: PlaceId {
+    if held_by(ledger.blocks.values(), place) > 0 {
+      result.count(finding => finding.place == place) == 1
+    }
+  }
+
+  claim every finding in result {
+    finding.evidence.bytes == held_by(ledger.blocks.values(), finding.place)
+  }
+
   // Memory taken at startup is never ranked as a leak, and nor is memory taken all at once.
   claim every finding in result {
     if finding.verdict is :leak { keeps_taking(ledger, finding.place) }
@@ -33,6 +47,11 @@ pub fn rank(ledger: Ledger, span: Span) -> List<Finding> {
 
   claim every finding in result {
     if finding.verdict is :leak { left_residue_from_every_period(ledger, span, finding) }
+  }
+
+  // Nor is one that did passed over: it's a leak, unless it's keeping less and less.
+  claim every finding in result {
+    if left_residue_from_every_period(ledger, span, finding) { finding.verdict is :leak | :warming }
   }
 
   // The periods that a place is judged by cover all the time that's old enough.
@@ -47,8 +66,19 @@ pub fn rank(ledger: Ledger, span: Span) -> List<Finding> {
     if finding.verdict is :healthy { is_empty_or_has_released(ledger, finding.place) }
   }
 
+  // No place is put last as bedrock while it holds anything newer.
+  claim every finding in result {
+    if finding.verdict is :bedrock { holds_only_bedrock(ledger, span, finding.place) }
+  }
+
   var findings = List<Finding>()
   for place, _ in ledger.sediment(span).places { findings.push(examine(ledger, span, place)) }
+
+  prove every place: PlaceId {
+    if held_by(ledger.blocks.values(), place) > 0 { ledger.sediment(span).places.has(place) }
+  } by {
+    place_adds_up(ledger.sediment(span), ledger.blocks.values(), place)
+  }
 
   // Ties go by the peak and not by what's held now, so that rows don't swap at every frame.
   findings.sort_by(finding => (-finding.growth, -finding.peak))
@@ -60,6 +90,12 @@ pub fn rank(ledger: Ledger, span: Span) -> List<Finding> {
 spec fn keeps_taking(ledger: Ledger, place: PlaceId) -> Bool {
   any one in ledger.blocks.values(), other in ledger.blocks.values() {
     one.place == place and other.place == place and ledger.startup < one.born < other.born
+  }
+}
+
+spec fn holds_only_bedrock(ledger: Ledger, span: Span, place: PlaceId) -> Bool {
+  every block in ledger.blocks.values() {
+    if block.place == place { block.born <= ledger.sediment(span).scale.bedrock_until }
   }
 }
 
@@ -104,7 +140,12 @@ spec fn left_residue(blocks: [Block], scale: Scale, place: PlaceId, period: Peri
 }
 
 fn examine(ledger: Ledger, span: Span, place: PlaceId) -> Finding {
-  claim result.place == place
+  claim result.place == place and result.evidence.bytes == held_by(ledger.blocks.values(), place)
+  claim if result.verdict is :bedrock { holds_only_bedrock(ledger, span, place) }
+  claim if left_residue_from_every_period(ledger, span, result) {
+    result.verdict is :leak | :warming
+  }
+
   claim if result.verdict is :healthy { is_empty_or_has_released(ledger, place) }
   claim if result.verdict is :leak { keeps_taking(ledger, place) }
   claim if result.verdict is :leak { left_residue_from_every_period(ledger, span, result) }
@@ -147,6 +188,12 @@ fn examine(ledger: Ledger, span: Span, place: PlaceId) -> Finding {
 
   verdict = evidence.verdict()
   proof place_adds_up(sediment, ledger.blocks.values(), place)
+  prove every period in periods {
+    if left_residue(ledger.blocks.values(), scale, place, period) { period.residue > 0 }
+  } by {
+    residue_is_blocks(ledger.blocks.values(), sediment, place, period)
+  }
+
   proof if verdict is :leak { leak_has_blocks(ledger, span, place, periods) }
   growth = if verdict is :growing and evidence.rhythm is some(regular) {
     regular.growth()
@@ -264,29 +311,13 @@ spec fn is_residue_of(own: Strata, period: Period) -> Bool {
     and period.residue == own.layers[period.first + 1..period.end + 1].sum()
 }
 
-proof fn residue_has_block(blocks: [Block], sediment: Sediment, place: PlaceId, period: Period) {
+proof fn residue_is_blocks(blocks: [Block], sediment: Sediment, place: PlaceId, period: Period) {
   require sediment.is_made_of(blocks), sediment.places.has(place)
-  require is_residue_of(sediment.places[place], period), period.residue > 0
-  claim left_residue(blocks, sediment.scale, place, period)
-  decreases period.end
+  require is_residue_of(sediment.places[place], period)
+  claim (period.residue > 0) == left_residue(blocks, sediment.scale, place, period)
 
-  spec layers = sediment.places[place].layers
-  if layers[period.end] > 0 {
-    layer_has_block(blocks, sediment.scale, place, period.end)
-  } else {
-    residue_has_block(blocks, sediment, place, Period {
-      ..period,
-      end: period.end - 1,
-      residue: period.residue - layers[period.end],
-    })
-  }
-}
-
-proof fn layer_has_block(blocks: [Block], scale: Scale, place: PlaceId, layer: Int) {
-  require born_in(blocks, scale, place, layer) > 0
-  claim any block in blocks {
-    block.place == place and block.size > 0 and birth_layer(scale, block.born) == layer
-  }
+  layers_add_up(sediment, blocks, place, period.first + 1, period.end + 1)
+  sums_a_slice(sediment.layers_of(place), period.first + 1, period.end + 1)
 }
 
 proof fn leak_has_blocks(ledger: Ledger, span: Span, place: PlaceId, periods: [Period]) {
@@ -299,7 +330,7 @@ proof fn leak_has_blocks(ledger: Ledger, span: Span, place: PlaceId, periods: [P
   claim every period in periods {
     left_residue(ledger.blocks.values(), ledger.sediment(span).scale, place, period)
   } by {
-    residue_has_block(ledger.blocks.values(), ledger.sediment(span), place, period)
+    residue_is_blocks(ledger.blocks.values(), ledger.sediment(span), place, period)
   }
 
   // The first two periods don't overlap, so their blocks were born at different times.

@@ -223,3 +223,11 @@ pub proof fn block_is_in_its_layer(sediment: Sediment, blocks: [Block], block: B
   prove born_in(blocks, sediment.scale, block.place, birth_layer(sediment.scale, block.born))
     >= block.size
 }
+
+pub proof fn sums_a_slice(layers: [Int], first: Int, end: Int) {
+  require 0 <= first <= end
+  claim sum_of_layers(layers, first, end)
+    == layers[min(first, layers.size)..min(end, layers.size)].sum()
+
+  if not layers.is_empty() { sums_a_slice(layers[..layers.size - 1], first, end) }
+}

@@ -35,6 +35,12 @@ pub fn Evidence.verdict(self) -> Verdict {
       and @periods.size == period_count
       and @periods.all(period => period.residue > 0)
       and not is_tapering(@periods))
+  claim (result is :bedrock) == @is_dormant
+  claim if not @is_dormant
+      and @periods.size == period_count
+      and @periods.all(period => period.residue > 0) {
+    result is :leak | :warming
+  }
 
   if @is_dormant { return :bedrock }
   if @residue_trend() is some(trend) { return trend }
