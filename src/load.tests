@@ -1,0 +1,153 @@
+// Verdicts on runs of a week, under a load that's noisy, or follows the day and the night.
+import math
+import random
+import ./event { second }
+import ./ledger { Ledger }
+import ./ranking { Finding, rank }
+
+const minutes_in_day = 24 * 60
+
+// `midnight` is the load then, as a share of that at noon. At -1, half of each day is idle. About
+// once an hour, the load jumps to a new level, which is off by up to `noise` of itself.
+table Load      | midnight: F64 | noise: F64 {
+  noisy         | 1.0           | 0.9
+  day_and_night | 0.1           | 0.0
+  both          | 0.1           | 0.9
+  idle_nights   | -1.0          | 0.5
+}
+
+const leaks = ["registry", "handler"]
+const givers = ["request", "session", "cache", "daily"]
+
+// A service that's played into a ledger a minute at a time.
+type Service {
+  load: Load,
+  rng: random.Rng,
+  first_minute: Int,
+  ledger: Ledger = Ledger.new(30 * second),
+  // How many requests came in each minute so far.
+  requests: List<Int> = [],
+  level: F64 = 1.0,
+  pool_size: Int = 0,
+  next_address: u64 = 0,
+  due: Map<Int, List<u64>> = Map(),
+}
+
+// It starts at any time of day.
+fn Service.new(load: Load, seed: u32) -> Service {
+  var rng = random.new(seed)
+  first_minute = rng.below(minutes_in_day)
+  var service = Service { load, rng, first_minute }
+  service.allocate("table", 1 << 30, none)
+  service
+}
+
+fn Service.minutes(self) -> Int { @requests.size }
+
+fn Service.minute_of_day(self) -> Int { (@first_minute + @minutes()) % minutes_in_day }
+
+// It's never released if `life` is none.
+fn Service.allocate(edit self, place: Str, size: Int, life: Int?) {
+  @next_address += 1
+  @ledger.allocate(@next_address, size, place)
+  if life is some(minutes) {
+    @due.get_or_insert(@minutes() + minutes, []).push(@next_address)
+  }
+}
+
+fn Service.serve(edit self) {
+  @allocate("registry", 64, none)
+  @allocate("handler", 16_000, if @rng.chance(0.1) { none } else { 20 })
+
+  @allocate("request", @rng.between(1000, 60_000), @rng.between(1, 3))
+  stay = (-30.0 * (1.0 - @rng.float()).ln()).to_int() else panic("it's finite")
+  @allocate("session", 16_000, 1 + stay)
+  @allocate("cache", @rng.between(1000, 60_000), 6 * 60)
+  @allocate("daily", 1000, minutes_in_day - @minute_of_day())
+
+  if @rng.chance(F64(50 - @pool_size) / 400.0) {
+    @allocate("pool", 64_000, none)
+    @pool_size += 1
+  }
+}
+
+// At noon, four requests come in a minute on average.
+fn Service.draw_requests(edit self) -> Int {
+  if @rng.chance(1.0 / 60.0) { @level = 1.0 + @load.noise * (2.0 * @rng.float() - 1.0) }
+  sun = (1.0 - (math.tau * F64(@minute_of_day()) / F64(minutes_in_day)).cos()) / 2.0
+  load = max(@load.midnight + (1.0 - @load.midnight) * sun, 0.0) * @level
+  List.filled_by(16, _ => @rng.chance(load / 4.0)).count(has_come => has_come)
+}
+
+fn Service.run_hours(edit self, hours: Int) {
+  for _ in 0..60 * hours {
+    count = @draw_requests()
+    @requests.push(count)
+    @ledger.advance(@minutes() * 60 * second)
+    for address in @due.swap_remove(@minutes()) else [] { @ledger.release(address, "release") }
+    for _ in 0..count { @serve() }
+  }
+}
+
+fn Service.findings(self) -> Map<Text, Finding> {
+  Map.of(rank(@ledger, :since_baseline), each => (copy @ledger.places.key_at(each.place), each))
+}
+
+// Passes the findings at each hour of days four to seven.
+fn watch_week(load: Load, seed: u32, look: fn(Service, Map<Text, Finding>)) {
+  var service = Service.new(load, seed)
+  service.run_hours(3 * 24)
+  for _ in 0..4 * 24 {
+    service.run_hours(1)
+    look(service, service.findings())
+  }
+}
+
+test "after three days of any load, the leaks are gaining, and nothing else is called one" (
+  load: Load,
+  seed: u32,
+) {
+  set_time_limit(120s)
+  watch_week(load, seed, (_, findings) => {
+    for place in leaks {
+      expect findings[place].verdict is :leak | :growing | :warming and findings[place].growth > 0.0
+    }
+
+    for place in givers { expect findings[place].verdict is not :leak | :warming }
+    expect findings["pool"].verdict != :leak and findings["table"].verdict == :bedrock
+  })
+}
+
+// The rest of the time they're warming, since the load has happened to fall in each quarter.
+test "under a load that never stops, leaks are called leaks in over nineteen hours out of twenty" {
+  load = each(Load.noisy, :day_and_night, :both)
+  var are_called = List<Bool>()
+  for seed in 0..8 {
+    watch_week(load, u32(seed), (_, findings) => {
+      for place in leaks { are_called.push(findings[place].verdict is :leak) }
+      expect findings["pool"].verdict == :settled
+    })
+  }
+
+  expect 20 * are_called.count(is_called => is_called) > 19 * are_called.size
+}
+
+test "a leak's growth is what it has kept in the latest quarter of the run, to within a fifth" {
+  watch_week(each(Load.noisy, :day_and_night, :both), u32(each(0..4)), (service, findings) => {
+    lately = service.requests.last_items(service.minutes() / 4)
+    pace = 64.0 * F64(lately.sum()) / F64(60 * lately.size)
+    expect 0.8 * pace < findings["registry"].growth < 1.2 * pace
+  })
+}
+
+test "a baseline on the fourth day shows the leaks within a day, and not the full pool" {
+  var service = Service.new(each(Load.noisy, :day_and_night, :both), u32(each(0..4)))
+  service.run_hours(3 * 24)
+  service.ledger.mark_baseline()
+  service.run_hours(24)
+
+  findings = service.findings()
+  for place in leaks { expect findings[place].verdict is :leak | :warming }
+  for place in givers { expect findings[place].verdict != :leak }
+  expect findings["pool"].verdict == :bedrock
+}
