@@ -151,3 +151,12 @@ test "a baseline on the fourth day shows the leaks within a day, and not the ful
   for place in givers { expect findings[place].verdict != :leak }
   expect findings["pool"].verdict == :bedrock
 }
+
+test "a place that gives all its memory back each night isn't growing as the day begins" (
+  seed: u32,
+) {
+  set_time_limit(120s)
+  watch_week(:idle_nights, seed, (_, findings) => {
+    for place in givers { expect findings[place].verdict != :growing }
+  })
+}

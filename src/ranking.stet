@@ -280,9 +280,14 @@ fn stepwise_rise(levels: [Int]) -> F64? {
   lows = period_lows(levels)
   if lows.is_empty() or not lows.is_sorted() { return none }
 
-  marks = [9, 3, 1].map(part => levels[(levels.size - 1) / part])
+  slices = [9, 3, 1].map(part => (levels.size - 1) / part)
+  marks = slices.map(slice => levels[slice])
   for nth in 1..marks.size {
     if marks[nth] <= marks[nth - 1] + marks[nth - 1] / 4 { return none }
+
+    // The lows miss a fall that comes in every period, as it does with idle nights. An array can
+    // lose up to half, since both copies are held while it moves.
+    if levels[slices[nth - 1]..].any(level => level < marks[nth - 1] / 2) { return none }
   }
 
   F64(marks[2] - marks[0]) / F64(levels.size - 1)

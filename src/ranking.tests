@@ -138,6 +138,30 @@ test "an array that doubles as it grows is growing, though it's only ever one bl
   })
 }
 
+test "an array is growing whatever it grows by, though it's briefly held twice as it moves" {
+  tenths = each(12, 15, 20)
+  var blocks = List<Taken>(), at = minute
+  while at < 200 * hour {
+    next = at * tenths / 10
+    blocks.push(Taken { at, size: next / second, life: next - at + second })
+    at = next
+  }
+
+  for hours in 2..168 { expect job_finding(blocks, hours * hour).verdict == :growing }
+}
+
+test "traffic that's gone every night isn't taken for a growing array" {
+  // The load rises from 6 o'clock until noon, and is gone by 18. The run begins at any hour.
+  first = each(0..24)
+  blocks = List.filled_by(7 * 24, at => Taken {
+    at: at * hour,
+    size: 1000 * max(6 - ((first + at) % 24 - 12).abs(), 0),
+    life: 10 * minute,
+  })
+
+  for hours in 72..7 * 24 { expect job_finding(blocks, hours * hour).verdict != :growing }
+}
+
 test "a baseline shows that one leak was fixed and another has begun" {
   var run = Run {}
   run.play_until(3000, (edit now) => now.keep("fixed", 100))
