@@ -88,6 +88,8 @@ pub fn Ledger.advance(edit self, time: Micros) {
   if edit @since_baseline is some(recent) { recent.reach(@now) }
 }
 
+pub fn Ledger.has_room_for(self, size: ByteCount) -> Bool { size <= max_bytes - @bytes }
+
 pub fn Ledger.allocate(edit self, address: Address, size: ByteCount, place_name: Str) {
   claim fails == (old @bytes + size > max_bytes)
   claim if fails { identical(self, old self) }
@@ -108,7 +110,7 @@ pub fn Ledger.allocate(edit self, address: Address, size: ByteCount, place_name:
     @missed_releases == old @missed_releases + if (old @blocks).has(address) { 1 } else { 0 }
   }
 
-  if size > max_bytes - @bytes { fail TooMuchMemory {} }
+  if not @has_room_for(size) { fail TooMuchMemory {} }
 
   // An allocator only hands out an address that's free, so the log must have lost a release. Nobody
   // knows when that was, so it teaches no lifetime.

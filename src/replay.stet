@@ -1,6 +1,6 @@
 // Plays the log's bytes into a ledger, and keeps count of the lines that it couldn't take as they
 // were.
-import ./event { Event, Micros, Problem, second }
+import ./event { Address, Event, Micros, Problem, max_bytes, second }
 import ./ledger { Ledger, TooMuchMemory }
 
 // Threads log slightly out of order as a matter of course, so only a longer delay is reported.
@@ -43,22 +43,72 @@ pub fn Replay.change_file(edit self) {
   (@line_number, @unfinished_line) = (0, [])
 }
 
-pub fn Replay.mark_baseline(edit self) { @ledger.mark_baseline() }
+pub fn Replay.mark_baseline(edit self) {
+  claim identical(self, Replay { ..old self, ledger: @ledger })
+  claim identical(@ledger.blocks, old @ledger.blocks)
+  claim identical(@ledger.whole_run, old @ledger.whole_run)
+
+  @ledger.mark_baseline()
+}
 
 fn Replay.play_line(edit self, line: [u8]) {
+  // A line that's skipped, a blank one and a comment change nothing.
+  claim if fails { identical(self, old self) }
+  claim if event.parse(line) returns none { succeeds and identical(self, old self) }
+
+  // A line is skipped if it can't be read, or else only if the total would be impossible.
+  claim if event.parse(line) fails { fails }
+  claim if event.parse(line) returns some(played) {
+    if played.action is :alloc(_, size, _) and old @ledger.bytes + size > max_bytes {
+      fails
+    } else {
+      succeeds and has_played(old self, self, played)
+    }
+  }
+
   Event { time, action } = event.parse(line) else return
   match action {
     :start => {
       (@ledger, @started_at, @late_lines) = (Ledger.new(@ledger.startup), time, 0)
     }
     :alloc(address, size, place) => {
+      // This comes first, since a line that's skipped mustn't move the clock.
+      if not @ledger.has_room_for(size) { fail Problem.too_much }
       @advance(time)
-      @ledger.allocate(address, size, place) catch TooMuchMemory(_) { fail Problem.too_much }
+      @ledger.allocate(address, size, place) catch TooMuchMemory(_) { panic("there's room") }
     }
     :free(address, place) => {
       @advance(time)
       @ledger.release(address, place)
     }
+  }
+}
+
+// The ledger got the line's own time, address, size and place.
+spec fn has_played(before: Replay, after: Replay, played: Event) -> Bool {
+  (was, ledger) = (before.ledger, after.ledger)
+  start = before.started_at else played.time
+  is_timed = after.started_at == start and ledger.now == max(was.now, played.time - start)
+  match played.action {
+    :start => after.started_at == played.time and ledger.now == 0 and ledger.blocks.is_empty()
+    :alloc(address, size, place) => is_timed
+      and has_same_other_blocks(was, ledger, address)
+      and ledger.blocks.get(address) is some(block)
+      and block.size == size
+      and block.born == ledger.now
+      and ledger.places.position(place) == block.place
+      and identical(ledger.unmatched, was.unmatched)
+    :free(address, place) => is_timed
+      and has_same_other_blocks(was, ledger, address)
+      and not ledger.blocks.has(address)
+      and ledger.unmatched_from(place)
+        == was.unmatched_from(place) + if was.blocks.has(address) { 0 } else { 1 }
+  }
+}
+
+spec fn has_same_other_blocks(one: Ledger, another: Ledger, address: Address) -> Bool {
+  every other: Address {
+    other == address or one.blocks.get(other) == another.blocks.get(other)
   }
 }
 

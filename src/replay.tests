@@ -39,6 +39,11 @@ test "an impossible total is reported" {
   expect played("0 alloc a {1 << 60} f\n0 alloc b 1 f\n").skipped?.problem == :too_much
 }
 
+test "a line with an impossible total doesn't move the clock, or make later lines late" {
+  replay = played("0 alloc a 1 f\n9999 alloc b {1 << 60} f\n2 alloc c 1 f\n")
+  expect replay.ledger.now == 2 * second and replay.late_lines == 0 and replay.ledger.bytes == 2
+}
+
 test "a late line still counts, and is reported if it's over a second late" {
   replay = played("10 alloc a 1 f\n20 alloc b 2 f\n19.5 alloc c 4 f\n5 free a f\n")
   expect replay.ledger.bytes == 6 and replay.ledger.now == 10 * second and replay.late_lines == 1
