@@ -62,3 +62,103 @@ test "half a line isn't joined to the next file" {
   expect replay.skipped == Skipped { count: 1, line_number: 2, problem: :cut_off }
   expect replay.ledger.bytes == 0
 }
+
+type Few = Int where 0 <= it < 3
+type Tenths = Int where 0 <= it < 60
+type Deed = alloc(address: Few, size: u8, place: Few) | free(address: Few, place: Few) | start
+
+// A bad line has a time, so that it could move the clock.
+type Line = good(Tenths, Deed) | bad(Tenths) | comment | baseline
+
+fn Line.text(self) -> Text {
+  match self {
+    :good(time, :alloc(address, size, place)) => "{stamp(time)} alloc {address} {size} p{place}\n"
+    :good(time, :free(address, place)) => "{stamp(time)} free {address} p{place}\r\n"
+    :good(time, :start) => "{stamp(time)} start\n"
+    :bad(time) => "{stamp(time)} alloc 1 many p1\n"
+    :comment => "# 1 alloc 1 1 p1\n"
+    :baseline => "\n"
+  }
+}
+
+fn stamp(time: Tenths) -> Text { "{time / 10}.{time % 10}" }
+
+// What a run's lines come to, by README.md and NOTES.md. Times are in tenths of a second.
+data Account {
+  origin: Int? = none,
+  now: Int = 0,
+  // The size, place and birth at each address.
+  blocks: Map<Int, (Int, Text, Int)> = Map(),
+  givers: Set<Text> = Set(),
+  unmatched: Map<Text, Int> = Map(),
+  missed: Int = 0,
+  late: Int = 0,
+}
+
+fn Account.add(edit self, time: Int, deed: Deed) {
+  if deed is :start { self = Account {} }
+  origin = @origin else time
+  @origin = origin
+  if @now - (time - origin) > 10 { @late += 1 }
+  @now = max(@now, time - origin)
+  match deed {
+    :alloc(address, size, place) => if @blocks.put(address, (Int(size), "p{place}", @now))
+        is not none {
+      @missed += 1
+    }
+    :free(address, place) => if @blocks.swap_remove(address) is some((size, owner, _)) {
+      if size > 0 { @givers.add(owner) }
+    } else {
+      @unmatched.increment("p{place}")
+    }
+    :start => {}
+  }
+}
+
+fn account_of(replay: Replay) -> Account {
+  ledger = replay.ledger
+  tenth = second / 10
+  var account = Account {
+    origin: replay.started_at.map(time => time / tenth),
+    now: ledger.now / tenth,
+    missed: ledger.missed_releases,
+    late: replay.late_lines,
+  }
+
+  for address, block in ledger.blocks {
+    place = ledger.places.key_at(block.place)
+    account.blocks[Int(address)] = (block.size, copy place, block.born / tenth)
+  }
+
+  for name, place in ledger.places {
+    if place.lifetimes.has_released() { account.givers.add(name) }
+  }
+
+  for name, unmatched in ledger.unmatched { account.unmatched[name] = unmatched.count }
+  account
+}
+
+test "any log, in pieces of any size, agrees with a plain account of its lines" (
+  lines: List<Line>,
+  piece_size: u8,
+) {
+  var replay = Replay.new(0), account = Account {}, skipped: Skipped? = none, waiting = ""
+  for index, line in lines {
+    waiting.add(line.text())
+    match line {
+      :good(time, deed) => account.add(time, deed)
+      :bad(_) => {
+        count = lines[..index + 1].count(each => each is :bad(_))
+        skipped = Skipped { count, line_number: index + 1, problem: :bad_size }
+      }
+      :comment | :baseline => {}
+    }
+
+    if line is :baseline or index == lines.size - 1 {
+      for piece in waiting.bytes.chunks(1 + Int(piece_size)) { replay.push(piece) }
+      waiting.clear()
+      if line is :baseline { replay.mark_baseline() }
+      expect account_of(replay) == account and replay.skipped == skipped
+    }
+  }
+}
