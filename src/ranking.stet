@@ -66,6 +66,11 @@ pub fn rank(ledger: Ledger, span: Span) -> List<Finding> {
     if finding.verdict is :healthy { is_empty_or_has_released(ledger, finding.place) }
   }
 
+  // A place that keeps memory at regular times, and is still doing so, is never settled or healthy.
+  claim every finding in result {
+    if keeps_at_regular_times(ledger, span, finding) { finding.verdict is not :settled | :healthy }
+  }
+
   // No place is put last as bedrock while it holds anything newer.
   claim every finding in result {
     if finding.verdict is :bedrock { holds_only_bedrock(ledger, span, finding.place) }
@@ -91,6 +96,15 @@ spec fn keeps_taking(ledger: Ledger, place: PlaceId) -> Bool {
   any one in ledger.blocks.values(), other in ledger.blocks.values() {
     one.place == place and other.place == place and ledger.startup < one.born < other.born
   }
+}
+
+spec fn keeps_at_regular_times(ledger: Ledger, span: Span, finding: Finding) -> Bool {
+  [oldest, .., latest] = finding.evidence.periods else return false
+  sediment = ledger.sediment(span)
+  current = (ledger.now - sediment.scale.origin) / sediment.scale.slice_length
+  layers = sediment.layers_of(finding.place)
+  0 <= oldest.first <= latest.end < layers.size
+    and rhythm.is_regular(layers[oldest.first + 1..latest.end + 1], current - oldest.first)
 }
 
 spec fn holds_only_bedrock(ledger: Ledger, span: Span, place: PlaceId) -> Bool {
@@ -150,6 +164,9 @@ fn examine(ledger: Ledger, span: Span, place: PlaceId) -> Finding {
   claim if result.verdict is :leak { keeps_taking(ledger, place) }
   claim if result.verdict is :leak { left_residue_from_every_period(ledger, span, result) }
   claim has_fair_periods(ledger, span, result)
+  claim if keeps_at_regular_times(ledger, span, result) {
+    result.verdict is not :settled | :healthy
+  }
 
   sediment = ledger.sediment(span)
   scale = sediment.scale

@@ -15,6 +15,8 @@ data Series { first: Int, middle: Int, last: Int } where 0 <= first < middle < l
 // `held` is what survives from each slice up to the current one, and the first `judged` of those
 // are old enough to be residue. Returns none unless the place is still keeping to a rhythm.
 pub fn find(held: [Int], judged: Size, slice_length: Int) -> Rhythm? {
+  claim if is_regular(held[..judged], held.size - 1) { result is not none }
+
   residue = held[..judged]
   series = try (even_series(occasions(residue)) + close_series(residue))
     .filter(each => each.is_going_on(held, judged))
@@ -23,9 +25,35 @@ pub fn find(held: [Int], judged: Size, slice_length: Int) -> Rhythm? {
   Rhythm { size: series.usual_size(residue), spacing: series.length() * slice_length / 2 }
 }
 
+// Three occasions in a row were about evenly spaced, and twice that spacing hasn't passed yet.
+pub spec fn is_regular(residue: [Int], current: Int) -> Bool {
+  starts = occasion_starts(residue)
+  any last in 2..starts.size {
+    are_about_even(starts[last - 2], starts[last - 1], starts[last])
+      and current <= starts[last] + (starts[last] - starts[last - 2])
+  }
+}
+
+spec fn are_about_even(first: Int, middle: Int, last: Int) -> Bool {
+  difference = ((last - middle) - (middle - first)).abs()
+  difference <= 2 or 3 * difference <= max(last - middle, middle - first)
+}
+
+spec fn occasion_starts(residue: [Int]) -> [Int] {
+  range_list(0, residue.size).filter(slice => begins_occasion(residue, slice))
+}
+
+spec fn begins_occasion(residue: [Int], slice: Int) -> Bool {
+  (residue.get(slice) else 0) > 0 and (residue.get(slice - 1) else 0) == 0
+}
+
 fn occasions(residue: [Int]) -> List<Int> {
+  claim result == occasion_starts(residue)
+
   var starts = List<Int>()
   for slice, bytes in residue {
+    invariant starts == range_list(0, slice).filter(each => begins_occasion(residue, each))
+
     if bytes > 0 and (slice == 0 or residue[slice - 1] == 0) { starts.push(slice) }
   }
 
@@ -34,12 +62,34 @@ fn occasions(residue: [Int]) -> List<Int> {
 
 // A series may skip a single one-off, or the later steps of a job. If it could skip anything, every
 // other night of a nightly job would be a series too, and would last twice as long.
+spec fn has_series_at(found: [Series], starts: [Int], last: Int) -> Bool {
+  if are_about_even(starts[last - 2], starts[last - 1], starts[last]) {
+    any series in found {
+      series.first == starts[last - 2] and series.last == starts[last]
+    }
+  } else {
+    true
+  }
+}
+
 fn even_series(starts: [Int]) -> List<Series> {
+  claim every last in 2..starts.size { has_series_at(result, starts, last) }
+
   job_starts = List.filled_by(starts.size, next => job_start(starts, next))
   var found = List<Series>()
   for last in 0..starts.size {
+    invariant every done in 2..last { has_series_at(found, starts, done) }
+
     for middle in min(job_starts[last], max(last - 2, 0))..last {
+      invariant every done in 2..last { has_series_at(found, starts, done) }
+      invariant if middle == last and last >= 2 { has_series_at(found, starts, last) }
+
       for first in min(job_starts[middle], max(middle - 2, 0))..middle {
+        invariant every done in 2..last { has_series_at(found, starts, done) }
+        invariant if first == middle and middle == last - 1 and last >= 2 {
+          has_series_at(found, starts, last)
+        }
+
         series = Series { first: starts[first], middle: starts[middle], last: starts[last] }
         skipped = last - first - 2
         skips_steps = first >= job_starts[middle] and middle >= job_starts[last]

@@ -36,6 +36,7 @@ pub fn Evidence.verdict(self) -> Verdict {
       and @periods.all(period => period.residue > 0)
       and not is_tapering(@periods))
   claim (result is :bedrock) == @is_dormant
+  claim if @rhythm is not none { result is :leak | :growing | :warming | :bedrock }
   claim if not @is_dormant
       and @periods.size == period_count
       and @periods.all(period => period.residue > 0) {
