@@ -1,5 +1,6 @@
 import io
 import system { FakeDisk }
+import ./ranking { rank }
 
 with Fs, Disk, FileInfo, FileControl = FakeDisk.new()
 
@@ -7,13 +8,38 @@ test "each line counts once, even if the disk fails while the log is read and ro
   io.save("log", "0 alloc 1 1 a\n1 alloc 2 20 a\n".repeat(5000))
   var source = Source.log(Follower.open("log")), app = App.new("log", 0)
   simulate(() => source.read_into(edit app))
+  expect app.findings == rank(app.replay.ledger, app.span)
 
   io.rename("log", "log.1")
   io.save("log", "2 alloc 3 300 a\n")
   simulate(() => source.read_into(edit app))
+  expect app.findings == rank(app.replay.ledger, app.span)
 
   source.read_into(edit app)
   expect app.reading == :caught_up and app.replay.skipped is none
   expect app.replay.ledger.bytes == 321 and app.replay.ledger.missed_releases == 9998
   expect app.findings.map(finding => finding.evidence.bytes) == [321]
+}
+
+test "a long log is read in turns, with the table up to date and the share read after each" {
+  run_as_written()
+  line = "0 alloc 1 1 {"a".repeat(1011)}\n"
+  io.save("log", line.repeat(10 * 1024))
+  var source = Source.log(Follower.open("log")), app = App.new("log", 0)
+  source.read_into(edit app)
+  expect app.reading == :behind(0.8) and app.replay.ledger.missed_releases == 8 * 1024 - 1
+  expect app.findings.size == 1
+
+  source.read_into(edit app)
+  expect app.reading == :caught_up and app.replay.ledger.missed_releases == 10 * 1024 - 1
+}
+
+test "half a line at the end of a rotated log is reported, and isn't joined to the next" {
+  run_as_written()
+  io.save("log", "0 alloc 1 5")
+  var source = Source.log(Follower.open("log")), app = App.new("log", 0)
+  io.rename("log", "log.1")
+  io.save("log", "1 alloc 2 7 a\n")
+  source.read_into(edit app)
+  expect app.replay.skipped?.problem == :cut_off and app.replay.ledger.bytes == 7
 }

@@ -1,4 +1,5 @@
 import ./event { second }
+import ./ranking { rank }
 
 // Five minutes of a program with a startup table, healthy requests and a small leak.
 fn sample_log() -> Text {
@@ -153,6 +154,8 @@ test "any keys work at any size, as the log goes on" (moves: List<Move>) {
       :wait(seconds) => time += seconds
       :restart => screen.append("{time} start\n")
     }
+
+    expect screen.app.findings == rank(screen.app.replay.ledger, screen.app.span)
   }
 
   _ = screen.frame()
