@@ -71,7 +71,7 @@ pub fn Evidence.periods_with_residue(self) -> Int { @periods.count(period => per
 fn is_tapering(periods: [Period]) -> Bool {
   [first, second, third, fourth] =
     periods.chunks(2).map(pair => residue_per_slice(pair)) else return false
-  first > second > third >= fourth and fourth <= 0.75 * second
+  first > second > third > fourth and fourth <= 0.75 * second
 }
 
 // Periods can differ in length by a slice, so they're compared by this and not by their residue.

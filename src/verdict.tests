@@ -20,6 +20,23 @@ test "a full pool doesn't hide a leak in the same place" {
   expect leaving([9000, 800, 21, 20, 20, 20, 19, 20]).verdict() == :leak
 }
 
+// The residue of each quarter is split evenly between its two periods.
+fn by_quarter(residues: [Int]) -> Verdict {
+  leaving(residues.flat_map(residue => [residue, residue])).verdict()
+}
+
+test "a leak is only taken for a pool if each quarter left less than the one before" {
+  expect by_quarter([100, 50, 21, 20]) == :warming
+  expect by_quarter([100, 50, 20, 20]) == :leak
+  expect by_quarter([100, 50, 50, 20]) == :leak
+  expect by_quarter([50, 50, 21, 20]) == :leak
+}
+
+test "and only if the last quarter left at most three quarters of the second" {
+  expect by_quarter([200, 100, 90, 75]) == :warming
+  expect by_quarter([200, 100, 90, 76]) == :leak
+}
+
 test "a longer period isn't taken for a faster leak" {
   ends = [0, 4, 8, 11, 14, 16, 18, 19, 20]
   periods = List.filled_by(8, at => Period {
