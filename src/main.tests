@@ -61,8 +61,17 @@ test "it says so if the log is missing" {
 }
 
 test "a startup that's out of range is refused" {
-  Env.arguments = ["log", "--startup={each("-1s", "9999999999h")}"]
+  Env.arguments = ["log", "--startup={each("-1s", "300000000h", "9999999999h")}"]
   expect main() == 2
+}
+
+test "--startup says what's bedrock" {
+  run_as_written()
+  io.append_lines("log", "10 alloc b 7 first_place\n")
+  (startup, is_bedrock) = each(("0s", false), ("9s", false), ("10s", true))
+  Env.arguments = ["log", "--startup={startup}"]
+  Stdin.after(1s, "q")
+  expect main() == 0 and Stdout.out.contains("taken at startup") == is_bedrock
 }
 
 test "the demo needs no log" {

@@ -88,6 +88,24 @@ test "b marks a baseline, and w goes between it and the whole run" {
   expect screen.after("w").contains("All places, since the baseline")
 }
 
+test "the chart's layers are those of the span that its title names" {
+  var screen = Screen.of(sample_log())
+  expect bedrock_in_legend(screen.after("")) == "5,300"
+  expect bedrock_in_legend(screen.after("b")) == "9,000"
+  expect bedrock_in_legend(screen.after("w")) == "5,300"
+}
+
+fn bedrock_in_legend(screen: Str) -> Text { line_with(screen, "█ bedrock").cut_last(' ').1 else "" }
+
+test "the chart of one place stays on it when another overtakes it" {
+  var screen = Screen.of(sample_log())
+  expect screen.after("\r").contains("remember_user, whole run")
+  for time in 301..600 { screen.append("{time} alloc {time}00 10 newcomer\n") }
+  text = screen.after("")
+  expect screen.app.place_name(screen.app.findings[0]) == "newcomer"
+  expect text.contains("remember_user, whole run")
+}
+
 test "Enter charts the selected place alone" {
   var screen = Screen.of(sample_log())
   alone = screen.after("\r")
@@ -123,6 +141,12 @@ test "missed releases, bad lines and late lines are reported" {
   var screen = Screen.of("9 alloc 1 5 a\n1 alloc 1 5 a\n9 alloc 2 many a\n")
   expect screen.after("").contains("1 missed release, 1 bad line, 1 late line")
   expect screen.after("u").contains("line 3: the size isn't a number of bytes")
+}
+
+test "a log with nothing wrong has no trouble on its page" {
+  var screen = Screen.of(sample_log())
+  page = screen.after("u")
+  for trouble in ["missed release", "bad line", "late line"] { expect not page.contains(trouble) }
 }
 
 test "? explains the verdicts" {
@@ -237,4 +261,32 @@ test "a place that has released nothing is settled even before what it added is 
   var screen = job_screen(nights(1, 1_000_000) + [startup_table], 2)
   expect line_with(screen.after(""), "job.c:9").starts_with("settled")
   expect screen.after("").contains("It has released none of its 101.0 MB")
+}
+
+// All that the screen says, with its lines joined.
+fn job_words(blocks: [Taken], hours: Int) -> Text {
+  var screen = job_screen(blocks, hours)
+  screen.after("").words().list().join(" ")
+}
+
+// A block in each of these hours.
+fn hourly(first: Int, end: Int, size: fn(Int) -> Int, life: fn(Int) -> Int?) -> List<Taken> {
+  List.filled_by(end - first, nth => {
+    Taken { at: (first + nth) * hour, size: size(nth), life: life(nth) }
+  })
+}
+
+test "a pool, a backlog and a leak that began late are each given their own reason" {
+  expect job_words(hourly(1, 96, nth => 1000 * (96 - nth), _ => none), 96)
+    .contains("from 8 of 8 periods, but keeps less and less")
+  expect job_words(hourly(1, 96, _ => 1000, nth => (nth + 1) * hour), 96)
+    .contains("What it holds keeps rising")
+  expect job_words(hourly(62, 96, _ => 1000, _ => none), 96)
+    .contains("It's still gaining, and holds 34.0 kB from 3 of 8 periods.")
+}
+
+test "the reason gives the age at which memory is residue, once that has been learned" {
+  expect job_words(hourly(1, 96, _ => 1000, _ => 600), 96)
+    .contains("It gives its memory back. Its memory counts as residue after 10m")
+  expect not job_words(nights(4), 96).contains("counts as residue")
 }
