@@ -184,3 +184,32 @@ test "a burst inside one slice is kept as its peak, and survives a merge" {
   ledger.advance(128_000_000)
   expect ledger.whole_run.total.peaks(64) == [10, 510] + List.filled(63, 10)
 }
+
+test "each slice's peak is the most that was ever held in it, however often slices have merged" (
+  steps: List<Step>,
+) {
+  // The time of each step, and the bytes that were held after it.
+  var ledger = Ledger.new(0), levels: List<(Int, Int)> = [(0, 0)]
+  for step in steps {
+    match step {
+      :allocate(address, size, _) => ledger.allocate(Address(address), size, "a")
+      :release(address) => ledger.release(Address(address), "a")
+      :wait(length) => ledger.advance(ledger.now + length * length * 250_000)
+      :baseline => ledger.mark_baseline()
+    }
+
+    levels.push((ledger.now, ledger.bytes))
+  }
+
+  length = ledger.whole_run.scale.slice_length
+  current = ledger.now / length
+  expected = List.filled_by(current + 1, slice => {
+    at_start = levels.last_where(level => level.0 < slice * length)?.1 else 0
+    max(
+      at_start,
+      levels.filter(level => level.0 / length == slice).map(level => level.1).max() else 0,
+    )
+  })
+
+  expect ledger.whole_run.total.peaks(current) == expected
+}

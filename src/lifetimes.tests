@@ -30,3 +30,14 @@ test "one late release doesn't hide a leak" {
   lifetimes = learned([(second, 1_000_000), (36_000 * second, 10)])
   expect second < lifetimes.overdue_age(_ => 500) < 2 * second
 }
+
+test "memory is overdue at an age once four fifths of what reached it is still held" {
+  lifetimes = learned([(second, 1_000_000), (600 * second, 100)])
+  expect lifetimes.overdue_age(_ => 400) < 2 * second
+  expect lifetimes.overdue_age(_ => 399) > 600 * second
+}
+
+test "the usual life is the one by which half of the bytes were released" {
+  expect learned([(second, 51), (600 * second, 49)]).usual() is some(short) and short < 2 * second
+  expect learned([(second, 49), (600 * second, 51)]).usual() is some(long) and long > 500 * second
+}

@@ -124,6 +124,42 @@ test "a backlog is growing, though each of its blocks is released in the end" {
   expect run.verdicts() == [("queue", :growing)]
 }
 
+test "a backlog's growth is the pace at which its level rises" {
+  var run = Run {}
+
+  // It takes 100 bytes a second, and gives back half as much.
+  run.play_until(1000, (edit now) => now.borrow("queue", 100, 1 + now.seconds))
+  expect 48.0 < rank(run.ledger, :whole_run)[0].growth < 52.0
+}
+
+test "a burst is over four times the usual level" {
+  verdicts = [4000, 4001].map(peak => {
+    traffic = List.filled_by(600, at => Taken { at: at * minute, size: 1000, life: second })
+    spike = Taken { at: 590 * minute + 30 * second, size: peak, life: second }
+    job_finding(traffic + [spike], 600 * minute).verdict
+  })
+
+  expect verdicts == [:healthy, :burst]
+}
+
+test "a new baseline shows a leak at once, by the overdue age that the whole run has learned" {
+  var blocks = List.filled_by(96, at => Taken { at: at * hour, size: 1000, life: second })
+
+  // Nothing since the baseline has outlived this late release, but an earlier block has.
+  blocks.push(Taken { at: hour + minute, size: 1000, life: 20 * minute })
+  for at in 1..=600 {
+    blocks.push(Taken { at: 96 * hour + at * second, size: 100 })
+  }
+
+  blocks.push(Taken { at: 2 * hour + minute, size: 10_000 })
+  expect job_finding(blocks, 96 * hour + 10 * minute, 96 * hour).verdict == :leak
+}
+
+test "a place that holds nothing is healthy, and not bedrock, learning or settled" {
+  block = each(Taken { at: second, size: 1000, life: second }, Taken { at: minute, size: 0 })
+  expect job_finding([block], each(minute, hour)).verdict == :healthy
+}
+
 test "an array that doubles as it grows is growing, though it's only ever one block" {
   var run = Run {}, capacity = 1
   run.keep("array", capacity)
