@@ -145,11 +145,9 @@ test "a burst is over four times the usual level" {
 test "a new baseline shows a leak at once, by the overdue age that the whole run has learned" {
   var blocks = List.filled_by(96, at => Taken { at: at * hour, size: 1000, life: second })
 
-  // Nothing since the baseline has outlived this late release, but an earlier block has.
+  // The leak is too small to outweigh this late release, but an earlier block isn't.
   blocks.push(Taken { at: hour + minute, size: 1000, life: 20 * minute })
-  for at in 1..=600 {
-    blocks.push(Taken { at: 96 * hour + at * second, size: 100 })
-  }
+  for at in 1..=600 { blocks.push(Taken { at: 96 * hour + at * second, size: 1 }) }
 
   blocks.push(Taken { at: 2 * hour + minute, size: 10_000 })
   expect job_finding(blocks, 96 * hour + 10 * minute, 96 * hour).verdict == :leak
@@ -183,7 +181,10 @@ test "an array is growing whatever it grows by, though it's briefly held twice a
     at = next
   }
 
-  for hours in 2..168 { expect job_finding(blocks, hours * hour).verdict == :growing }
+  for hours in 2..168 {
+    finding = job_finding(blocks, hours * hour)
+    expect finding.verdict == :growing and finding.growth > 0.0
+  }
 }
 
 test "traffic that's gone every night isn't taken for a growing array" {
