@@ -111,14 +111,8 @@ proof fn ages_give_layers(
     == born_between(blocks, scale, place, bands.first_layer(band), bands.first_layer(band + 1))
 
   if blocks.last() is some(last) {
-    age_gives_layer(bands, band, last, scale, now)
     ages_give_layers(bands, band, blocks[..blocks.size - 1], scale, place, now)
   }
-}
-
-proof fn age_gives_layer(bands: Bands, band: Size, block: Block, scale: Scale, now: Micros) {
-  claim bands.is_for(band, block, scale, now)
-    == (bands.first_layer(band) <= birth_layer(scale, block.born) < bands.first_layer(band + 1))
 }
 
 test "there are never more bands than colors" {

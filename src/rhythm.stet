@@ -52,16 +52,13 @@ fn occasions(residue: [Int]) -> List<Int> {
 
   var starts = List<Int>()
   for slice, bytes in residue {
-    invariant starts == range_list(0, slice).filter(each => begins_occasion(residue, each))
-
     if bytes > 0 and (slice == 0 or residue[slice - 1] == 0) { starts.push(slice) }
   }
 
   starts
 }
 
-// A series may skip a single one-off, or the later steps of a job. If it could skip anything, every
-// other night of a nightly job would be a series too, and would last twice as long.
+// If the three occasions that end at `last` are about even, they're among those found.
 spec fn has_series_at(found: [Series], starts: [Int], last: Int) -> Bool {
   if are_about_even(starts[last - 2], starts[last - 1], starts[last]) {
     any series in found {
@@ -72,24 +69,18 @@ spec fn has_series_at(found: [Series], starts: [Int], last: Int) -> Bool {
   }
 }
 
+// A series may skip a single one-off, or the later steps of a job. If it could skip anything, every
+// other night of a nightly job would be a series too, and would last twice as long.
 fn even_series(starts: [Int]) -> List<Series> {
   claim every last in 2..starts.size { has_series_at(result, starts, last) }
 
   job_starts = List.filled_by(starts.size, next => job_start(starts, next))
   var found = List<Series>()
   for last in 0..starts.size {
-    invariant every done in 2..last { has_series_at(found, starts, done) }
-
     for middle in min(job_starts[last], max(last - 2, 0))..last {
       invariant every done in 2..last { has_series_at(found, starts, done) }
-      invariant if middle == last and last >= 2 { has_series_at(found, starts, last) }
 
       for first in min(job_starts[middle], max(middle - 2, 0))..middle {
-        invariant every done in 2..last { has_series_at(found, starts, done) }
-        invariant if first == middle and middle == last - 1 and last >= 2 {
-          has_series_at(found, starts, last)
-        }
-
         series = Series { first: starts[first], middle: starts[middle], last: starts[last] }
         skipped = last - first - 2
         skips_steps = first >= job_starts[middle] and middle >= job_starts[last]

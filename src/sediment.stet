@@ -216,12 +216,9 @@ pub proof fn place_adds_up(sediment: Sediment, blocks: [Block], place: PlaceId) 
   }
 }
 
-pub proof fn block_is_in_its_layer(sediment: Sediment, blocks: [Block], block: Block) {
+proof fn block_is_in_its_layer(sediment: Sediment, blocks: [Block], block: Block) {
   require sediment.is_made_of(blocks), blocks.has(block)
   claim sediment.bytes_in(block.place, birth_layer(sediment.scale, block.born)) >= block.size
-
-  prove born_in(blocks, sediment.scale, block.place, birth_layer(sediment.scale, block.born))
-    >= block.size
 }
 
 pub proof fn sums_a_slice(layers: [Int], first: Int, end: Int) {
