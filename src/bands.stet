@@ -2,9 +2,7 @@
 //
 // Band 0 is the bedrock, and the rest go from oldest to youngest.
 import ./event { Micros }
-import ./sediment {
-  Block, PlaceId, Scale, Sediment, birth_layer, born_between, layers_add_up, sum_of_layers,
-}
+import ./sediment { Block, PlaceId, Scale, Sediment, born_between, layers_add_up, sum_of_layers }
 import ./strata { Layer, SliceIndex, bedrock, layer_born_in, layer_count }
 
 pub const max_age_bands = 8

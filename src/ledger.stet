@@ -178,10 +178,15 @@ pub type Span = whole_run | since_baseline
 
 // Until a baseline is marked, both spans are the whole run.
 pub fn Ledger.sediment(self, span: Span) -> read Sediment {
+  claim if span is :whole_run or @since_baseline is none { identical(result, @whole_run) }
+  claim if span is :since_baseline and @since_baseline is some(recent) { identical(result, recent) }
+
   if span is :since_baseline and @since_baseline is some(recent) { recent } else { @whole_run }
 }
 
 pub fn Ledger.unmatched_from(self, place_name: Str) -> Int {
+  claim result == if @unmatched.has(place_name) { @unmatched[place_name].count } else { 0 }
+
   @unmatched.get(place_name)?.count else 0
 }
 

@@ -45,11 +45,12 @@ pub fn rank(ledger: Ledger, span: Span) -> List<Finding> {
     if finding.verdict is :leak { keeps_taking(ledger, finding.place) }
   }
 
+  // A leak has left a residue from every period.
   claim every finding in result {
     if finding.verdict is :leak { left_residue_from_every_period(ledger, span, finding) }
   }
 
-  // Nor is one that did passed over: it's a leak, unless it's keeping less and less.
+  // A place that has done so is never passed over: it's a leak, or else warming.
   claim every finding in result {
     if left_residue_from_every_period(ledger, span, finding) { finding.verdict is :leak | :warming }
   }
