@@ -1,7 +1,8 @@
 # Notes
 
 ## Open questions
-None.
+- Should a leak be told from a pool by what it keeps for each request, and not for each hour? Today a steady leak is `warming` while the load has fallen in each quarter of the run. README.md says how often. I left the rule as it is.
+- Should a place that's busy every day and idle every night be a `burst`? Today it often is, as a nightly job that releases its memory is.
 
 ## Rules that must always hold
 1. The layers sum to exactly the bytes still allocated, and each byte lies in the layer of its birth.
@@ -20,7 +21,7 @@ None.
 - A cache before its first expiries, and a pool that fills at an even pace, may be called leaks until the log shows otherwise.
 - Time is the log's own. If no lines come, the chart stands still.
 - Lines count in the order of the file. One that's stamped earlier than the latest time counts at that time, and is reported as late if it's over a second behind. So after one line that's wrongly stamped far ahead, all the rest are late.
-- A line counts once its newline is written. A bad line is skipped and reported, and so is one that would bring the total above an exbibyte.
+- A line counts once its newline is written. A bad line is skipped and reported, and so is one that would bring the total above an exbibyte. Neither moves the clock.
 - An allocation at an address that's still in use ends the old block, and is reported as a missed release. It teaches no lifetime, and doesn't count as its place having released anything.
 - Address 0 is like any other, so a log should leave out failed allocations and releases of null.
 - Memory belongs to the place that allocated it. A release's place only matters if it's unmatched.
