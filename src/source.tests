@@ -43,3 +43,17 @@ test "half a line at the end of a rotated log is reported, and isn't joined to t
   source.read_into(edit app)
   expect app.replay.skipped?.problem == :cut_off and app.replay.ledger.bytes == 7
 }
+
+test "no line is lost when the log is emptied under a writer that keeps its position" {
+  run_as_written()
+  first = "0 alloc 1 5 a\n"
+  io.save("log", first)
+  var source = Source.log(Follower.open("log")), app = App.new("log", 0)
+  source.read_into(edit app)
+
+  writer = io.open_to_write("log")
+  writer.resize(0)
+  writer.write_at(first.size, "1 free 1 a\n")
+  source.read_into(edit app)
+  expect app.replay.skipped is none and app.replay.ledger.bytes == 0
+}
