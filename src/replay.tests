@@ -162,3 +162,22 @@ test "any log, in pieces of any size, agrees with a plain account of its lines" 
     }
   }
 }
+
+test "a hole before a line changes nothing, and takes no room while it's read" (
+  lines: List<(u8, Line)>,
+  piece_size: u8,
+) {
+  var log = List<u8>()
+  for (hole, line) in lines {
+    log.grow_by(hole, 0)
+    log.extend(line.text())
+  }
+
+  var replay = Replay.new(0)
+  for piece in log.chunks(1 + Int(piece_size)) {
+    replay.push(piece)
+    expect not replay.unfinished_line.has(0)
+  }
+
+  expect replay == played(lines.map(((_, line)) => line.text()).join(""))
+}

@@ -57,3 +57,33 @@ test "no line is lost when the log is emptied under a writer that keeps its posi
   source.read_into(edit app)
   expect app.replay.skipped is none and app.replay.ledger.bytes == 0
 }
+
+// A writer that appends goes back to the start of a file that was emptied. Any other carries on
+// from where it was, and leaves a hole.
+type Upkeep = nothing | rename | empty(writer_appends: Bool)
+
+test "each line counts once, however the log is rotated or emptied" (upkeeps: List<Upkeep>) {
+  run_as_written()
+  io.save("log", "")
+  var source = Source.log(Follower.open("log")), app = App.new("log", 0), position = 0
+  for nth, upkeep in upkeeps.first_items(20) {
+    match upkeep {
+      :nothing => {}
+      :rename => {
+        io.rename("log", "log.1")
+        position = 0
+      }
+      :empty(writer_appends) => {
+        io.open_to_write("log").resize(0)
+        if writer_appends { position = 0 }
+      }
+    }
+
+    line = "{nth} alloc {nth} 1 a\n"
+    io.open_to_write("log").write_at(position, line)
+    position += line.size
+    source.read_into(edit app)
+    expect app.replay.skipped is none and app.replay.ledger.missed_releases == 0
+    expect app.replay.ledger.bytes == nth + 1
+  }
+}
