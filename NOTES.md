@@ -25,7 +25,7 @@
 - An allocation at an address that's still in use ends the old block, and is reported as a missed release. It teaches no lifetime, and doesn't count as its place having released anything.
 - Address 0 is like any other, so a log should leave out failed allocations and releases of null.
 - Memory belongs to the place that allocated it. A release's place only matters if it's unmatched.
-- The log has to be a regular file. If it's emptied or replaced, the new contents continue the same run, unless they have a `start` line. Only the file that has the log's name is ever opened, so one that comes and goes while an older one is still being read is missed.
+- The log has to be a regular file. If it's emptied or replaced, the new contents continue the same run, unless they have a `start` line. Zero bytes before a line are passed over, since emptying a log can leave them. Only the file that has the log's name is ever opened, so one that comes and goes while an older one is still being read is missed.
 - If a read fails, the header says so, and it's tried again.
 - A span (the whole run, or the time since the baseline) is cut into at most 128 slices. They begin as one second, and double as it grows. A column of the chart shows the end of a slice, and anything higher within it as a shaded peak.
 - If bedrock fills over half of the chart, only its top is drawn, and the upper mark on the axis counts from the lower one.

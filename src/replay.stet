@@ -23,15 +23,27 @@ pub fn Replay.new(startup: Micros) -> Replay { Replay { ledger: Ledger.new(start
 
 // A line only counts once its newline has come, since the writer may be partway through it.
 pub fn Replay.push(edit self, bytes: [u8]) {
-  (finished, some(rest)) = bytes.cut_last('\n') else return @unfinished_line.extend(bytes)
+  (finished, some(rest)) = bytes.cut_last('\n') else return @hold(bytes)
 
-  var lines = replace(edit @unfinished_line, copy rest)
+  var lines = replace(edit @unfinished_line, [])
   lines.extend(finished)
   for line in lines.split('\n') {
     @line_number += 1
-    @play_line(line) catch problem { @skip(problem) }
+    @play_line(without_hole(line)) catch problem { @skip(problem) }
   }
+
+  @hold(rest)
 }
+
+fn Replay.hold(edit self, bytes: [u8]) {
+  @unfinished_line.extend(if @unfinished_line.is_empty() { without_hole(bytes) } else { bytes })
+}
+
+const zero = ascii_set("\x00")
+
+// If a log is emptied while its writer keeps its position, the next line comes after as many zero
+// bytes as the log had.
+fn without_hole(line: [u8]) -> [u8] { line[line.skip(0, zero)..] }
 
 // The log goes on in a new file, so a line that the old one left unfinished never will be.
 pub fn Replay.change_file(edit self) {
