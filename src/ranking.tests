@@ -378,3 +378,22 @@ test "gaps of 20 and 28 hours are about even, and 12 and 24 aren't" {
     job_finding(blocks, 72 * hour).evidence.rhythm is not none
   }) == [true, true, false, false]
 }
+
+// A block of 1,000 bytes every ten minutes, for a week.
+fn steady_blocks(life: fn(Int) -> Int?) -> List<Taken> {
+  List.filled_by(7 * 24 * 6, nth => {
+    at = minute + nth * 10 * minute
+    Taken { at, size: 1000, life: life(at) }
+  })
+}
+
+test "a leak is still a leak after its place releases a large table" {
+  large = Taken { at: each(second, hour), size: 100_000_000, life: 72 * hour }
+  blocks = steady_blocks(_ => none) + [large]
+  for hours in 48..168 { expect job_finding(blocks, hours * hour).verdict == :leak }
+}
+
+test "a cache isn't gaining because its place once kept a large table" {
+  blocks = steady_blocks(_ => 6 * hour) + [Taken { at: 45 * second, size: 100_000_000 }]
+  for hours in 16..168 { expect job_finding(blocks, hours * hour).verdict == :settled }
+}
