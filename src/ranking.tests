@@ -397,3 +397,36 @@ test "a cache isn't gaining because its place once kept a large table" {
   blocks = steady_blocks(_ => 6 * hour) + [Taken { at: 45 * second, size: 100_000_000 }]
   for hours in 16..168 { expect job_finding(blocks, hours * hour).verdict == :settled }
 }
+
+// Up to 1,000 blocks that are taken within a second, and may be far larger than all else.
+fn lump(edit rng: random.Rng, at: Int, life: Int?) -> List<Taken> {
+  size = 1 << rng.below(40)
+  List.filled_by(rng.between(1, 1000), _ => Taken { at: at + rng.below(second), size, life })
+}
+
+test "nothing that's taken all at once and released later hides a steady leak" (seed: u32) {
+  var rng = random.new(seed)
+  end = rng.between(24, 168) * hour
+  at = if rng.chance(0.3) { second } else { rng.below(end - minute) }
+  var blocks = steady_blocks(_ => none) + lump(edit rng, at, rng.below(end - second - at))
+  if rng.chance(0.5) {
+    life = rng.below(end / 8)
+    blocks += steady_blocks(_ => life)
+  }
+
+  finding = job_finding(blocks, end)
+  expect finding.verdict == :leak
+
+  // It's judged on nearly all the run, and so its growth is up to date.
+  expect finding.overdue_age < end / 5
+}
+
+test "nothing that's taken all at once and kept turns a cache's entries into residue" (seed: u32) {
+  var rng = random.new(seed)
+  end = rng.between(24, 168) * hour
+  life = rng.between(end / 20, end / 3)
+  table_blocks = lump(edit rng, minute + rng.below(end / 4), none)
+  finding = job_finding(steady_blocks(_ => life) + table_blocks, end)
+  expect finding.verdict is :settled | :healthy
+  expect finding.evidence.residue() == table_blocks.sum(block => block.size)
+}
