@@ -127,7 +127,9 @@ fn expect_same_past(ledger: Ledger, sediment: Sediment, lives: [Life]) {
   expect sediment.total.past_layers(current) == ends.map(end => model_layers(lives, scale, end))
   for place, own in sediment.places {
     its_lives = lives.filter(life => life.place == ledger.places.key_at(place))
-    expect own.past_layers(current) == ends.map(end => model_layers(its_lives, scale, end))
+    past = ends.map(end => model_layers(its_lives, scale, end))
+    expect own.past_layers(current) == past
+    expect own.laid_down(current) == List.filled_by(current + 1, slice => past[slice][slice + 1])
   }
 }
 

@@ -55,17 +55,22 @@ pub fn Lifetimes.usual(self) -> Int? {
   none
 }
 
+// Every block that was released was younger than this.
+pub fn Lifetimes.limit(self) -> Int { bucket_start(@released.size) }
+
+pub const held_for_each_released = 4.0
+
 // The age past which this place's memory is seldom given back: of the bytes that ever reached it,
 // four fifths or more are still held.
 //
 // A fixed percentile wouldn't do. A low one takes a cache for a leak if it shares a place with busy
 // short-lived traffic, and a high one lets a single late release hide a real leak.
 pub fn Lifetimes.overdue_age(self, held_longer_than: fn(Int) -> Int) -> Int {
-  var overdue = bucket_start(@released.size), released_later = 0.0
+  var overdue = @limit(), released_later = 0.0
   for bucket, bytes in reverse @released {
     released_later += bytes
     age = bucket_start(bucket)
-    if F64(held_longer_than(age)) >= 4.0 * released_later { overdue = age }
+    if F64(held_longer_than(age)) >= held_for_each_released * released_later { overdue = age }
   }
 
   overdue

@@ -1,12 +1,13 @@
 // Gathers the evidence on each place, and puts the likeliest leaks first.
 import ./event { second }
 import ./ledger { Ledger, Span }
+import ./overdue { overdue_age_of }
 import ./rhythm
 import ./sediment {
   Block, PlaceId, Scale, Sediment, birth_layer, born_in, held_by, layers_add_up, place_adds_up,
   sums_a_slice,
 }
-import ./strata { Strata, layer_born_in }
+import ./strata { Strata }
 import ./verdict { Evidence, Period, Verdict, period_count, residue_per_slice }
 
 // How many slices in a row have to leave a residue to show that something new has begun.
@@ -174,9 +175,7 @@ fn examine(ledger: Ledger, span: Span, place: PlaceId) -> Finding {
   own = sediment.places[place]
   known = ledger.places.value_at(place)
 
-  // The whole run knows more of the past, and the baseline's layers see recent ages more sharply.
-  overdue_age = min(overdue_age_in(ledger, :whole_run, place), overdue_age_in(ledger, span, place))
-
+  overdue_age = overdue_age_of(ledger, span, place)
   first = scale.slice_at(scale.bedrock_until)
   overdue_end = overdue_slices(ledger, scale, overdue_age)
   periods = residue_by_period(own, first, overdue_end)
@@ -233,24 +232,7 @@ fn overdue_slices(ledger: Ledger, scale: Scale, overdue_age: Int) -> Int {
   // The oldest blocks of a run always seem overdue, since nothing has yet had the time to be
   // released later than they. So an age is only trusted once the run is twice as long.
   if until < overdue_age or not can_judge(ledger, until) { return 0 }
-  slices_before(scale, until)
-}
-
-fn overdue_age_in(ledger: Ledger, span: Span, place: PlaceId) -> Int {
-  sediment = ledger.sediment(span)
-  own = sediment.places[place]
-
-  // Entry n is what survives from the first n slices.
-  var survivors: List<Int> = [0]
-  for slice, bytes in own.layers[layer_born_in(0)..] { survivors.push(survivors[slice] + bytes) }
-
-  lifetimes = ledger.places.value_at(place).lifetimes
-  lifetimes.overdue_age(age => survivors[slices_before(sediment.scale, ledger.now - age)])
-}
-
-// How many slices had ended by this time.
-fn slices_before(scale: Scale, time: Int) -> Int {
-  if time <= scale.origin { 0 } else { scale.slice_at(time) }
+  scale.slices_before(until)
 }
 
 fn born_in_slices(own: Strata, first: Int, end: Int) -> [Int] { own.layers[first + 1..end + 1] }

@@ -430,3 +430,15 @@ test "nothing that's taken all at once and kept turns a cache's entries into res
   expect finding.verdict is :settled | :healthy
   expect finding.evidence.residue() == table_blocks.sum(block => block.size)
 }
+
+test "blocks whose releases were missed don't delay the judging of a leak" {
+  var ledger = Ledger.new(0)
+  for at in 1..=100 {
+    ledger.advance(at * hour)
+    ledger.allocate(u64(at), 1000, "job")
+    ledger.allocate(u64(1000 + at % 60), 1000, "job")
+  }
+
+  [finding] = rank(ledger, :whole_run) else panic("there's one place")
+  expect ledger.missed_releases == 40 and finding.overdue_age == 0 and finding.verdict == :leak
+}

@@ -15,6 +15,11 @@ pub data Scale { origin: Micros, bedrock_until: Micros, slice_length: Int = seco
 
 pub fn Scale.slice_at(self, time: Micros) -> Int { (time - @origin) / @slice_length }
 
+// How many slices had ended by this time.
+pub fn Scale.slices_before(self, time: Int) -> Int {
+  if time <= @origin { 0 } else { @slice_at(time) }
+}
+
 fn Scale.layer_of(self, born: Micros) -> Layer {
   if born <= @bedrock_until { bedrock } else { layer_born_in(@slice_at(born)) }
 }

@@ -82,6 +82,21 @@ pub fn Strata.past_layers(self, current: SliceIndex) -> List<List<Int>> {
   past
 }
 
+// What each slice's own layer held at the end of that slice, up to the current one.
+pub fn Strata.laid_down(self, current: SliceIndex) -> List<Int> {
+  var sizes = copy @layers[layer_born_in(0)..layer_born_in(current) + 1]
+  @each_erosion((born, _, bytes) => sizes[born] += bytes)
+  sizes
+}
+
+// Passes the bytes that were born in one slice and went in a later one, after those two slices.
+// Bedrock is left out.
+pub fn Strata.each_erosion(self, visit: fn(Int, Int, Int)) {
+  for (slice, layer), change in @history.changes {
+    if layer != bedrock { visit(layer - 1, slice, -change) }
+  }
+}
+
 pub fn layer_born_in(slice: SliceIndex) -> Layer { slice + 1 }
 
 // What it takes to work back from the present layers to earlier ones.
