@@ -442,3 +442,15 @@ test "blocks whose releases were missed don't delay the judging of a leak" {
   [finding] = rank(ledger, :whole_run) else panic("there's one place")
   expect ledger.missed_releases == 40 and finding.overdue_age == 0 and finding.verdict == :leak
 }
+
+test "a leak that was fixed at the baseline is healthy as soon as a new place would be" {
+  baseline = 96 * hour
+  blocks = List.filled_by(100 * 60, nth => {
+    at = nth * minute
+    Taken { at, size: 1000, life: if at > baseline { 10 * minute } else { none } }
+  })
+
+  for minutes in 30..240 by 10 {
+    expect job_finding(blocks, baseline + minutes * minute, baseline).verdict == :healthy
+  }
+}
