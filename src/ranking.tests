@@ -454,3 +454,34 @@ test "a leak that was fixed at the baseline is healthy as soon as a new place wo
     expect job_finding(blocks, baseline + minutes * minute, baseline).verdict == :healthy
   }
 }
+
+test "whatever was kept before a baseline, what's released after it isn't residue" (seed: u32) {
+  var rng = random.new(seed)
+  baseline = rng.between(1, 96) * hour
+  kept_from = rng.below(baseline)
+  kept_size = 1 << rng.below(30)
+  before = List.filled_by(rng.between(1, 200), _ => {
+    Taken { at: rng.between(kept_from, baseline), size: kept_size }
+  })
+
+  life = rng.between(1, 600) * minute
+  after =
+    List.filled_by(400, nth => Taken { at: baseline + (nth + 1) * life / 20, size: 1000, life })
+  finding = job_finding(before + after, baseline + rng.between(3 * life, 20 * life), baseline)
+  expect finding.verdict == :healthy and finding.evidence.residue() == 0
+}
+
+test "a leak that was fixed at a baseline isn't called one again by its oldest new blocks" (
+  seed: u32,
+) {
+  var rng = random.new(seed)
+  baseline = 96 * hour
+  before = List.filled_by(96, at => Taken { at: at * hour, size: 1 << 20 })
+  after = List.filled_by(3000, nth => {
+    life = (-600.0 * (1.0 - rng.float()).ln()).ceil().to_int() else panic("it's finite")
+    Taken { at: baseline + (nth + 1) * second, size: 100, life: life * second }
+  })
+
+  end = baseline + rng.between(900, 3000) * second
+  expect job_finding(before + after, end, baseline).verdict != :leak
+}
