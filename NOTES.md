@@ -31,6 +31,7 @@
 - If bedrock fills over half of the chart, only its top is drawn, and the upper mark on the axis counts from the lower one.
 - A place's residue is its memory that's past the overdue age: the age at which four fifths of the bytes that ever reached it are still held. The time that's old enough is cut into eight periods.
 - What a place took all at once doesn't set its overdue age. That age is also worked out with the bedrock left out, and no slice counting for more than the third fullest, and this prevails where the two are far apart. It takes three slices with memory that outlived them.
+- Since a baseline, the overdue age is the whole run's, or longer if what was born since the baseline has lived longer. So an old leak doesn't make its fixed place seem to gain.
 - No place's residue is judged until that time has eight slices, reaches to three times the startup, and reaches to the overdue age.
 - A place that left a residue from every period is warming, and not a leak, if each quarter left less than the one before, and the last left at most three quarters of the second.
 - A place that holds memory in at most three layers is growing, like a reallocated array, if it's a quarter higher each time that the span has tripled, and never falls to under half of those levels. So traffic that's gone each night isn't.

@@ -15,6 +15,14 @@ pub fn overdue_age_of(ledger: Ledger, span: Span, place: PlaceId) -> Int {
     age = whole.high
   }
 
+  // What leaked before the baseline mustn't outweigh what a fix has released since. This never
+  // shortens the age, since a cache may not have had its first expiries since the baseline.
+  if span is :since_baseline
+      and estimate_by_layers(ledger, span, place) is some(recent)
+      and age < recent.low {
+    age = recent.high
+  }
+
   age
 }
 
@@ -37,11 +45,12 @@ fn estimate_by_layers(ledger: Ledger, span: Span, place: PlaceId) -> Estimate? {
   Sediment { scale, places, .. } = ledger.sediment(span)
   slices = try age_in_slices(places[place], scale.slice_at(ledger.now))
 
-  // A missed release erodes a layer too, but it says nothing of how long the block lived.
+  // A missed release erodes a layer too, but it says nothing of how long the block lived. So real
+  // releases set a limit, with room for lives that there hasn't been time to see.
   longest = ledger.places.value_at(place).lifetimes.limit()
   Estimate {
     low: min((slices - 2) * scale.slice_length, longest),
-    high: min(slices * scale.slice_length, longest),
+    high: min(slices * scale.slice_length, 2 * longest),
   }
 }
 
@@ -59,10 +68,11 @@ fn age_in_slices(own: Strata, current: Size) -> Int? {
     balance[gone - born] -= held_for_each_released * weights[born] * F64(bytes)
   })
 
+  // The oldest blocks of a span always seem overdue, so only an age of up to half of it will do.
   var overdue = current + 1, of_older = 0.0
   for age in reverse 1..current + 1 {
     of_older += balance[age]
-    if of_older >= 0.0 { overdue = age }
+    if of_older >= 0.0 and 2 * age <= current { overdue = age }
   }
 
   overdue
