@@ -485,3 +485,12 @@ test "a leak that was fixed at a baseline isn't called one again by its oldest n
   end = baseline + rng.between(900, 3000) * second
   expect job_finding(before + after, end, baseline).verdict != :leak
 }
+
+test "a place isn't healthy just because its bedrock dwarfs what it has kept since" {
+  blocks = [Taken { at: 3 * hour, size: 1, life: second }, Taken { at: 4 * hour, size: 90_000_000 }]
+  expect job_finding(blocks, 96 * hour).verdict == :settled
+
+  (at, baseline) = each<(Int, Int?)>((second, none), (hour, 2 * hour))
+  bedrock = Taken { at, size: 1_000_000_000 }
+  expect job_finding(blocks + [bedrock], 96 * hour, baseline).verdict == :settled
+}
