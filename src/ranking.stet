@@ -68,6 +68,11 @@ pub fn rank(ledger: Ledger, span: Span) -> List<Finding> {
     if finding.verdict is :healthy { is_empty_or_has_released(ledger, finding.place) }
   }
 
+  // And only if nine tenths of what it holds above the bedrock isn't residue.
+  claim every finding in result {
+    if finding.verdict is :healthy { has_little_residue(ledger, span, finding) }
+  }
+
   // A place that keeps memory at regular times, and is still doing so, is never settled or healthy.
   claim every finding in result {
     if keeps_at_regular_times(ledger, span, finding) { finding.verdict is not :settled | :healthy }
@@ -119,6 +124,12 @@ spec fn is_empty_or_has_released(ledger: Ledger, place: PlaceId) -> Bool {
   held_by(ledger.blocks.values(), place) == 0 or ledger.has_released(place)
 }
 
+spec fn has_little_residue(ledger: Ledger, span: Span, finding: Finding) -> Bool {
+  (blocks, scale, place) = (ledger.blocks.values(), ledger.sediment(span).scale, finding.place)
+  above_bedrock = held_by(blocks, place) - born_in(blocks, scale, place, 0)
+  10 * finding.evidence.periods.sum(period => period.residue) <= above_bedrock
+}
+
 // There are eight periods of about the same length, back to back from the end of the bedrock up to
 // the memory that isn't overdue yet. There are none only while it's too soon to judge.
 spec fn has_fair_periods(ledger: Ledger, span: Span, finding: Finding) -> Bool {
@@ -163,6 +174,7 @@ fn examine(ledger: Ledger, span: Span, place: PlaceId) -> Finding {
   }
 
   claim if result.verdict is :healthy { is_empty_or_has_released(ledger, place) }
+  claim if result.verdict is :healthy { has_little_residue(ledger, span, result) }
   claim if result.verdict is :leak { keeps_taking(ledger, place) }
   claim if result.verdict is :leak { left_residue_from_every_period(ledger, span, result) }
   claim has_fair_periods(ledger, span, result)
