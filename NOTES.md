@@ -36,6 +36,7 @@
 - A place that left a residue from every period is warming, and not a leak, if each quarter left less than the one before, and the last left at most three quarters of the second.
 - A place that holds memory in at most three layers is growing, like a reallocated array, if it's a quarter higher each time that the span has tripled, and never falls to under half of those levels. So traffic that's gone each night isn't.
 - If a place's occasions make several rhythms, the one that lasts longest gives its growth and its reason. What it keeps each time is the median of that rhythm's three occasions.
+- A place that isn't gaining is settled if its residue is over a tenth of what it holds above the bedrock.
 - A place that would be healthy, but holds memory and has never released any, is settled. A release before the baseline counts, and one of 0 bytes doesn't.
 - The order is leak, growing, warming, burst, settled, learning, healthy, bedrock. Ties go by the growth that's shown, and then by peak. It's that of the latest two periods, unless a rhythm or a rising level gives it.
 - A baseline is marked at the last line read, and replaces any earlier one. Learned lifetimes and unmatched releases are kept.

@@ -7,7 +7,7 @@ import ./sediment {
   Block, PlaceId, Scale, Sediment, birth_layer, born_in, held_by, layers_add_up, place_adds_up,
   sums_a_slice,
 }
-import ./strata { Strata }
+import ./strata { Strata, bedrock }
 import ./verdict { Evidence, Period, Verdict, period_count, residue_per_slice }
 
 // How many slices in a row have to leave a residue to show that something new has begun.
@@ -200,6 +200,7 @@ fn examine(ledger: Ledger, span: Span, place: PlaceId) -> Finding {
 
   evidence = Evidence {
     bytes: own.bytes,
+    bedrock: own.layers[bedrock],
     is_dormant: own.bytes > 0 and known.last_birth <= scale.bedrock_until,
     keeps_everything: own.bytes > 0 and not known.lifetimes.has_released(),
     periods,

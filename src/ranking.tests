@@ -491,6 +491,6 @@ test "a place isn't healthy just because its bedrock dwarfs what it has kept sin
   expect job_finding(blocks, 96 * hour).verdict == :settled
 
   (at, baseline) = each<(Int, Int?)>((second, none), (hour, 2 * hour))
-  bedrock = Taken { at, size: 1_000_000_000 }
-  expect job_finding(blocks + [bedrock], 96 * hour, baseline).verdict == :settled
+  earlier = Taken { at, size: 1_000_000_000 }
+  expect job_finding(blocks + [earlier], 96 * hour, baseline).verdict == :settled
 }

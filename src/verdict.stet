@@ -10,8 +10,9 @@ pub const period_count = 8
 pub data Period { first: Int, end: Int, residue: Int }
 
 pub data Evidence {
-  // What the place holds now.
+  // What the place holds now, and how much of that is bedrock.
   bytes: Int,
+  bedrock: Int = 0,
   // It holds memory, and has allocated none since the bedrock was laid.
   is_dormant: Bool = false,
   // It holds memory, and has never released any.
@@ -48,7 +49,11 @@ pub fn Evidence.verdict(self) -> Verdict {
   if @rhythm is not none or @is_rising { return :growing }
   if @has_spiked { return :burst }
   if @periods.is_empty() and @bytes > 0 { return :learning }
-  if @keeps_everything or @residue() > @bytes / 10 { :settled } else { :healthy }
+  if @keeps_everything or @residue() > (@bytes - @bedrock).floor_div(10) {
+    :settled
+  } else {
+    :healthy
+  }
 }
 
 // Returns none unless the place is still leaving a residue.
