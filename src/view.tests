@@ -290,3 +290,10 @@ test "the reason gives the age at which memory is residue, once that has been le
     .contains("It gives its memory back. Its memory counts as residue after 10m")
   expect not job_words(nights(4), 96).contains("counts as residue")
 }
+
+test "a backlog's growth and reason aren't those of a few bytes that its place has kept" {
+  backlog = List.filled_by(96 * 6, nth => Taken { at: nth * 600, size: 11_000_000, life: nth * 60 })
+  kept = each<List<Int>>([80], [70, 80], [26, 50, 74]).map(at => Taken { at: at * hour, size: 8 })
+  words = job_words(backlog + kept, 96)
+  expect words.contains("+6.0 MB/h") and words.contains("What it holds keeps rising")
+}
