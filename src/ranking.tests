@@ -183,7 +183,10 @@ test "an array is growing whatever it grows by, though it's briefly held twice a
 
   for hours in 2..168 {
     finding = job_finding(blocks, hours * hour)
-    expect finding.verdict == :growing and finding.growth > 0.0
+    expect finding.verdict == :growing
+
+    // It takes a byte a second, but in steps.
+    expect 0.4 < finding.growth < 2.5
   }
 }
 
@@ -493,4 +496,15 @@ test "a place isn't healthy just because its bedrock dwarfs what it has kept sin
   (at, baseline) = each<(Int, Int?)>((second, none), (hour, 2 * hour))
   earlier = Taken { at, size: 1_000_000_000 }
   expect job_finding(blocks + [earlier], 96 * hour, baseline).verdict == :settled
+}
+
+test "a backlog's growth is the pace of its level, whatever scraps its place keeps" (seed: u32) {
+  var rng = random.new(seed)
+  end = rng.between(24, 168) * hour
+
+  // Each block waits a tenth as long as the run has lasted, so an eleventh of them are still held.
+  backlog = steady_blocks(at => at / 10).map(block => Taken { ..block, size: 6_600_000 })
+  scraps = List.filled_by(rng.below(7), _ => Taken { at: rng.below(end), size: rng.below(1000) })
+  finding = job_finding(backlog + scraps, end)
+  expect finding.verdict == :growing and 800.0 < finding.growth < 1200.0
 }
