@@ -33,11 +33,11 @@
 - What a place took all at once doesn't set its overdue age. That age is also worked out with the bedrock left out, and no slice counting for more than the third fullest, and this prevails where the two are far apart. It takes three slices with memory that outlived them.
 - Since a baseline, the overdue age is the whole run's, or longer if what was born since the baseline has lived longer. So an old leak doesn't make its fixed place seem to gain.
 - No place's residue is judged until that time has eight slices, reaches to three times the startup, and reaches to the overdue age.
-- A place that left a residue from every period is warming, and not a leak, if each quarter left less than the one before, and the last left at most three quarters of the second.
+- A place that left a residue from every period is warming, and not a leak, if each quarter left less than the one before, and the last left at most three quarters of the second. So is one that skipped some periods, unless its level rose in all of them.
 - A place that holds memory in at most three layers is growing, like a reallocated array, if it's a quarter higher each time that the span has tripled, and never falls to under half of those levels. So traffic that's gone each night isn't.
 - If a place's occasions make several rhythms, the one that lasts longest gives its growth and its reason. What it keeps each time is the median of that rhythm's three occasions.
 - A place that isn't gaining is settled if its residue is over a tenth of what it holds above the bedrock.
 - A place that would be healthy, but holds memory and has never released any, is settled. A release before the baseline counts, and one of 0 bytes doesn't.
-- The order is leak, growing, warming, burst, settled, learning, healthy, bedrock. Ties go by the growth that's shown, and then by peak. It's that of the latest two periods, unless a rhythm or a rising level gives it.
+- The order is leak, growing, warming, burst, settled, learning, healthy, bedrock. Ties go by the growth that's shown, and then by peak. It's that of the latest two periods' residue, unless the place is growing and has a rhythm or a rising level. A rising level prevails if it's over twice as fast in every period, or if the residue is a one-off.
 - A baseline is marked at the last line read, and replaces any earlier one. Learned lifetimes and unmatched releases are kept.
 - It exits with 0 after q, 130 after Ctrl-C, 1 if it can't use the log or the terminal, and 2 for a wrong option.

@@ -84,9 +84,9 @@ fn explanation(finding: Finding) -> Text {
   periods = "{evidence.periods_with_residue()} of {period_count} periods"
   reason = match finding.verdict {
     :leak => "It still holds memory from every period, {residue} in all."
-    :growing if evidence.rhythm is some(rhythm) => "It keeps memory again and again, about {units.size(rhythm.size)} every {units.rough_span(rhythm.spacing)}."
-    :growing if evidence.is_rising and evidence.periods_with_residue() <= 1 =>
+    :growing if finding.is_by_level =>
       "What it holds keeps rising, like a backlog or an array that's reallocated."
+    :growing if evidence.rhythm is some(rhythm) => "It keeps memory again and again, about {units.size(rhythm.size)} every {units.rough_span(rhythm.spacing)}."
     :growing => "It's still gaining, and holds {residue} from {periods}. A new baseline will tell sooner whether that's a leak."
     :warming =>
       "It holds {residue} from {periods}, but keeps less and less, like a pool that's filling."

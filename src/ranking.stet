@@ -27,7 +27,12 @@ pub data Finding {
   peak: Int,
   // In bytes a second. It's 0 unless the verdict says that the place is gaining memory.
   growth: F64,
+  // The growth is the pace at which its level rises, and not that of its residue.
+  is_by_level: Bool,
 }
+
+// What a level gains for each slice: on the whole, and in the period when it gains least.
+data Rise { overall: F64, slowest: F64 }
 
 pub fn rank(ledger: Ledger, span: Span) -> List<Finding> {
   // Each place that holds memory is listed, once, with exactly the bytes that it holds.
@@ -218,21 +223,16 @@ fn examine(ledger: Ledger, span: Span, place: PlaceId) -> Finding {
 
   verdict = evidence.verdict()
   proof place_adds_up(sediment, ledger.blocks.values(), place)
-  prove every period in periods {
+  prove every period in evidence.periods {
     if left_residue(ledger.blocks.values(), scale, place, period) { period.residue > 0 }
   } by {
     residue_is_blocks(ledger.blocks.values(), sediment, place, period)
   }
 
-  proof if verdict is :leak { leak_has_blocks(ledger, span, place, periods) }
-  growth = if verdict is :growing and evidence.rhythm is some(regular) {
-    regular.growth()
-  } else {
-    growth_per_slice(verdict, periods, rise) * F64(second) / F64(scale.slice_length)
-  }
-
+  proof if verdict is :leak { leak_has_blocks(ledger, span, place, evidence.periods) }
+  (growth, is_by_level) = growth_of(evidence, verdict, rise, scale)
   peak = peaks.max() else panic("there's always a current slice")
-  Finding { place, verdict, evidence, overdue_age, peak, growth }
+  Finding { place, verdict, evidence, overdue_age, peak, growth, is_by_level }
 }
 
 // Waiting this long keeps a startup that takes twice the time allowed out of the latest period.
@@ -276,20 +276,23 @@ fn period_lows(levels: [Int]) -> List<Int> {
   })
 }
 
-// The gain for each slice, if each period's low is above that of the one before.
-fn steady_rise(levels: [Int]) -> F64? {
+// Returns none unless each period's low is above that of the one before.
+fn steady_rise(levels: [Int]) -> Rise? {
   lows = period_lows(levels)
   [first, .., last] = lows else return none
-  for nth in 1..lows.size {
-    if lows[nth] <= lows[nth - 1] { return none }
-  }
+  var least_step = last - first
+  for nth in 1..lows.size { least_step = min(least_step, lows[nth] - lows[nth - 1]) }
+  if least_step <= 0 { return none }
 
-  F64(last - first) / F64(period_start(levels.size, period_count - 1))
+  Rise {
+    overall: F64(last - first) / F64(period_start(levels.size, period_count - 1)),
+    slowest: F64(least_step) * F64(period_count) / F64(levels.size),
+  }
 }
 
-// The gain for each slice, if the level never falls and is a quarter higher each time that the span
-// has tripled. An array that's reallocated as it grows rises like that, in ever longer steps.
-fn stepwise_rise(levels: [Int]) -> F64? {
+// Returns none unless the level never falls and is a quarter higher each time that the span has
+// tripled. An array that's reallocated as it grows rises like that, in ever longer steps.
+fn stepwise_rise(levels: [Int]) -> Rise? {
   lows = period_lows(levels)
   if lows.is_empty() or not lows.is_sorted() { return none }
 
@@ -303,7 +306,7 @@ fn stepwise_rise(levels: [Int]) -> F64? {
     if levels[slices[nth - 1]..].any(level => level < marks[nth - 1] / 2) { return none }
   }
 
-  F64(marks[2] - marks[0]) / F64(levels.size - 1)
+  Rise { overall: F64(marks[2] - marks[0]) / F64(levels.size - 1), slowest: 0.0 }
 }
 
 // Whether the latest quarter of the levels went far above the usual one. A step up that has lasted
@@ -316,12 +319,33 @@ fn has_spiked(levels: [Int]) -> Bool {
   latest[latest.size - 1] > spike_factor * usual
 }
 
-fn growth_per_slice(verdict: Verdict, periods: [Period], rise: F64?) -> F64 {
-  if verdict is not :leak | :growing | :warming { return 0.0 }
+// Also returns whether it's the rising level that gives it.
+fn growth_of(evidence: Evidence, verdict: Verdict, rise: Rise?, scale: Scale) -> (F64, Bool) {
+  if verdict is not :leak | :growing | :warming { return (0.0, false) }
 
-  latest = periods.last_items(2)
-  if latest.any(period => period.residue > 0) { return residue_per_slice(latest) }
-  rise else panic("a place gains memory by a residue or by a rise")
+  kept = if verdict is :growing and evidence.rhythm is some(regular) {
+    regular.growth()
+  } else if evidence.periods.is_empty() {
+    0.0
+  } else {
+    per_second(residue_per_slice(evidence.periods.last_items(2)), scale)
+  }
+
+  // The residue may be just an array's own block, or some scraps beside a backlog.
+  is_one_off = evidence.rhythm is none
+    and not evidence.has_fresh_residue
+    and evidence.periods_with_residue() <= 1
+  if verdict is :growing
+      and rise is some(level)
+      and (is_one_off or kept == 0.0 or per_second(level.slowest, scale) > 2.0 * kept) {
+    return (per_second(level.overall, scale), true)
+  }
+
+  (kept, false)
+}
+
+fn per_second(per_slice: F64, scale: Scale) -> F64 {
+  per_slice * F64(second) / F64(scale.slice_length)
 }
 
 spec fn is_residue_of(own: Strata, period: Period) -> Bool {

@@ -185,8 +185,8 @@ test "an array is growing whatever it grows by, though it's briefly held twice a
     finding = job_finding(blocks, hours * hour)
     expect finding.verdict == :growing
 
-    // It takes a byte a second, but in steps.
-    expect 0.4 < finding.growth < 2.5
+    // It needs a byte a second, but takes them ahead of time, and holds two copies as it moves.
+    expect 0.4 < finding.growth < 1.0 + F64(tenths) / 10.0
   }
 }
 
@@ -507,4 +507,11 @@ test "a backlog's growth is the pace of its level, whatever scraps its place kee
   scraps = List.filled_by(rng.below(7), _ => Taken { at: rng.below(end), size: rng.below(1000) })
   finding = job_finding(backlog + scraps, end)
   expect finding.verdict == :growing and 800.0 < finding.growth < 1200.0
+}
+
+test "a slow backlog doesn't set the growth of a fast leak that has just begun" {
+  backlog = steady_blocks(at => at / 10)
+  leak = steady_blocks(_ => none).filter(block => block.at > 78 * hour)
+  finding = job_finding(backlog + leak.map(block => Taken { ..block, size: 1 << 20 }), 96 * hour)
+  expect finding.verdict == :growing and finding.growth > 100.0 and not finding.is_by_level
 }

@@ -59,8 +59,12 @@ pub fn Evidence.verdict(self) -> Verdict {
 // Returns none unless the place is still leaving a residue.
 fn Evidence.residue_trend(self) -> Verdict? {
   if not @periods.last_items(2).any(period => period.residue > 0) { return none }
-  if is_tapering(@periods) { return :warming }
-  if @periods.all(period => period.residue > 0) { return :leak }
+  if @periods.all(period => period.residue > 0) {
+    return if is_tapering(@periods) { :warming } else { :leak }
+  }
+
+  // If the level rises in periods that left no residue, then it's not a pool that's doing it.
+  if is_tapering(@periods) and not @is_rising { return :warming }
 
   // A single burst can straddle two periods, but not three.
   began_lately = @has_fresh_residue or @periods.last_items(3).all(period => period.residue > 0)
