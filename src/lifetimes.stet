@@ -66,6 +66,8 @@ pub const held_for_each_released = 4.0
 // A fixed percentile wouldn't do. A low one takes a cache for a leak if it shares a place with busy
 // short-lived traffic, and a high one lets a single late release hide a real leak.
 pub fn Lifetimes.overdue_age(self, held_longer_than: fn(Int) -> Int) -> Int {
+  claim @has_released() or result == 0
+
   var overdue = @limit(), released_later = 0.0
   for bucket, bytes in reverse @released {
     released_later += bytes

@@ -5,6 +5,8 @@ import ./sediment { PlaceId, Sediment }
 import ./strata { Strata, layer_born_in }
 
 pub fn overdue_age_of(ledger: Ledger, span: Span, place: PlaceId) -> Int {
+  claim ledger.has_released(place) or result == 0
+
   // The whole run knows more of the past, and the baseline's layers see recent ages more sharply.
   var age = min(learned_age(ledger, :whole_run, place), learned_age(ledger, span, place))
 

@@ -64,6 +64,11 @@ pub fn rank(ledger: Ledger, span: Span) -> List<Finding> {
   // The periods that a place is judged by cover all the time that's old enough.
   claim every finding in result { has_fair_periods(ledger, span, finding) }
 
+  // All the memory of a place that has never released any is old enough.
+  claim every finding in result {
+    ledger.has_released(finding.place) or finding.overdue_age == 0
+  }
+
   claim every earlier in 0..result.size, later in earlier..result.size {
     if result[later].verdict is :leak { result[earlier].verdict is :leak }
   }
@@ -183,6 +188,7 @@ fn examine(ledger: Ledger, span: Span, place: PlaceId) -> Finding {
   claim if result.verdict is :leak { keeps_taking(ledger, place) }
   claim if result.verdict is :leak { left_residue_from_every_period(ledger, span, result) }
   claim has_fair_periods(ledger, span, result)
+  claim ledger.has_released(place) or result.overdue_age == 0
   claim if keeps_at_regular_times(ledger, span, result) {
     result.verdict is not :settled | :healthy
   }

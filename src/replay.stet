@@ -18,8 +18,14 @@ pub type Replay {
   line_number: Int = 0,
   unfinished_line: List<u8> = [],
 }
+  // Every run in the log has the startup that was asked for, so its startup memory is bedrock too.
+  claim every method { @ledger.startup == old @ledger.startup }
 
-pub fn Replay.new(startup: Micros) -> Replay { Replay { ledger: Ledger.new(startup) } }
+pub fn Replay.new(startup: Micros) -> Replay {
+  claim result.ledger.startup == startup
+
+  Replay { ledger: Ledger.new(startup) }
+}
 
 // A line only counts once its newline has come, since the writer may be partway through it.
 pub fn Replay.push(edit self, bytes: [u8]) {
@@ -59,6 +65,10 @@ pub fn Replay.mark_baseline(edit self) {
   claim identical(self, Replay { ..old self, ledger: @ledger })
   claim identical(@ledger.blocks, old @ledger.blocks)
   claim identical(@ledger.whole_run, old @ledger.whole_run)
+
+  // All that's allocated becomes bedrock.
+  claim @ledger.since_baseline is some(fresh)
+    and every block in @ledger.blocks.values() { block.born <= fresh.scale.bedrock_until }
 
   @ledger.mark_baseline()
 }
