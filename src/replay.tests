@@ -181,3 +181,9 @@ test "a hole before a line changes nothing, and takes no room while it's read" (
 
   expect replay == played(lines.map(((_, line)) => line.text()).join(""))
 }
+
+test "a start line that has a newline before it counts, wherever the last run was cut off" {
+  last_line = "90.5 alloc b 20 main.c:31"
+  replay = played("50 alloc a 10 f\n{last_line[..each(0..=last_line.size)]}\n0 start\n")
+  expect replay.ledger.bytes == 0 and replay.started_at == 0
+}
