@@ -1,8 +1,13 @@
 # Notes
 
 ## Open questions
-- Should a leak be told from a pool by what it keeps for each request, and not for each hour? Today a steady leak is `warming` while the load has fallen in each quarter of the run. README.md says how often. I left the rule as it is.
+- Should a leak be told from a pool by what it keeps for each request, and not for each hour? Today a steady leak is `warming` while the load has fallen in each quarter of the run. It's then listed below every `growing` place, however small, though it left a residue from every period. README.md says how often. Comparing it with the whole log's traffic would tell them apart, but only where the load shows in the log.
 - Should a place that's busy every day and idle every night be a `burst`? Today it often is, as a nightly job that releases its memory is.
+- Should one line that's stamped far ahead be disbelieved? Today it's taken as a long silence. The clock then stands still, a leak can show as a `burst`, a baseline doesn't help, and the only sign is the count of late lines. The alternative is to hold a leap back until later lines confirm it, which needs a limit for what a leap is.
+- Should the `start` line have a mark that can't be part of a place? Today half a line from a killed run swallows it, unless the program writes a newline first, and the restarts' startup memory can then be ranked as a leak.
+- Should the log be able to say when startup has ended? Today a startup of ten minutes is called a leak from its 90th second, unless `--startup` covers it.
+- Should a table that was slow to build count for less in its place's overdue age? Today it can hide a leak in that place, or make a cache there seem to gain. Giving every slice an equal say would mend both, but would let small, long-lived traffic hide a large leak that's rare or new.
+- Should a line count if its place is missing or isn't UTF-8, and should address 0 be passed over? Today such a release is a bad line, so its block stays on the chart, and each release of null is unmatched.
 
 ## Rules that must always hold
 1. The layers sum to exactly the bytes still allocated, and each byte lies in the layer of its birth.
@@ -17,11 +22,11 @@
 
 ## Other rules
 - The log is plain text, with a line for each allocation or release, in the format that README.md gives.
-- Startup is the log's first 30 seconds, unless `--startup` says otherwise. A startup that overruns by up to its own length isn't called a leak either, but a longer one can be while it lasts.
+- Startup is the log's first 30 seconds, unless `--startup` says otherwise. A startup that overruns by up to its own length isn't called a leak either, but a longer one can be, as README.md says.
 - A cache before its first expiries, and a pool that fills at an even pace, may be called leaks until the log shows otherwise.
 - Time is the log's own. If no lines come, the chart stands still.
 - Lines count in the order of the file. One that's stamped earlier than the latest time counts at that time, and is reported as late if it's over a second behind. So after one line that's wrongly stamped far ahead, all the rest are late.
-- A line counts once its newline is written. A bad line is skipped and reported, and so is one that would bring the total above an exbibyte. Neither moves the clock.
+- A line counts once its newline is written. A bad line is skipped and reported, and so is one whose size and all that's held come to over an exbibyte. Neither moves the clock.
 - An allocation at an address that's still in use ends the old block, and is reported as a missed release. It teaches no lifetime, and doesn't count as its place having released anything.
 - Address 0 is like any other, so a log should leave out failed allocations and releases of null.
 - Memory belongs to the place that allocated it. A release's place only matters if it's unmatched.
@@ -39,5 +44,5 @@
 - A place that isn't gaining is settled if its residue is over a tenth of what it holds above the bedrock.
 - A place that would be healthy, but holds memory and has never released any, is settled. A release before the baseline counts, and one of 0 bytes doesn't.
 - The order is leak, growing, warming, burst, settled, learning, healthy, bedrock. Ties go by the growth that's shown, and then by peak. It's that of the latest two periods' residue, unless the place is growing and has a rhythm or a rising level. A rising level prevails if it's over twice as fast in every period, or if the residue is a one-off.
-- A baseline is marked at the last line read, and replaces any earlier one. Learned lifetimes and unmatched releases are kept.
+- A baseline is marked at the last line read, and replaces any earlier one. Later lines with that same time are bedrock too. Learned lifetimes and unmatched releases are kept.
 - It exits with 0 after q, 130 after Ctrl-C, 1 if it can't use the log or the terminal, and 2 for a wrong option.
