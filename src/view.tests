@@ -297,3 +297,27 @@ test "a backlog's growth and reason aren't those of a few bytes that its place h
   words = job_words(backlog + kept, 96)
   expect words.contains("+6.0 MB/h") and words.contains("What it holds keeps rising")
 }
+
+test "a service that's killed mid-line every hour holds only its last run's memory" {
+  runs = List.filled_by(24, run => {
+    time = run * hour
+    "@@start\n{time + 1} alloc {run}a 50000000 config.c:31\n{time + 3599} alloc {run}b 64 sess"
+  })
+
+  var screen = Screen.of("{runs.join("")}\n")
+  text = screen.after("")
+  expect line_with(text, " total ").ends_with("total 50,000,064")
+  expect line_with(text, "config.c:31").starts_with("bedrock")
+  expect line_with(text, "bad line") == "23 bad lines"
+}
+
+test "after a start mark the clock begins at the first event, and a place may end in start" {
+  var screen = Screen.of(
+    "1799000000 alloc 0x10 500 a.c:1\n17@@start\n5 alloc 0x20 700 b.c:2\n65 alloc 0x30 100 worker.c:88 start\n"
+  )
+  text = screen.after("")
+  expect line_with(text, "sediment").ends_with("800 B in 2 blocks after 1m")
+  expect bedrock_in_legend(text) == "700"
+  expect text.contains("worker.c:88 start") and not text.contains("a.c:1")
+  expect line_with(text, "bad line") == "1 bad line"
+}
