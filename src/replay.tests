@@ -179,11 +179,45 @@ test "a hole before a line changes nothing, and takes no room while it's read" (
     expect not replay.unfinished_line.has(0)
   }
 
-  expect replay == played(lines.map(((_, line)) => line.text()).join(""))
+  expect replay == played(log_of(lines.map(((_, line)) => line)))
 }
 
 test "a start line that has a newline before it counts, wherever the last run was cut off" {
   last_line = "90.5 alloc b 20 main.c:31"
   replay = played("50 alloc a 10 f\n{last_line[..each(0..=last_line.size)]}\n0 start\n")
   expect replay.ledger.bytes == 0 and replay.started_at == 0
+}
+
+fn log_of(lines: [Line]) -> Text { lines.map(line => line.text()).join("") }
+
+fn Replay.bad_lines(self) -> Int { @skipped?.count else 0 }
+
+// What a killed run left of its last line: some of a real one, or any bytes at all.
+type Stump = part(Line, size: u8) | noise(List<u8>) | mark(size: u8)
+
+fn Stump.bytes(self) -> List<u8> {
+  match self {
+    :part(line, size) => copy line.text().bytes[..size % line.text().size]
+    :noise(bytes) => bytes.filter(byte => byte != '\n' and byte != 0)
+    :mark(size) => copy "@@start".bytes.first_items(size % 8)
+  }
+}
+
+test "after a start mark, all is as if the log began there, wherever the last run was cut off" (
+  before: List<Line>,
+  stump: Stump,
+  after: List<Line>,
+  piece_size: u8,
+) {
+  earlier = played(log_of(before))
+  var replay = copy earlier
+  replay.mark_baseline()
+  rest = concat([stump.bytes(), "@@start{each("", " \t\r")}\n", log_of(after)])
+  for piece in rest.chunks(1 + Int(piece_size)) { replay.push(piece) }
+
+  alone = played(log_of(after))
+  expect replay.ledger == alone.ledger and account_of(replay) == account_of(alone)
+
+  half_lines = if stump.bytes().trim().is_empty() { 0 } else { 1 }
+  expect replay.bad_lines() == earlier.bad_lines() + half_lines + alone.bad_lines()
 }
