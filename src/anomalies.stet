@@ -16,7 +16,7 @@ pub fn show_summary(replay: Replay) {
   counts = [
     (unmatched, "unmatched release"),
     (replay.ledger.missed_releases, "missed release"),
-    (replay.skipped?.count else 0, "bad line"),
+    (replay.bad_lines(), "bad line"),
     (replay.late_lines, "late line"),
   ]
 

@@ -3,6 +3,7 @@
 //     TIME alloc ADDRESS SIZE PLACE
 //     TIME free ADDRESS PLACE
 //     TIME start
+//     @@start
 
 pub const second = 1_000_000
 
@@ -32,7 +33,12 @@ pub table Problem | message: Str {
   not_utf8        | "the place isn't UTF-8"
   too_much        | "it would bring the total above an exbibyte"
   cut_off         | "its file ended before it did"
+  cut_by_start    | "a new run began before it ended"
 }
+
+// Returns the text before the mark, if the line ends in one. A program that's killed can leave half
+// a line, which the next run's mark is then joined to.
+pub fn before_start_mark(line: [u8]) -> [u8]? { line.trim().strip_suffix("@@start") }
 
 // Returns none for a blank line or a comment.
 pub fn parse(line: [u8]) -> Event? {

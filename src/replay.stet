@@ -35,7 +35,7 @@ pub fn Replay.push(edit self, bytes: [u8]) {
   lines.extend(finished)
   for line in lines.split('\n') {
     @line_number += 1
-    @play_line(without_hole(line)) catch problem { @skip(problem) }
+    @read_line(without_hole(line))
   }
 
   @hold(rest)
@@ -73,6 +73,50 @@ pub fn Replay.mark_baseline(edit self) {
   @ledger.mark_baseline()
 }
 
+fn Replay.read_line(edit self, line: [u8]) {
+  // Whatever comes before a start mark, it counts only as one bad line, and the old run is gone.
+  claim if line.trim().ends_with("@@start") {
+    @is_new_run()
+      and @started_at is none
+      and @bad_lines() == (old self).bad_lines() + if line.trim() == "@@start" { 0 } else { 1 }
+  }
+
+  // Any other line is played, if it can be.
+  claim if not line.trim().ends_with("@@start") {
+    if event.parse(line) returns some(played) and (old self).has_room_for(played) {
+      has_played(old self, self, played) and @bad_lines() == (old self).bad_lines()
+    } else {
+      identical(@ledger, old @ledger)
+    }
+  }
+
+  if event.before_start_mark(line) is some(half_line) {
+    if not half_line.is_empty() { @skip(:cut_by_start) }
+    @begin_run(none)
+  } else {
+    @play_line(line) catch problem { @skip(problem) }
+  }
+}
+
+fn Replay.begin_run(edit self, time: Micros?) {
+  (@ledger, @started_at, @late_lines) = (Ledger.new(@ledger.startup), time, 0)
+}
+
+// Nothing is left of an earlier run, but its count of bad lines.
+spec fn Replay.is_new_run(self) -> Bool {
+  @ledger.now == 0
+    and @ledger.blocks.is_empty()
+    and @ledger.places.is_empty()
+    and @ledger.since_baseline is none
+    and @ledger.unmatched.is_empty()
+    and @ledger.missed_releases == 0
+    and @late_lines == 0
+}
+
+spec fn Replay.has_room_for(self, played: Event) -> Bool {
+  not (played.action is :alloc(_, size, _) and @ledger.bytes + size > max_bytes)
+}
+
 fn Replay.play_line(edit self, line: [u8]) {
   // A line that's skipped, a blank one and a comment change nothing.
   claim if fails { identical(self, old self) }
@@ -81,18 +125,16 @@ fn Replay.play_line(edit self, line: [u8]) {
   // A line is skipped if it can't be read, or else only if the total would be impossible.
   claim if event.parse(line) fails { fails }
   claim if event.parse(line) returns some(played) {
-    if played.action is :alloc(_, size, _) and old @ledger.bytes + size > max_bytes {
-      fails
-    } else {
+    if (old self).has_room_for(played) {
       succeeds and has_played(old self, self, played)
+    } else {
+      fails
     }
   }
 
   Event { time, action } = event.parse(line) else return
   match action {
-    :start => {
-      (@ledger, @started_at, @late_lines) = (Ledger.new(@ledger.startup), time, 0)
-    }
+    :start => @begin_run(time)
     :alloc(address, size, place) => {
       // This comes first, since a line that's skipped mustn't move the clock.
       if not @ledger.has_room_for(size) { fail Problem.too_much }
@@ -112,7 +154,7 @@ spec fn has_played(before: Replay, after: Replay, played: Event) -> Bool {
   start = before.started_at else played.time
   is_timed = after.started_at == start and ledger.now == max(was.now, played.time - start)
   match played.action {
-    :start => after.started_at == played.time and ledger.now == 0 and ledger.blocks.is_empty()
+    :start => after.started_at == played.time and after.is_new_run()
     :alloc(address, size, place) => is_timed
       and has_same_other_blocks(was, ledger, address)
       and ledger.blocks.get(address) is some(block)
@@ -141,6 +183,8 @@ fn Replay.advance(edit self, time: Micros) {
   if time > start { @ledger.advance(time - start) }
 }
 
+pub fn Replay.bad_lines(self) -> Int { @skipped?.count else 0 }
+
 fn Replay.skip(edit self, problem: Problem) {
-  @skipped = Skipped { count: (@skipped?.count else 0) + 1, line_number: @line_number, problem }
+  @skipped = Skipped { count: @bad_lines() + 1, line_number: @line_number, problem }
 }

@@ -55,6 +55,23 @@ test "a start line begins a new run, whatever its time" {
   expect replay.ledger.missed_releases == 0 and replay.ledger.unmatched.is_empty()
 }
 
+test "what comes before a start mark is one bad line, even a comment or a whole event" {
+  half_line = each("# a no", "9 alloc b 5 f", "9 free a f ", "9 start", "@@start", "@")
+  replay = played("0 alloc a 10 f\n{half_line}@@start\n")
+  expect replay.skipped == Skipped { count: 1, line_number: 2, problem: :cut_by_start }
+  expect replay.ledger == Ledger.new(0) and replay.started_at is none
+}
+
+test "blanks or a hole before a start mark aren't a bad line" {
+  replay = played("0 alloc a 10 f\n{each("", " \t", "\x00\x00")}@@start\n")
+  expect replay.skipped is none and replay.ledger.bytes == 0
+}
+
+test "a start mark only counts at the end of a line" {
+  place = each("@@start f", "@@started", "@start")
+  expect played("0 alloc a 10 f\n1 alloc b 5 {place}\n").ledger.bytes == 15
+}
+
 test "half a line isn't joined to the next file" {
   var replay = played("0 alloc a 10 f\n1 alloc b 5")
   replay.change_file()
@@ -189,8 +206,6 @@ test "a start line that has a newline before it counts, wherever the last run wa
 }
 
 fn log_of(lines: [Line]) -> Text { lines.map(line => line.text()).join("") }
-
-fn Replay.bad_lines(self) -> Int { @skipped?.count else 0 }
 
 // What a killed run left of its last line: some of a real one, or any bytes at all.
 type Stump = part(Line, size: u8) | noise(List<u8>) | mark(size: u8)
