@@ -236,3 +236,27 @@ test "after a start mark, all is as if the log began there, wherever the last ru
   half_lines = if stump.bytes().trim().is_empty() { 0 } else { 1 }
   expect replay.bad_lines() == earlier.bad_lines() + half_lines + alone.bad_lines()
 }
+
+test "a wrong time moves the clock by a week at most, or else not at all, and its bytes count" (
+  before: List<Line>,
+  wrong_time: Micros,
+  is_release: Bool,
+  address: Few,
+  after: List<Line>,
+) {
+  earlier = "0 start\n{log_of(before)}"
+  deed = if is_release { "free {address} p1" } else { "alloc {address} 1000 p1" }
+  start = played(earlier)
+  latest = (start.started_at else panic("it has begun")) + start.ledger.now
+  week = 7 * 24 * 3600 * second
+  time = each(wrong_time, latest + week, latest + week + 1)
+
+  wrong = played("{earlier}{exact_stamp(time)} {deed}\n{log_of(after)}")
+  right = played("{earlier}{exact_stamp(latest)} {deed}\n{log_of(after)}")
+  expect wrong.ledger.now <= right.ledger.now + week and wrong.ledger.bytes == right.ledger.bytes
+  if time > latest + week {
+    expect wrong.ledger == right.ledger and wrong.late_lines == right.late_lines
+  }
+}
+
+fn exact_stamp(time: Int) -> Text { "{time / second}.{(time % second).zero_pad(6)}" }
