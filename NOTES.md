@@ -1,9 +1,9 @@
 # Notes
 
 ## Open questions
+- Should a leap be believed only if the early event and the next agree to within a week? As the owner asked, the event after an early one is believed whatever its time. So a wrong time in just that spot, after a real leap, does move the clock by over a week. So does a run's first time that's far too low, once two right ones have followed it.
 - Should a leak be told from a pool by what it keeps for each request, and not for each hour? Today a steady leak is `warming` while the load has fallen in each quarter of the run. It's then listed below every `growing` place, however small, though it left a residue from every period. README.md says how often. Comparing it with the whole log's traffic would tell them apart, but only where the load shows in the log.
 - Should a place that's busy every day and idle every night be a `burst`? Today it often is, as a nightly job that releases its memory is.
-- Should one line that's stamped far ahead be disbelieved? Today it's taken as a long silence. The clock then stands still, a leak can show as a `burst`, a baseline doesn't help, and the only sign is the count of late lines. The alternative is to hold a leap back until later lines confirm it, which needs a limit for what a leap is.
 - Should the log be able to say when startup has ended? Today a startup of ten minutes is called a leak from its 90th second, unless `--startup` covers it.
 - Should a table that was slow to build count for less in its place's overdue age? Today it can hide a leak in that place, or make a cache there seem to gain. Giving every slice an equal say would mend both, but would let small, long-lived traffic hide a large leak that's rare or new.
 - Should a line count if its place is missing or isn't UTF-8, and should address 0 be passed over? Today such a release is a bad line, so its block stays on the chart, and each release of null is unmatched.
@@ -19,13 +19,14 @@
 8. A place that keeps memory at regular times, and is still doing so, is never shown as settled or healthy once it has done so three times and the third is old enough to judge. README.md gives the limits of "regular".
 9. A place that holds memory and has never released any is never healthy, and the screen never says that it gives its memory back.
 10. After `@@start`, nothing of the run before is on the chart, at whatever byte that run's log was cut off.
+11. A single wrong time never moves the clock by over a week, but for the two cases in the open question. An early line's bytes still count exactly.
 
 ## Other rules
 - The log is plain text, with a line for each allocation or release, in the format that README.md gives.
 - Startup is the log's first 30 seconds, unless `--startup` says otherwise. A startup that overruns by up to its own length isn't called a leak either, but a longer one can be, as README.md says.
 - A cache before its first expiries, and a pool that fills at an even pace, may be called leaks until the log shows otherwise.
 - Time is the log's own. If no lines come, the chart stands still.
-- Lines count in the order of the file. One that's stamped earlier than the latest time counts at that time, and is reported as late if it's over a second behind. So after one line that's wrongly stamped far ahead, all the rest are late.
+- Lines count in the order of the file. A `TIME start` line is its run's first event, so the line after it can be early. Blank lines, comments and bad lines aren't events, so they don't part an early line from the event after it.
 - A line counts once its newline is written. A bad line is skipped and reported, and so is one whose size and all that's held come to over an exbibyte. Neither moves the clock.
 - Bad lines are counted over the whole log, and all else that's reported is forgotten at a new run. Blanks before `@@start` aren't a bad line.
 - An allocation at an address that's still in use ends the old block, and is reported as a missed release. It teaches no lifetime, and doesn't count as its place having released anything.

@@ -18,6 +18,7 @@ pub fn show_summary(replay: Replay) {
     (replay.ledger.missed_releases, "missed release"),
     (replay.bad_lines(), "bad line"),
     (replay.late_lines, "late line"),
+    (replay.early_lines, "early line"),
   ]
 
   parts = counts
@@ -27,7 +28,7 @@ pub fn show_summary(replay: Replay) {
     return ui.label("No unmatched releases", style: Style { dim: true })
   }
 
-  ui.label(parts.join(", "), style: Style { color: :yellow })
+  ui.text(parts.join(", "), style: Style { color: :yellow })
 }
 
 pub fn show_page(replay: Replay, edit selected: Size) {
@@ -63,6 +64,12 @@ pub fn show_page(replay: Replay, edit selected: Size) {
   if replay.late_lines > 0 {
     ui.text(
       "A late line is over a second older than one before it. It counts at the latest time seen. If the program was restarted, log a start line."
+    )
+  }
+
+  if replay.early_lines > 0 {
+    ui.text(
+      "An early line is over a week ahead of the latest time seen, and counts at that time. If the next event is as far ahead, the clock has really jumped."
     )
   }
 }

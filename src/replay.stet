@@ -6,6 +6,9 @@ import ./ledger { Ledger, TooMuchMemory }
 // Threads log slightly out of order as a matter of course, so only a longer delay is reported.
 const usual_disorder = second
 
+// A leap of the clock that's longer than this isn't believed on the word of one line.
+const week = 7 * 24 * 3600 * second
+
 // How many lines were skipped, and the latest of them.
 pub data Skipped { count: Int, line_number: Int, problem: Problem }
 
@@ -13,8 +16,11 @@ pub type Replay {
   pub readonly ledger: Ledger,
   pub readonly skipped: Skipped? = none,
   pub readonly late_lines: Int = 0,
+  pub readonly early_lines: Int = 0,
   // The log's own time for the run's first event.
   pub readonly started_at: Micros? = none,
+  // Whether the latest event was early.
+  was_early: Bool = false,
   line_number: Int = 0,
   unfinished_line: List<u8> = [],
 }
@@ -86,9 +92,12 @@ fn Replay.read_line(edit self, line: [u8]) {
     if event.parse(line) returns some(played) and (old self).has_room_for(played) {
       has_played(old self, self, played) and @bad_lines() == (old self).bad_lines()
     } else {
-      identical(@ledger, old @ledger)
+      identical(self, Replay { ..old self, skipped: @skipped })
     }
   }
+
+  // It takes two events in a row to move the clock by over a week.
+  claim if @ledger.now > old @ledger.now + week { old @was_early }
 
   if event.before_start_mark(line) is some(half_line) {
     if not half_line.is_empty() { @skip(:cut_by_start) }
@@ -99,7 +108,8 @@ fn Replay.read_line(edit self, line: [u8]) {
 }
 
 fn Replay.begin_run(edit self, time: Micros?) {
-  (@ledger, @started_at, @late_lines) = (Ledger.new(@ledger.startup), time, 0)
+  (@ledger, @started_at) = (Ledger.new(@ledger.startup), time)
+  (@late_lines, @early_lines, @was_early) = (0, 0, false)
 }
 
 // Nothing is left of an earlier run, but its count of bad lines.
@@ -111,6 +121,8 @@ spec fn Replay.is_new_run(self) -> Bool {
     and @ledger.unmatched.is_empty()
     and @ledger.missed_releases == 0
     and @late_lines == 0
+    and @early_lines == 0
+    and not @was_early
 }
 
 spec fn Replay.has_room_for(self, played: Event) -> Bool {
@@ -151,8 +163,7 @@ fn Replay.play_line(edit self, line: [u8]) {
 // The ledger got the line's own time, address, size and place.
 spec fn has_played(before: Replay, after: Replay, played: Event) -> Bool {
   (was, ledger) = (before.ledger, after.ledger)
-  start = before.started_at else played.time
-  is_timed = after.started_at == start and ledger.now == max(was.now, played.time - start)
+  is_timed = has_timed(before, after, played.time)
   match played.action {
     :start => after.started_at == played.time and after.is_new_run()
     :alloc(address, size, place) => is_timed
@@ -170,6 +181,17 @@ spec fn has_played(before: Replay, after: Replay, played: Event) -> Bool {
   }
 }
 
+// The clock goes to an event's own time, unless that's late or early.
+spec fn has_timed(before: Replay, after: Replay, time: Micros) -> Bool {
+  start = before.started_at else time
+  latest = start + before.ledger.now
+  is_early = time > latest + week and not before.was_early
+  after.started_at == start
+    and start + after.ledger.now == if is_early { latest } else { max(latest, time) }
+    and after.was_early == is_early
+    and after.early_lines == before.early_lines + if is_early { 1 } else { 0 }
+}
+
 spec fn has_same_other_blocks(one: Ledger, another: Ledger, address: Address) -> Bool {
   every other: Address {
     other == address or one.blocks.get(other) == another.blocks.get(other)
@@ -179,8 +201,12 @@ spec fn has_same_other_blocks(one: Ledger, another: Ledger, address: Address) ->
 fn Replay.advance(edit self, time: Micros) {
   start = @started_at else time
   @started_at = start
-  if time - start < @ledger.now - usual_disorder { @late_lines += 1 }
-  if time > start { @ledger.advance(time - start) }
+  lead = time - start - @ledger.now
+  if lead < -usual_disorder { @late_lines += 1 }
+
+  // After an early event, another that's as far ahead shows that the clock has really jumped.
+  @was_early = lead > week and not @was_early
+  if @was_early { @early_lines += 1 } else if time > start { @ledger.advance(time - start) }
 }
 
 pub fn Replay.bad_lines(self) -> Int { @skipped?.count else 0 }

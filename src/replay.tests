@@ -49,6 +49,27 @@ test "a late line still counts, and is reported if it's over a second late" {
   expect replay.ledger.bytes == 6 and replay.ledger.now == 10 * second and replay.late_lines == 1
 }
 
+test "a real leap is believed even if blank or bad lines follow its early line" {
+  between = each("", "\n# note\n", "5 alloc c many f\n", "5 alloc c {1 << 60} f\n")
+  replay = played("0 alloc a 1 f\n2000000 alloc b 2 f\n{between}2000001 free a f\n")
+  expect replay.ledger.now == 2_000_001 * second and replay.early_lines == 1
+}
+
+test "a wrong time is early again after a right one, or after a real leap" {
+  (middle, now) = each((5, 5), (2_000_001, 2_000_001))
+  replay = played("0 start\n2000000 free a f\n{middle} free a f\n9000000 free a f\n")
+  expect replay.ledger.now == now * second and replay.early_lines == 2
+}
+
+test "a new run forgets early lines, and its first event is never one" {
+  first = each("5000000 start", "@@start\n5000000 free a f")
+  var replay = played("0 start\n2000000 free a f\n{first}\n")
+  expect replay.started_at == 5_000_000 * second and replay.early_lines == 0
+
+  replay.push("9000000 free a f\n")
+  expect replay.ledger.now == 0 and replay.early_lines == 1
+}
+
 test "a start line begins a new run, whatever its time" {
   replay = played("50 alloc a 10 f\n90 free b f\n0 start\n3 alloc a 1 g\n")
   expect replay.ledger.bytes == 1 and replay.ledger.now == 3 * second
@@ -82,23 +103,33 @@ test "half a line isn't joined to the next file" {
 
 type Few = Int where 0 <= it < 3
 type Tenths = Int where 0 <= it < 60
+type Weeks = Int where 1 <= it <= 4
 type Deed = alloc(address: Few, size: u8, place: Few) | free(address: Few, place: Few) | start
 
 // A bad line has a time, so that it could move the clock.
-type Line = good(Tenths, Deed) | bad(Tenths) | comment | baseline
+type Line = good(Tenths, Deed) | ahead(Weeks, Tenths, Deed) | bad(Tenths) | comment | baseline
+
+const tenths_in_week = 6_048_000
+
+fn Deed.text(self) -> Text {
+  match self {
+    :alloc(address, size, place) => "alloc {address} {size} p{place}\n"
+    :free(address, place) => "free {address} p{place}\r\n"
+    :start => "start\n"
+  }
+}
 
 fn Line.text(self) -> Text {
   match self {
-    :good(time, :alloc(address, size, place)) => "{stamp(time)} alloc {address} {size} p{place}\n"
-    :good(time, :free(address, place)) => "{stamp(time)} free {address} p{place}\r\n"
-    :good(time, :start) => "{stamp(time)} start\n"
+    :good(time, deed) => "{stamp(time)} {deed.text()}"
+    :ahead(weeks, time, deed) => "{stamp(weeks * tenths_in_week + time)} {deed.text()}"
     :bad(time) => "{stamp(time)} alloc 1 many p1\n"
     :comment => "# 1 alloc 1 1 p1\n"
     :baseline => "\n"
   }
 }
 
-fn stamp(time: Tenths) -> Text { "{time / 10}.{time % 10}" }
+fn stamp(time: Int) -> Text { "{time / 10}.{time % 10}" }
 
 // What a run's lines come to, by README.md and NOTES.md. Times are in tenths of a second.
 data Account {
@@ -110,6 +141,8 @@ data Account {
   unmatched: Map<Text, Int> = Map(),
   missed: Int = 0,
   late: Int = 0,
+  early: Int = 0,
+  follows_early: Bool = false,
 }
 
 fn Account.add(edit self, time: Int, deed: Deed) {
@@ -117,7 +150,14 @@ fn Account.add(edit self, time: Int, deed: Deed) {
   origin = @origin else time
   @origin = origin
   if @now - (time - origin) > 10 { @late += 1 }
-  @now = max(@now, time - origin)
+  if time - origin - @now > tenths_in_week and not @follows_early {
+    @early += 1
+    @follows_early = true
+  } else {
+    @now = max(@now, time - origin)
+    @follows_early = false
+  }
+
   match deed {
     :alloc(address, size, place) => if @blocks.put(address, (Int(size), "p{place}", @now))
         is not none {
@@ -140,6 +180,8 @@ fn account_of(replay: Replay) -> Account {
     now: ledger.now / tenth,
     missed: ledger.missed_releases,
     late: replay.late_lines,
+    early: replay.early_lines,
+    follows_early: replay.was_early,
   }
 
   for address, block in ledger.blocks {
@@ -164,6 +206,7 @@ test "any log, in pieces of any size, agrees with a plain account of its lines" 
     waiting.add(line.text())
     match line {
       :good(time, deed) => account.add(time, deed)
+      :ahead(weeks, time, deed) => account.add(weeks * tenths_in_week + time, deed)
       :bad(_) => {
         count = lines[..index + 1].count(each => each is :bad(_))
         skipped = Skipped { count, line_number: index + 1, problem: :bad_size }
@@ -244,19 +287,22 @@ test "a wrong time moves the clock by a week at most, or else not at all, and it
   address: Few,
   after: List<Line>,
 ) {
-  earlier = "0 start\n{log_of(before)}"
+  (earlier, later) = ("0 start\n{without_leaps(before)}", without_leaps(after))
   deed = if is_release { "free {address} p1" } else { "alloc {address} 1000 p1" }
   start = played(earlier)
   latest = (start.started_at else panic("it has begun")) + start.ledger.now
-  week = 7 * 24 * 3600 * second
   time = each(wrong_time, latest + week, latest + week + 1)
 
-  wrong = played("{earlier}{exact_stamp(time)} {deed}\n{log_of(after)}")
-  right = played("{earlier}{exact_stamp(latest)} {deed}\n{log_of(after)}")
+  wrong = played("{earlier}{exact_stamp(time)} {deed}\n{later}")
+  right = played("{earlier}{exact_stamp(latest)} {deed}\n{later}")
   expect wrong.ledger.now <= right.ledger.now + week and wrong.ledger.bytes == right.ledger.bytes
   if time > latest + week {
     expect wrong.ledger == right.ledger and wrong.late_lines == right.late_lines
   }
+}
+
+fn without_leaps(lines: [Line]) -> Text {
+  log_of(lines.filter(line => line is not :ahead(_, _, _)))
 }
 
 fn exact_stamp(time: Int) -> Text { "{time / second}.{(time % second).zero_pad(6)}" }

@@ -143,10 +143,28 @@ test "missed releases, bad lines and late lines are reported" {
   expect screen.after("u").contains("line 3: the size isn't a number of bytes")
 }
 
+test "every kind of trouble at once fits on the screen" {
+  var screen = Screen.of("9 alloc 1 5 a\n{"1 alloc 1 5 a\n9999999 free 2 b\nbad\n".repeat(1000)}")
+  expect screen.after("")
+    .words()
+    .list()
+    .join(" ")
+    .contains(
+      "1,000 unmatched releases, 1,000 missed releases, 1,000 bad lines, 1,000 late lines, 1,000 early lines"
+    )
+
+  page = screen.after("u")
+  for text in ["0x2", "A missed release", "latest bad line", "A late line", "really jumped."] {
+    expect page.contains(text)
+  }
+}
+
 test "a log with nothing wrong has no trouble on its page" {
   var screen = Screen.of(sample_log())
   page = screen.after("u")
-  for trouble in ["missed release", "bad line", "late line"] { expect not page.contains(trouble) }
+  for trouble in ["missed release", "bad line", "late line", "early line"] {
+    expect not page.contains(trouble)
+  }
 }
 
 test "? explains the verdicts" {
