@@ -380,3 +380,14 @@ test "a line is early only if it's over a week ahead, and its release still coun
   expect line_with(screen.after(""), "sediment").ends_with("0 B in 0 blocks after 7d")
   expect line_with(screen.after(""), "early line") == "1 early line"
 }
+
+test "releases of null don't bury a real unmatched one, and a failed allocation isn't held" {
+  var screen = Screen.of("0 start\n")
+  screen.append(List.filled_by(1000, nth => "{nth + 1} free 0x0 util.c:9\n").join(""))
+  screen.append("1001 free (nil) util.c:9\n1002 free 0x20 util.c:9\n")
+  screen.append("1003 alloc 0x0 8000000000 big.c:4\n")
+  text = screen.after("")
+  expect line_with(text, "sediment").ends_with(" 0 B in 0 blocks after 16m43s")
+  expect screen.app.findings.is_empty() and not text.contains("big.c:4")
+  expect line_with(text, "unmatched release") == "1 unmatched release"
+}
