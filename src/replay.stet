@@ -27,6 +27,10 @@ pub type Replay {
   // Every run in the log has the startup that was asked for, so its startup memory is bedrock too.
   claim every method { @ledger.startup == old @ledger.startup }
 
+  // Null never holds bytes, and is never an unmatched release.
+  claim not @ledger.blocks.has(0)
+  claim every _, unmatched in @ledger.unmatched { unmatched.last_address != 0 }
+
 pub fn Replay.new(startup: Micros) -> Replay {
   claim result.ledger.startup == startup
 
