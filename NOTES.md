@@ -6,13 +6,13 @@
 - Should a place that's busy every day and idle every night be a `burst`? Today it often is, as a nightly job that releases its memory is.
 - Should the log be able to say when startup has ended? Today a startup of ten minutes is called a leak from its 90th second, unless `--startup` covers it.
 - Should a table that was slow to build count for less in its place's overdue age? Today it can hide a leak in that place, or make a cache there seem to gain. Giving every slice an equal say would mend both, but would let small, long-lived traffic hide a large leak that's rare or new.
-- Should a line count if its place is missing or isn't UTF-8, and should address 0 be passed over? Today such a release is a bad line, so its block stays on the chart, and each release of null is unmatched.
+- Should a line count if its place is missing or isn't UTF-8? Today such a release is a bad line, so its block stays on the chart.
 
 ## Rules that must always hold
 1. The layers sum to exactly the bytes still allocated, and each byte lies in the layer of its birth.
 2. An address that's reused after its release starts a new life, with its own age, size and place.
 3. Memory taken once at startup is never ranked as a continuing leak.
-4. A release that matches no allocation is reported separately, and takes nothing from any layer.
+4. A release that matches no allocation, unless it's of null, is reported separately, and takes nothing from any layer.
 5. A place is called a leak only if it left a residue from every period, and leaks are listed first.
 6. Marking a baseline loses nothing: the same bytes are still allocated, and the whole run can still be seen.
 7. Each line of the log counts once, however its bytes arrive, and one that can't be read is reported.
@@ -20,6 +20,7 @@
 9. A place that holds memory and has never released any is never healthy, and the screen never says that it gives its memory back.
 10. After `@@start`, nothing of the run before is on the chart, at whatever byte that run's log was cut off.
 11. A single wrong time never moves the clock by over a week, but for the two cases in the open question. An early line's bytes still count exactly.
+12. Null never holds bytes, and is never an unmatched release.
 
 ## Other rules
 - The log is plain text, with a line for each allocation or release, in the format that README.md gives.
@@ -30,7 +31,7 @@
 - A line counts once its newline is written. A bad line is skipped and reported, and so is one whose size and all that's held come to over an exbibyte. Neither moves the clock.
 - Bad lines are counted over the whole log, and all else that's reported is forgotten at a new run. Blanks before `@@start` aren't a bad line.
 - An allocation at an address that's still in use ends the old block, and is reported as a missed release. It teaches no lifetime, and doesn't count as its place having released anything.
-- Address 0 is like any other, so a log should leave out failed allocations and releases of null.
+- A line for null needs its place like any other, and a failed allocation needs its size, which may be over an exbibyte.
 - Memory belongs to the place that allocated it. A release's place only matters if it's unmatched.
 - The log has to be a regular file. If it's emptied or replaced, the new contents continue the same run, unless they begin a new one. Zero bytes before a line are passed over, since emptying a log can leave them. Only the file that has the log's name is ever opened, so one that comes and goes while an older one is still being read is missed.
 - If a read fails, the header says so, and it's tried again.

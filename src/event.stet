@@ -19,6 +19,8 @@ pub type Address = u64
 pub type Action =
   | alloc(address: Address, size: ByteCount, place: Str)
   | free(address: Address, place: Str)
+  // A failed allocation, or a release of null. Address 0 is no memory.
+  | null
   | start
 
 pub data Event { time: Micros, action: Action }
@@ -54,10 +56,18 @@ pub fn parse(line: [u8]) -> Event? {
   (address_word, after_address) = first_word(operands)
   address = parse_address(address_word) else fail Problem.bad_address
   if verb == "free" {
-    return Event { time, action: :free(address, parse_place(after_address)) }
+    place = parse_place(after_address)
+    return Event { time, action: if address == 0 { :null } else { :free(address, place) } }
   }
 
   (size_word, after_size) = first_word(after_address)
+  if address == 0 {
+    // An allocation often fails because its size is absurd, so this one has no limit.
+    if size_word.is_empty() or not is_digits(size_word) { fail Problem.bad_size }
+    _ = parse_place(after_size)
+    return Event { time, action: :null }
+  }
+
   size = parse_size(size_word) else fail Problem.bad_size
   Event { time, action: :alloc(address, size, parse_place(after_size)) }
 }
@@ -69,18 +79,22 @@ fn first_word(text: [u8]) -> ([u8], [u8]) {
   (text[..end], text[text.skip(end, blanks)..])
 }
 
+fn is_digits(word: [u8]) -> Bool { word.all(byte => byte.is_digit()) }
+
 // Digits that are finer than a microsecond are dropped.
 fn parse_time(word: [u8]) -> Micros? {
   (whole, after_point) = word.cut('.')
   micros = try (try whole.parse_digits(10)).checked_mul(second)
   fraction = after_point else return Micros.of(micros)
-  if not fraction.all(byte => byte.is_digit()) { return none }
+  if not is_digits(fraction) { return none }
 
   digits = fraction.first_items(6)
   Micros.of(try micros.checked_add((try digits.parse_digits(10)) * 10.pow(6 - digits.size)))
 }
 
 fn parse_address(word: [u8]) -> Address? {
+  if word == "(nil)" { return 0 }
+
   digits = word.strip_prefix("0x") else word.strip_prefix("0X") else word
   if digits.is_empty() or digits.size > 16 { return none }
 

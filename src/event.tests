@@ -10,6 +10,14 @@ test "a place is the rest of the line, and any blanks separate the fields" {
     == Event { time: 1_000_000, action: :alloc(u64.max_value(), 0, "Pool::grow(int, int) é") }
 }
 
+test "null is read however it's written, and whatever size was asked for" {
+  null = each("0", "0x0", "0X0000000000000000", "(nil)")
+  deed = each("free {null}", "alloc {null} 8", "alloc {null} {u64.max_value()}")
+  expect parse("1 {deed} a") == Event { time: 1_000_000, action: :null }
+  expect parse("1 {deed}") fails :no_place
+  expect parse("1 alloc {null}{each("", " a", " -1 a")}") fails :bad_size
+}
+
 test "blank lines and comments are passed over" { expect parse(each("", " \r", "# hi")) is none }
 
 test "a Unix time keeps its microseconds" {
@@ -28,7 +36,8 @@ test "a bad line says what's wrong with it" {
 
 test "what's written reads back" (time: Micros, address: Address, size: ByteCount) {
   line = "{time / second}.{(time % second).zero_pad(6)} alloc 0x{address.hex(1)} {size} a b"
-  expect parse(line) == Event { time, action: :alloc(address, size, "a b") }
+  action = if address == 0 { Action.null } else { :alloc(address, size, "a b") }
+  expect parse(line) == Event { time, action }
 }
 
 test "no line causes a panic" (line: [u8]) {

@@ -151,6 +151,7 @@ fn Replay.play_line(edit self, line: [u8]) {
   Event { time, action } = event.parse(line) else return
   match action {
     :start => @begin_run(time)
+    :null => @advance(time)
     :alloc(address, size, place) => {
       // This comes first, since a line that's skipped mustn't move the clock.
       if not @ledger.has_room_for(size) { fail Problem.too_much }
@@ -170,6 +171,11 @@ spec fn has_played(before: Replay, after: Replay, played: Event) -> Bool {
   is_timed = has_timed(before, after, played.time)
   match played.action {
     :start => after.started_at == played.time and after.is_new_run()
+    :null => is_timed
+      and identical(ledger.blocks, was.blocks)
+      and identical(ledger.places, was.places)
+      and identical(ledger.unmatched, was.unmatched)
+      and ledger.missed_releases == was.missed_releases
     :alloc(address, size, place) => is_timed
       and has_same_other_blocks(was, ledger, address)
       and ledger.blocks.get(address) is some(block)

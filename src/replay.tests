@@ -44,6 +44,13 @@ test "a line with an impossible total doesn't move the clock, or make later line
   expect replay.ledger.now == 2 * second and replay.late_lines == 0 and replay.ledger.bytes == 2
 }
 
+test "a failed allocation needs no room, and can begin the clock or be late or early" {
+  replay =
+    played("5 alloc 0 1 f\n6 alloc a 1 g\n9 alloc 0 {1 << 60} f\n1 free 0 f\n999999 free 0 f\n")
+  expect replay.ledger.now == 4 * second and replay.late_lines == 1 and replay.early_lines == 1
+  expect replay.ledger.bytes == 1 and replay.skipped is none and not replay.ledger.places.has("f")
+}
+
 test "a late line still counts, and is reported if it's over a second late" {
   replay = played("10 alloc a 1 f\n20 alloc b 2 f\n19.5 alloc c 4 f\n5 free a f\n")
   expect replay.ledger.bytes == 6 and replay.ledger.now == 10 * second and replay.late_lines == 1
@@ -104,7 +111,8 @@ test "half a line isn't joined to the next file" {
 type Few = Int where 0 <= it < 3
 type Tenths = Int where 0 <= it < 60
 type Weeks = Int where 1 <= it <= 4
-type Deed = alloc(address: Few, size: u8, place: Few) | free(address: Few, place: Few) | start
+type Spot = Int where 0 <= it <= 3  // Null, and three addresses.
+type Deed = alloc(address: Spot, size: u8, place: Few) | free(address: Spot, place: Few) | start
 
 // A bad line has a time, so that it could move the clock.
 type Line = good(Tenths, Deed) | ahead(Weeks, Tenths, Deed) | bad(Tenths) | comment | baseline
@@ -159,6 +167,7 @@ fn Account.add(edit self, time: Int, deed: Deed) {
   }
 
   match deed {
+    :alloc(0, _, _) | :free(0, _) => {}
     :alloc(address, size, place) => if @blocks.put(address, (Int(size), "p{place}", @now))
         is not none {
       @missed += 1
@@ -284,7 +293,7 @@ test "a wrong time moves the clock by a week at most, or else not at all, and it
   before: List<Line>,
   wrong_time: Micros,
   is_release: Bool,
-  address: Few,
+  address: Spot,
   after: List<Line>,
 ) {
   (earlier, later) = ("0 start\n{without_leaps(before)}", without_leaps(after))

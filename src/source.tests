@@ -79,7 +79,7 @@ test "each line counts once, however the log is rotated or emptied" (upkeeps: Li
       }
     }
 
-    line = "{nth} alloc {nth} 1 a\n"
+    line = "{nth} alloc {nth + 1} 1 a\n"
     io.open_to_write("log").write_at(position, line)
     position += line.size
     source.read_into(edit app)

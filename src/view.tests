@@ -220,7 +220,8 @@ const startup_table = Taken { at: 1, size: 100_000_000 }
 
 fn job_screen(blocks: [Taken], hours: Int) -> Screen {
   var lines = List<(Int, Text)>()
-  for address, block in blocks {
+  for nth, block in blocks {
+    address = nth + 1
     lines.push((block.at, "alloc {address.hex(8)} {block.size} job.c:9"))
     if block.life is some(life) {
       lines.push((block.at + life, "free {address.hex(8)} job.c:9"))
