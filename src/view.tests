@@ -25,7 +25,7 @@ fn Screen.of(log: Str) -> Screen {
   screen
 }
 
-fn Screen.append(edit self, log: Str) {
+fn Screen.append(edit self, log: [u8]) {
   @app.update((edit replay) => {
     replay.push(log)
     true
@@ -391,4 +391,23 @@ test "releases of null don't bury a real unmatched one, and a failed allocation 
   expect line_with(text, "sediment").ends_with(" 0 B in 0 blocks after 16m43s")
   expect screen.app.findings.is_empty() and not text.contains("big.c:4")
   expect line_with(text, "unmatched release") == "1 unmatched release"
+}
+
+test "lines from a place that isn't UTF-8 count, so they make no false leak" {
+  acute = concat(["caf", [0xe9], ".c:8\n"])
+  grave = concat(["caf", [0xe8], ".c:8\n"])
+  var screen = Screen.of("0 start\n")
+  for time in 60..=3600 by 60 {
+    screen.append(concat(["{time} alloc {time} 1000 req.c:3\n{time + 1} free {time} ", acute]))
+  }
+
+  screen.append(concat(["3601 alloc a 10 ", acute, "3601 alloc b 20 ", grave]))
+  text = screen.after("")
+  expect line_with(text, "req.c:3").starts_with("healthy req.c:3 0 B")
+  expect line_with(text, " total ").ends_with("total 30") and not text.contains("bad line")
+  expect line_with(text, `caf\xE9.c:8`).contains(" 10 B")
+  expect line_with(text, `caf\xE8.c:8`).contains(" 20 B")
+
+  screen.append("3602 free 0x10\n")
+  expect line_with(screen.after(""), "bad line") == "1 bad line"
 }
