@@ -411,3 +411,40 @@ test "lines from a place that isn't UTF-8 count, so they make no false leak" {
   screen.append("3602 free 0x10\n")
   expect line_with(screen.after(""), "bad line") == "1 bad line"
 }
+
+// A piece of a place's name. An escape is the four characters that its byte would be shown as.
+type Piece = byte(u8) | escape(u8) | letter(Char)
+
+fn name_of(pieces: [Piece]) -> List<u8> {
+  middle = pieces.flat_map(piece => match piece {
+    :byte(byte) => concat([[byte]])
+    :escape(byte) => concat(["\\x{byte.hex(2).upper_ascii()}"])
+    :letter(letter) => concat(["{letter}"])
+  })
+
+  concat(["<", middle.filter(byte => byte != '\n'), ">"])
+}
+
+test "a line counts whatever bytes its place has, and different places stay apart" (
+  places: List<List<Piece>>,
+) {
+  var names = Set.of([name_of([:byte(0xe9)]), name_of([:escape(0xe9)])])
+  names.extend(places.map(name_of))
+  var log = List<u8>()
+  for nth, name in names.keys() {
+    for deed in ["alloc {nth}a {nth + 1}", "alloc {nth}b 5", "free {nth}b", "free {nth}c"] {
+      log.extend(concat(["0 {deed} ", name, "\n"]))
+    }
+  }
+
+  var screen = Screen {}
+  screen.append(log)
+  expect screen.app.replay.skipped is none and screen.app.replay.ledger.unmatched.size == names.size
+  expect screen.app.findings.map(finding => finding.evidence.bytes).sorted()
+    == List.filled_by(names.size, nth => nth + 1)
+
+  for row in 0..names.size {
+    screen.app.select_row(row)
+    expect screen.app.selected_row() == row
+  }
+}
