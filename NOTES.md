@@ -6,7 +6,6 @@
 - Should a place that's busy every day and idle every night be a `burst`? Today it often is, as a nightly job that releases its memory is.
 - Should the log be able to say when startup has ended? Today a startup of ten minutes is called a leak from its 90th second, unless `--startup` covers it.
 - Should a table that was slow to build count for less in its place's overdue age? Today it can hide a leak in that place, or make a cache there seem to gain. Giving every slice an equal say would mend both, but would let small, long-lived traffic hide a large leak that's rare or new.
-- Should a line count if its place is missing or isn't UTF-8? Today such a release is a bad line, so its block stays on the chart.
 
 ## Rules that must always hold
 1. The layers sum to exactly the bytes still allocated, and each byte lies in the layer of its birth.
@@ -32,6 +31,7 @@
 - Bad lines are counted over the whole log, and all else that's reported is forgotten at a new run. Blanks before `@@start` aren't a bad line.
 - An allocation at an address that's still in use ends the old block, and is reported as a missed release. It teaches no lifetime, and doesn't count as its place having released anything.
 - A line for null needs its place like any other, and a failed allocation needs its size, which may be over an exbibyte.
+- Places are told apart by their bytes. So one with the byte E9 and one that's really named with `\xE9` have a row each, though they look alike.
 - Memory belongs to the place that allocated it. A release's place only matters if it's unmatched.
 - The log has to be a regular file. If it's emptied or replaced, the new contents continue the same run, unless they begin a new one. Zero bytes before a line are passed over, since emptying a log can leave them. Only the file that has the log's name is ever opened, so one that comes and goes while an older one is still being read is missed.
 - If a read fails, the header says so, and it's tried again.

@@ -1,6 +1,7 @@
 // What didn't add up in the log: a line that sums it up, and a page with the details.
 import extra/term_ui as ui
 import extra/tui { Style }
+import ./event { place_text }
 import ./replay { Replay }
 import ./units
 
@@ -45,7 +46,7 @@ pub fn show_page(replay: Replay, edit selected: Size) {
     unmatched = ledger.unmatched.value_at(order[row])
     match column {
       0 => ui.label(unmatched.count.with_commas(), align: :right)
-      1 => ui.label(ledger.unmatched.key_at(order[row]))
+      1 => ui.label(place_text(ledger.unmatched.key_at(order[row])))
       2 => ui.label("0x{unmatched.last_address.hex(1)}", align: :right)
       else => ui.label(units.span(ledger.now - unmatched.last_time), align: :right)
     }

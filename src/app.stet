@@ -1,5 +1,5 @@
 // The state of the screen, and what the user and the log can do to it.
-import ./event { Micros }
+import ./event { Micros, place_text }
 import ./ledger { Span }
 import ./ranking { Finding, rank }
 import ./replay { Replay }
@@ -20,7 +20,7 @@ pub type App {
   pub reading: Reading = :behind(0.0),
   // The selection stays on its place as the ranking changes. Until the user moves it, it stays at
   // the top.
-  chosen_place: Text? = none,
+  chosen_place: List<u8>? = none,
 }
 
 pub fn App.new(log_name: Str, startup: Micros) -> App {
@@ -50,7 +50,9 @@ fn App.refresh(edit self) {
   @findings = rank(@replay.ledger, @span)
 }
 
-pub fn App.place_name(self, finding: Finding) -> Str { @replay.ledger.places.key_at(finding.place) }
+fn App.place_of(self, finding: Finding) -> [u8] { @replay.ledger.places.key_at(finding.place) }
+
+pub fn App.place_name(self, finding: Finding) -> Text { place_text(@place_of(finding)) }
 
 pub fn App.selected_row(self) -> Size {
   name = @chosen_place else return 0
@@ -59,14 +61,14 @@ pub fn App.selected_row(self) -> Size {
 }
 
 pub fn App.select_row(edit self, row: Size) {
-  if row != @selected_row() { @chosen_place = copy @place_name(@findings[row]) }
+  if row != @selected_row() { @chosen_place = copy @place_of(@findings[row]) }
 }
 
 pub fn App.toggle_one_place(edit self) {
   @charts_one_place = not @charts_one_place
 
   // The chart shouldn't jump to another place when the top of the ranking changes.
-  if @findings.get(@selected_row()) is some(finding) { @chosen_place = copy @place_name(finding) }
+  if @findings.get(@selected_row()) is some(finding) { @chosen_place = copy @place_of(finding) }
 }
 
 // Returns none if the chart is of all places.

@@ -1,11 +1,15 @@
-import ./event { second }
+import ./event { place_text, second }
 import ./ranking { rank }
 import ./replay { Replay }
 import ./verdict { Verdict }
 
 fn verdicts(replay: Replay) -> List<(Text, Verdict)> {
-  rank(replay.ledger, :whole_run)
-    .map(finding => (copy replay.ledger.places.key_at(finding.place).cut('.').0, finding.verdict))
+  rank(replay.ledger, :whole_run).map(
+    finding => (
+      copy place_text(replay.ledger.places.key_at(finding.place)).cut('.').0,
+      finding.verdict,
+    )
+  )
 }
 
 test "each place in the demo gets the verdict that it was made to show" {

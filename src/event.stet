@@ -17,8 +17,8 @@ pub type ByteCount = Int where 0 <= it <= max_bytes
 pub type Address = u64
 
 pub type Action =
-  | alloc(address: Address, size: ByteCount, place: Str)
-  | free(address: Address, place: Str)
+  | alloc(address: Address, size: ByteCount, place: [u8])
+  | free(address: Address, place: [u8])
   // A failed allocation, or a release of null. Address 0 is no memory.
   | null
   | start
@@ -32,7 +32,6 @@ pub table Problem | message: Str {
   bad_address     | "the address isn't a 64-bit hexadecimal number"
   bad_size        | "the size isn't a number of bytes"
   no_place        | "it names no place"
-  not_utf8        | "the place isn't UTF-8"
   too_much        | "it would bring the total above an exbibyte"
   cut_off         | "its file ended before it did"
   cut_by_start    | "a new run began before it ended"
@@ -105,7 +104,24 @@ fn parse_address(word: [u8]) -> Address? {
 
 fn parse_size(word: [u8]) -> ByteCount? { ByteCount.of(try word.parse_digits(10)) }
 
-fn parse_place(rest: [u8]) -> Str {
+fn parse_place(rest: [u8]) -> [u8] {
   if rest.is_empty() { fail Problem.no_place }
-  rest.utf8() else fail Problem.not_utf8
+  rest
+}
+
+// Each byte that isn't UTF-8 is shown as \xE9 is. A place could really have that name, so this is
+// only for the screen, and places are told apart by their bytes.
+pub fn place_text(place: [u8]) -> Text {
+  var text = "", at = 0
+  while at < place.size {
+    if place.decode_char(at) is some((char, size)) {
+      text.push_char(char)
+      at += size
+    } else {
+      text.add("\\x{place[at].hex(2).upper_ascii()}")
+      at += 1
+    }
+  }
+
+  text
 }

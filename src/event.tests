@@ -31,8 +31,20 @@ test "a bad line says what's wrong with it" {
   expect parse("1 free {each("0x", "g", "10000000000000000")} a") fails :bad_address
   expect parse("1 alloc 1 {each("-1", "1k", "1152921504606846977")} a") fails :bad_size
   expect parse(each("1 alloc 1 1", "1 free 1 ")) fails :no_place
-  expect parse(concat(["1 free 1 ", [0xff]])) fails :not_utf8
 }
+
+test "each byte of a place that isn't UTF-8 is shown by its number" {
+  expect place_text(concat([
+    "é",
+    [0xe9],
+    "€",
+    [0xe2, 0x82],
+    "a",
+    [0xed, 0xa0, 0x80, 0xc0, 0xaf, 0xc3],
+  ])) == `é\xE9€\xE2\x82a\xED\xA0\x80\xC0\xAF\xC3`
+}
+
+test "a place that's UTF-8 is shown as it is" (place: Text) { expect place_text(place) == place }
 
 test "what's written reads back" (time: Micros, address: Address, size: ByteCount) {
   line = "{time / second}.{(time % second).zero_pad(6)} alloc 0x{address.hex(1)} {size} a b"

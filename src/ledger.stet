@@ -20,8 +20,8 @@ pub type Ledger {
   pub readonly bytes: ByteCount = 0,
   pub readonly whole_run: Sediment,
   pub readonly since_baseline: Sediment? = none,
-  pub readonly places: Map<Text, Place> = Map(),
-  pub readonly unmatched: Map<Text, Unmatched> = Map(),
+  pub readonly places: Map<List<u8>, Place> = Map(),
+  pub readonly unmatched: Map<List<u8>, Unmatched> = Map(),
   // How often an address was allocated again with no release between.
   pub readonly missed_releases: Int = 0,
 }
@@ -90,7 +90,7 @@ pub fn Ledger.advance(edit self, time: Micros) {
 
 pub fn Ledger.has_room_for(self, size: ByteCount) -> Bool { size <= max_bytes - @bytes }
 
-pub fn Ledger.allocate(edit self, address: Address, size: ByteCount, place_name: Str) {
+pub fn Ledger.allocate(edit self, address: Address, size: ByteCount, place_name: [u8]) {
   claim fails == (old @bytes + size > max_bytes)
   claim if fails { identical(self, old self) }
 
@@ -125,7 +125,7 @@ pub fn Ledger.allocate(edit self, address: Address, size: ByteCount, place_name:
   if edit @since_baseline is some(recent) { recent.apply(:deposit, block, @now) }
 }
 
-pub fn Ledger.release(edit self, address: Address, place_name: Str) {
+pub fn Ledger.release(edit self, address: Address, place_name: [u8]) {
   claim not @blocks.has(address)
   claim every other: Address {
     other == address or @blocks.get(other) == (old @blocks).get(other)
@@ -141,7 +141,7 @@ pub fn Ledger.release(edit self, address: Address, place_name: Str) {
       and identical(self, Ledger { ..old self, unmatched: @unmatched })
   }
 
-  claim every other: Text {
+  claim every other: List<u8> {
     other == place_name or @unmatched.get(other) == (old @unmatched).get(other)
   }
 
@@ -184,7 +184,7 @@ pub fn Ledger.sediment(self, span: Span) -> read Sediment {
   if span is :since_baseline and @since_baseline is some(recent) { recent } else { @whole_run }
 }
 
-pub fn Ledger.unmatched_from(self, place_name: Str) -> Int {
+pub fn Ledger.unmatched_from(self, place_name: [u8]) -> Int {
   claim result == if @unmatched.has(place_name) { @unmatched[place_name].count } else { 0 }
 
   @unmatched.get(place_name)?.count else 0

@@ -1,7 +1,7 @@
 // Verdicts on runs of a week, under a load that's noisy, or follows the day and the night.
 import math
 import random
-import ./event { second }
+import ./event { place_text, second }
 import ./ledger { Ledger }
 import ./ranking { Finding, rank }
 
@@ -90,7 +90,10 @@ fn Service.run_hours(edit self, hours: Int) {
 }
 
 fn Service.findings(self) -> Map<Text, Finding> {
-  Map.of(rank(@ledger, :since_baseline), each => (copy @ledger.places.key_at(each.place), each))
+  Map.of(
+    rank(@ledger, :since_baseline),
+    each => (place_text(@ledger.places.key_at(each.place)), each),
+  )
 }
 
 // Passes the findings at each hour of days four to seven.

@@ -1,5 +1,5 @@
 import random
-import ./event { ByteCount, Micros }
+import ./event { ByteCount, Micros, place_text }
 
 // A program that's played into a ledger a second at a time.
 type Run {
@@ -29,7 +29,8 @@ fn Run.play_until(edit self, end: Int, each_second: fn(edit Run)) {
 }
 
 fn Run.verdicts(self, span: Span = :whole_run) -> List<(Text, Verdict)> {
-  rank(@ledger, span).map(finding => (copy @ledger.places.key_at(finding.place), finding.verdict))
+  rank(@ledger, span)
+    .map(finding => (place_text(@ledger.places.key_at(finding.place)), finding.verdict))
 }
 
 test "a small leak outranks a large pool, burst and startup table" {
@@ -265,7 +266,7 @@ test "a place that holds memory and has never released any is never healthy" (de
     }
 
     for finding in rank(ledger, :whole_run) + rank(ledger, :since_baseline) {
-      name = ledger.places.key_at(finding.place)
+      name = place_text(ledger.places.key_at(finding.place))
       if held.any((_, block) => block.0 == name and block.1 > 0) and not givers.has(name) {
         expect finding.verdict != :healthy
       }

@@ -194,15 +194,18 @@ fn account_of(replay: Replay) -> Account {
   }
 
   for address, block in ledger.blocks {
-    place = ledger.places.key_at(block.place)
-    account.blocks[Int(address)] = (block.size, copy place, block.born / tenth)
+    place = event.place_text(ledger.places.key_at(block.place))
+    account.blocks[Int(address)] = (block.size, place, block.born / tenth)
   }
 
   for name, place in ledger.places {
-    if place.lifetimes.has_released() { account.givers.add(name) }
+    if place.lifetimes.has_released() { account.givers.add(event.place_text(name)) }
   }
 
-  for name, unmatched in ledger.unmatched { account.unmatched[name] = unmatched.count }
+  for name, unmatched in ledger.unmatched {
+    account.unmatched[event.place_text(name)] = unmatched.count
+  }
+
   account
 }
 

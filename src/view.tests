@@ -412,6 +412,13 @@ test "lines from a place that isn't UTF-8 count, so they make no false leak" {
   expect line_with(screen.after(""), "bad line") == "1 bad line"
 }
 
+test "a place that isn't UTF-8 is named in the chart's title and among the unmatched" {
+  var screen = Screen {}
+  screen.append(concat(["0 alloc 1 5 a", [0xff], "\n0 free 2 b", [0x80], "\n"]))
+  expect screen.after("\r").contains(`a\xFF, whole run`)
+  expect line_with(screen.after("u"), "0x2") == `1 b\x80 0x2 0s`
+}
+
 // A piece of a place's name. An escape is the four characters that its byte would be shown as.
 type Piece = byte(u8) | escape(u8) | letter(Char)
 
