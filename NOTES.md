@@ -2,10 +2,6 @@
 
 ## Open questions
 - Should a leap be believed only if the early event and the next agree to within a week? As the owner asked, the event after an early one is believed whatever its time. So a wrong time in just that spot, after a real leap, does move the clock by over a week. So does a run's first time that's far too low, once two right ones have followed it.
-- Should a leak be told from a pool by what it keeps for each request, and not for each hour? Today a steady leak is `warming` while the load has fallen in each quarter of the run. It's then listed below every `growing` place, however small, though it left a residue from every period. README.md says how often. Comparing it with the whole log's traffic would tell them apart, but only where the load shows in the log.
-- Should a place that's busy every day and idle every night be a `burst`? Today it often is, as a nightly job that releases its memory is.
-- Should the log be able to say when startup has ended? Today a startup of ten minutes is called a leak from its 90th second, unless `--startup` covers it.
-- Should a table that was slow to build count for less in its place's overdue age? Today it can hide a leak in that place, or make a cache there seem to gain. Giving every slice an equal say would mend both, but would let small, long-lived traffic hide a large leak that's rare or new.
 
 ## Rules that must always hold
 1. The layers sum to exactly the bytes still allocated, and each byte lies in the layer of its birth.
