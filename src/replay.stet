@@ -100,8 +100,8 @@ fn Replay.read_line(edit self, line: [u8]) {
     }
   }
 
-  // It takes two events in a row to move the clock by over a week.
-  claim if @ledger.now > old @ledger.now + week { old @was_early }
+  // It takes two events in a row to move the clock on by over a week.
+  claim if @ledger.now > old @ledger.now + 604_800 * second { old @was_early }
 
   if event.before_start_mark(line) is some(half_line) {
     if not half_line.is_empty() { @skip(:cut_by_start) }

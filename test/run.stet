@@ -1,5 +1,5 @@
 // Types into the built program, PROGRAM, on a terminal of its own, and checks what it draws.
-// It follows a log of four days on a real disk, as that grows and is rotated.
+// It follows a log of four days on a real disk, as that grows, is rotated and begins a new run.
 import exec
 import io
 import net
@@ -55,6 +55,13 @@ fn main() {
   io.rename("log", "log.1")
   io.save("log", "1800345602 free 1 rotated\n")
   wait_for(terminal, edit screen, "34,560,007")
+
+  // It's killed mid-line, and the next run has a null, a wrong time and a place in Latin-1.
+  io.append_lines("log", "1800345603 alloc 5 64 sess@@start\n1 alloc (nil) 8000000000 failed\n")
+  io.append_lines("log", concat(["99999999 alloc 1 4321 caf", [0xe9], "\n"]))
+  wait_for(terminal, edit screen, "4.3 kB in 1 block after 0s")
+  wait_for(terminal, edit screen, `bedrock  caf\xE9`)
+  wait_for(terminal, edit screen, "1 bad line, 1 early line")
 
   terminal.add("q".bytes)
 
