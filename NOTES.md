@@ -1,8 +1,5 @@
 # Notes
 
-## Open questions
-- Should a leap be believed only if the early event and the next agree to within a week? As the owner asked, the event after an early one is believed whatever its time. So a wrong time in just that spot, after a real leap, does move the clock by over a week. So does a run's first time that's far too low, once two right ones have followed it.
-
 ## Rules that must always hold
 1. The layers sum to exactly the bytes still allocated, and each byte lies in the layer of its birth.
 2. An address that's reused after its release starts a new life, with its own age, size and place.
@@ -14,8 +11,10 @@
 8. A place that keeps memory at regular times, and is still doing so, is never shown as settled or healthy once it has done so three times and the third is old enough to judge. README.md gives the limits of "regular".
 9. A place that holds memory and has never released any is never healthy, and the screen never says that it gives its memory back.
 10. After `@@start`, nothing of the run before is on the chart, at whatever byte that run's log was cut off.
-11. A single wrong time never moves the clock by over a week, but for the two cases in the open question. An early line's bytes still count exactly.
+11. A single wrong time never moves the clock by over a week, with two exceptions: one that comes straight after the early line of a real leap, and a run's first time that's far too low, once two right ones have followed it. An early line's bytes still count exactly.
 12. Null never holds bytes, and is never an unmatched release.
+13. With `--stacks`, the top rows sum to exactly the bytes still allocated, and a row's callers sum to exactly that row, layer by layer.
+14. A row is judged as one place would be, so every rule about places holds at every depth. Its verdict, reason, figures, peak, chart and rank are just what they would be if the log had given its stacks one plain name.
 
 ## Other rules
 - The log is plain text, with a line for each allocation or release, in the format that README.md gives.
@@ -29,6 +28,12 @@
 - A line for null needs its place like any other, and a failed allocation needs its size, which may be over an exbibyte.
 - Places are told apart by their bytes. So one with the byte E9 and one that's really named with `\xE9` have a row each, though they look alike.
 - Memory belongs to the place that allocated it. A release's place only matters if it's unmatched.
+- With `--stacks`, a line with no frame is bad even if it's for null, or is a release that would have matched.
+- An unmatched release is listed under the innermost frame that `--skip` leaves. Stacks that differ only in dropped frames are one stack.
+- A frame that's really named `(no caller)` has a row of its own.
+- Whether a row has callers goes by the whole run. So since a baseline, a row can open to just `(no caller)`.
+- Right and Left each end the chart of one row alone, and so does a new run that closes a row. If the row that Left comes back to isn't in the table, as can happen since a baseline, the top one is selected.
+- A title that's too long loses its earliest steps first, then its end, and last the middle of its latest step. Without `--stacks`, a long name loses its end.
 - The log has to be a regular file. If it's emptied or replaced, the new contents continue the same run, unless they begin a new one. Zero bytes before a line are passed over, since emptying a log can leave them. Only the file that has the log's name is ever opened, so one that comes and goes while an older one is still being read is missed.
 - If a read fails, the header says so, and it's tried again.
 - A span (the whole run, or the time since the baseline) is cut into at most 128 slices. They begin as one second, and double as it grows. A column of the chart shows the end of a slice, and anything higher within it as a shaded peak.
