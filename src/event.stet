@@ -4,6 +4,7 @@
 //     TIME free ADDRESS PLACE
 //     TIME start
 //     @@start
+import ./stacks { has_frame }
 
 pub const second = 1_000_000
 
@@ -41,8 +42,8 @@ pub table Problem | message: Str {
 // a line, which the next run's mark is then joined to.
 pub fn before_start_mark(line: [u8]) -> [u8]? { line.trim().strip_suffix("@@start") }
 
-// Returns none for a blank line or a comment.
-pub fn parse(line: [u8]) -> Event? {
+// Returns none for a blank line or a comment. With `has_stacks`, a place needs a frame.
+pub fn parse(line: [u8], has_stacks: Bool = false) -> Event? {
   text = line.trim()
   if text.is_empty() or text.starts_with("#") { return none }
 
@@ -55,7 +56,7 @@ pub fn parse(line: [u8]) -> Event? {
   (address_word, after_address) = first_word(operands)
   address = parse_address(address_word) else fail Problem.bad_address
   if verb == "free" {
-    place = parse_place(after_address)
+    place = parse_place(after_address, has_stacks)
     return Event { time, action: if address == 0 { :null } else { :free(address, place) } }
   }
 
@@ -63,12 +64,12 @@ pub fn parse(line: [u8]) -> Event? {
   if address == 0 {
     // An allocation often fails because its size is absurd, so this one has no limit.
     if size_word.is_empty() or not is_digits(size_word) { fail Problem.bad_size }
-    _ = parse_place(after_size)
+    _ = parse_place(after_size, has_stacks)
     return Event { time, action: :null }
   }
 
   size = parse_size(size_word) else fail Problem.bad_size
-  Event { time, action: :alloc(address, size, parse_place(after_size)) }
+  Event { time, action: :alloc(address, size, parse_place(after_size, has_stacks)) }
 }
 
 const blanks = ascii_set(" \t")
@@ -104,8 +105,8 @@ fn parse_address(word: [u8]) -> Address? {
 
 fn parse_size(word: [u8]) -> ByteCount? { ByteCount.of(try word.parse_digits(10)) }
 
-fn parse_place(rest: [u8]) -> [u8] {
-  if rest.is_empty() { fail Problem.no_place }
+fn parse_place(rest: [u8], has_stacks: Bool) -> [u8] {
+  if rest.is_empty() or (has_stacks and not has_frame(rest)) { fail Problem.no_place }
   rest
 }
 

@@ -33,6 +33,12 @@ test "a bad line says what's wrong with it" {
   expect parse(each("1 alloc 1 1", "1 free 1 ")) fails :no_place
 }
 
+test "a stack with no frame names no place, even for null" {
+  line = "1 {each("alloc 1 8", "free 1", "alloc 0 8", "free 0")} ; ;"
+  expect parse(line, has_stacks: true) fails :no_place
+  expect parse(line) is not none and parse("{line}f", has_stacks: true) is not none
+}
+
 test "each byte of a place that isn't UTF-8 is shown by its number" {
   expect place_text(concat([
     "é",
