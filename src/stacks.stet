@@ -60,3 +60,11 @@ pub fn push_step(edit path: List<u8>, step: [u8]) {
   path.extend(step)
   path.push(';')
 }
+
+// The step that comes after the first `size` bytes of a path.
+pub fn step_after(path: [u8], size: Size) -> [u8] { path[size..].cut(';').0 }
+
+// The steps that both paths begin with.
+pub fn shared_steps(one: [u8], other: [u8]) -> [u8] {
+  one[..last_step_start(one.common_prefix(other))]
+}
