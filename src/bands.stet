@@ -1,6 +1,7 @@
 // Groups the layers into the few colored bands that the chart and its legend show.
 //
 // Band 0 is the bedrock, and the rest go from oldest to youngest.
+import ./call_tree { CallTree }
 import ./event { Micros }
 import ./sediment { Block, PlaceId, Scale, Sediment, born_between, layers_add_up, sum_of_layers }
 import ./strata { Layer, SliceIndex, bedrock, layer_born_in, layer_count }
@@ -71,12 +72,13 @@ pub spec fn Bands.bytes_of_age(
   self,
   band: Int,
   blocks: [Block],
+  tree: CallTree,
   scale: Scale,
   place: PlaceId?,
   now: Int,
 ) -> Int {
   blocks.sum(block => {
-    if block.counts_for(place) and @is_for(band, block, scale, now) { block.size } else { 0 }
+    if block.counts_for(tree, place) and @is_for(band, block, scale, now) { block.size } else { 0 }
   })
 }
 
@@ -85,15 +87,23 @@ pub proof fn bytes_lie_in_the_band_of_their_age(
   bands: Bands,
   sediment: Sediment,
   blocks: [Block],
+  tree: CallTree,
   place: PlaceId?,
   now: Micros,
 ) {
-  require sediment.is_made_of(blocks), sediment.layers_of(place).size == layer_count
+  require sediment.is_made_of(blocks, tree), sediment.layers_of(place).size == layer_count
   claim every band, bytes in bands.totals(sediment.layers_of(place)) {
-    bytes == bands.bytes_of_age(band, blocks, sediment.scale, place, now)
+    bytes == bands.bytes_of_age(band, blocks, tree, sediment.scale, place, now)
   } by {
-    layers_add_up(sediment, blocks, place, bands.first_layer(band), bands.first_layer(band + 1))
-    ages_give_layers(bands, band, blocks, sediment.scale, place, now)
+    layers_add_up(
+      sediment,
+      blocks,
+      tree,
+      place,
+      bands.first_layer(band),
+      bands.first_layer(band + 1),
+    )
+    ages_give_layers(bands, band, blocks, tree, sediment.scale, place, now)
   }
 }
 
@@ -101,15 +111,22 @@ proof fn ages_give_layers(
   bands: Bands,
   band: Size,
   blocks: [Block],
+  tree: CallTree,
   scale: Scale,
   place: PlaceId?,
   now: Micros,
 ) {
-  claim bands.bytes_of_age(band, blocks, scale, place, now)
-    == born_between(blocks, scale, place, bands.first_layer(band), bands.first_layer(band + 1))
+  claim bands.bytes_of_age(band, blocks, tree, scale, place, now) == born_between(
+    blocks,
+    tree,
+    scale,
+    place,
+    bands.first_layer(band),
+    bands.first_layer(band + 1),
+  )
 
   if blocks.last() is some(last) {
-    ages_give_layers(bands, band, blocks[..blocks.size - 1], scale, place, now)
+    ages_give_layers(bands, band, blocks[..blocks.size - 1], tree, scale, place, now)
   }
 }
 

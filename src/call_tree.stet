@@ -16,10 +16,23 @@ pub type CallTree {
   // Each place, under the path of the first row that it stands for.
   branches: Map<List<u8>, PlaceId> = Map(),
 }
+  // A group's path is shorter than those inside it, so no place is inside itself.
+  claim every _, node in @nodes {
+    if node.group is some(group) {
+      @nodes.has(group) and @nodes[group].path.size < node.path.size
+    }
+  }
 
 pub fn CallTree.new() -> CallTree { CallTree {} }
 
 pub fn CallTree.group_of(self, place: PlaceId) -> PlaceId? { (try @nodes.get(place)).group }
+
+// The outer place is the inner one, or a group that it's in at any depth.
+pub spec fn CallTree.contains(self, outer: PlaceId, inner: PlaceId) -> Bool {
+  decreases @nodes.get(inner)?.path.size else 0
+
+  outer == inner or (@group_of(inner) is some(group) and @contains(outer, group))
+}
 
 // The rows of one table. They're the places directly inside a group, or inside none at the top,
 // unless the open row has only one caller.

@@ -1,10 +1,11 @@
 // Which blocks of memory are still allocated, the layers that they lie in, and which releases
 // matched none.
+import ./call_tree { CallTree, Fork }
 import ./event { Address, ByteCount, Micros, max_bytes }
 import ./lifetimes { Lifetimes }
 import ./sediment { Block, PlaceId, Scale, Sediment }
 
-// What's known about a place that allocates. A baseline doesn't erase it.
+// What's known about a place that allocates, or a group of them. A baseline doesn't erase it.
 pub data Place { last_birth: Micros = 0, lifetimes: Lifetimes = Lifetimes.new() }
 
 // The releases from one place that matched no allocation.
@@ -21,6 +22,7 @@ pub type Ledger {
   pub readonly whole_run: Sediment,
   pub readonly since_baseline: Sediment? = none,
   pub readonly places: Map<List<u8>, Place> = Map(),
+  pub readonly tree: CallTree = CallTree.new(),
   pub readonly unmatched: Map<List<u8>, Unmatched> = Map(),
   // How often an address was allocated again with no release between.
   pub readonly missed_releases: Int = 0,
@@ -29,9 +31,9 @@ pub type Ledger {
 
   // The layers sum to exactly the bytes still allocated, and each byte is in the right one.
   claim @whole_run.total.layers.sum() == @bytes
-  claim @whole_run.is_made_of(@blocks.values())
+  claim @whole_run.is_made_of(@blocks.values(), @tree)
   claim if @since_baseline is some(recent) {
-    recent.total.layers.sum() == @bytes and recent.is_made_of(@blocks.values())
+    recent.total.layers.sum() == @bytes and recent.is_made_of(@blocks.values(), @tree)
   }
 
   // Memory from startup is bedrock in both.
@@ -46,17 +48,16 @@ pub type Ledger {
   claim every method except [release] { identical(@unmatched, old @unmatched) }
 
   // Nothing but a release teaches a place a lifetime, or counts as its having given memory back.
-  claim every method except [release] {
+  claim every method except [release, add_stack, add_group] {
     every place: PlaceId {
       identical(@lifetimes_of(place), (old self).lifetimes_of(place))
     }
   }
 
-  // No block is newer than its place's latest birth, or than the present.
-  claim every block in @blocks.values() {
-    block.place < @places.size
-      and block.born <= @places.value_at(block.place).last_birth
-      and block.born <= @now
+  // No block is newer than the present, or than the latest birth of a place that it counts for.
+  claim every block in @blocks.values() { block.place < @places.size and block.born <= @now }
+  claim every block in @blocks.values(), place in 0..@places.size {
+    if block.counts_for(@tree, place) { block.born <= @places.value_at(place).last_birth }
   }
 
   // A place keeps its name.
@@ -75,7 +76,10 @@ pub fn Ledger.new(startup: Micros) -> Ledger {
   claim result.blocks.is_empty() and result.places.is_empty()
   claim result.unmatched.is_empty() and result.missed_releases == 0
 
-  Ledger { startup, whole_run: Sediment.of([], Scale { origin: 0, bedrock_until: startup }) }
+  Ledger {
+    startup,
+    whole_run: Sediment.of([], CallTree.new(), Scale { origin: 0, bedrock_until: startup }),
+  }
 }
 
 // The clock never goes back, so an event that's logged late happens at the latest time seen.
@@ -117,12 +121,17 @@ pub fn Ledger.allocate(edit self, address: Address, size: ByteCount, place_name:
   if @remove(address) is not none { @missed_releases += 1 }
 
   place = @places.position_or_insert(place_name, Place {})
-  @places.value_at(place).last_birth = @now
+  var next: PlaceId? = place
+  while next is some(each) {
+    @places.value_at(each).last_birth = @now
+    next = @tree.group_of(each)
+  }
+
   block = Block { size, place, born: @now }
   @blocks[address] = block
   @bytes += size
-  @whole_run.apply(:deposit, block, @now)
-  if edit @since_baseline is some(recent) { recent.apply(:deposit, block, @now) }
+  @whole_run.apply(:deposit, block, @tree, @now)
+  if edit @since_baseline is some(recent) { recent.apply(:deposit, block, @tree, @now) }
 }
 
 pub fn Ledger.release(edit self, address: Address, place_name: [u8]) {
@@ -145,10 +154,10 @@ pub fn Ledger.release(edit self, address: Address, place_name: [u8]) {
     other == place_name or @unmatched.get(other) == (old @unmatched).get(other)
   }
 
-  // A release is recorded only if it matched, and only under the place that allocated the block.
+  // A release is recorded only if it matched, and only under the places that the block counts for.
   spec freed = (old @blocks).get(address)
   claim every place: PlaceId {
-    if freed is some(block) and block.place == place and block.size > 0 {
+    if freed is some(block) and block.counts_for(@tree, place) and block.size > 0 {
       @has_released(place)
     } else {
       identical(@lifetimes_of(place), (old self).lifetimes_of(place))
@@ -161,7 +170,34 @@ pub fn Ledger.release(edit self, address: Address, place_name: [u8]) {
     return
   }
 
-  @places.value_at(block.place).lifetimes.learn(@now - block.born, block.size)
+  var next: PlaceId? = block.place
+  while next is some(place) {
+    @places.value_at(place).lifetimes.learn(@now - block.born, block.size)
+    next = @tree.group_of(place)
+  }
+}
+
+// Makes a whole stack's path the name of a place, if it isn't yet. What's allocated there will then
+// count for each row along it.
+pub fn Ledger.add_stack(edit self, path: [u8]) {
+  if @places.has(path) { return }
+
+  Fork { size, level } = @tree.follow(path)
+  group = match level {
+    :inside(known) => known
+    :only(member) => @add_group(path[..size], member)
+  }
+
+  @tree.add_stack(@places.position_or_insert(path, Place {}), path, group)
+}
+
+// Until now, all the stacks along this path were those of `member`. So its past is the group's too.
+fn Ledger.add_group(edit self, path: [u8], member: PlaceId) -> PlaceId {
+  group = @places.position_or_insert(path, copy @places.value_at(member))
+  @tree.add_group(group, member, path.size)
+  @whole_run.add_group(group, member)
+  if edit @since_baseline is some(recent) { recent.add_group(group, member) }
+  group
 }
 
 // Starts a second set of layers, whose bedrock is all that's allocated now. Its slices start short
@@ -171,7 +207,7 @@ pub fn Ledger.mark_baseline(edit self) {
   claim @since_baseline is some(fresh) and fresh.scale.bedrock_until == max(@now, @startup)
 
   scale = Scale { origin: @now, bedrock_until: max(@now, @startup) }
-  @since_baseline = Sediment.of(@blocks.values(), scale)
+  @since_baseline = Sediment.of(@blocks.values(), @tree, scale)
 }
 
 pub type Span = whole_run | since_baseline
@@ -201,7 +237,7 @@ pub spec fn Ledger.has_released(self, place: PlaceId) -> Bool {
 fn Ledger.remove(edit self, address: Address) -> Block? {
   block = try @blocks.swap_remove(address)
   @bytes -= block.size
-  @whole_run.apply(:erode, block, @now)
-  if edit @since_baseline is some(recent) { recent.apply(:erode, block, @now) }
+  @whole_run.apply(:erode, block, @tree, @now)
+  if edit @since_baseline is some(recent) { recent.apply(:erode, block, @tree, @now) }
   block
 }

@@ -215,3 +215,36 @@ test "each slice's peak is the most that was ever held in it, however often slic
 
   expect ledger.whole_run.total.peaks(current) == expected
 }
+
+fn Ledger.allocate_along(edit self, address: Address, size: ByteCount, path: Str) {
+  @add_stack(path)
+  @allocate(address, size, path)
+}
+
+test "a group that's made late has its first stack's past, and a peak of its own" {
+  var ledger = Ledger.new(0)
+  ledger.allocate_along(1, 100, "f;a;;")
+  ledger.mark_baseline()
+  ledger.advance(1_000_000)
+  ledger.release(1, "free")
+  ledger.allocate_along(2, 70, "f;b;;")
+  ledger.allocate_along(3, 5, "f;a;;")
+
+  group = ledger.places.position("f;") else panic("the stacks part there")
+  for span in Span.all {
+    expect ledger.sediment(span).places[group] == ledger.sediment(span).total
+    expect ledger.sediment(span).places[group].peaks(1) == [100, 100]
+  }
+
+  expect ledger.places["f;"] == ledger.places["f;a;;"] and ledger.places.size == 3
+  expect not ledger.places["f;b;;"].lifetimes.has_released()
+}
+
+test "a deep stack takes one place, and each further one at most two" {
+  var ledger = Ledger.new(0)
+  for nth in 0..50 {
+    ledger.allocate_along(1, 8, "{"f;".repeat(nth)}g;{"h;".repeat(50)};")
+  }
+
+  expect ledger.places.size == 50 + 48
+}

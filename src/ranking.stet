@@ -1,4 +1,5 @@
 // Gathers the evidence on each place, and puts the likeliest leaks first.
+import ./call_tree { CallTree }
 import ./event { second }
 import ./ledger { Ledger, Span }
 import ./overdue { overdue_age_of }
@@ -37,13 +38,13 @@ data Rise { overall: F64, slowest: F64 }
 pub fn rank(ledger: Ledger, span: Span) -> List<Finding> {
   // Each place that holds memory is listed, once, with exactly the bytes that it holds.
   claim every place: PlaceId {
-    if held_by(ledger.blocks.values(), place) > 0 {
+    if held_by(ledger.blocks.values(), ledger.tree, place) > 0 {
       result.count(finding => finding.place == place) == 1
     }
   }
 
   claim every finding in result {
-    finding.evidence.bytes == held_by(ledger.blocks.values(), finding.place)
+    finding.evidence.bytes == held_by(ledger.blocks.values(), ledger.tree, finding.place)
   }
 
   // Memory taken at startup is never ranked as a leak, and nor is memory taken all at once.
@@ -97,9 +98,11 @@ pub fn rank(ledger: Ledger, span: Span) -> List<Finding> {
   for place, _ in ledger.sediment(span).places { findings.push(examine(ledger, span, place)) }
 
   prove every place: PlaceId {
-    if held_by(ledger.blocks.values(), place) > 0 { ledger.sediment(span).places.has(place) }
+    if held_by(ledger.blocks.values(), ledger.tree, place) > 0 {
+      ledger.sediment(span).places.has(place)
+    }
   } by {
-    place_adds_up(ledger.sediment(span), ledger.blocks.values(), place)
+    place_adds_up(ledger.sediment(span), ledger.blocks.values(), ledger.tree, place)
   }
 
   // Ties go by the peak and not by what's held now, so that rows don't swap at every frame.
@@ -111,7 +114,9 @@ pub fn rank(ledger: Ledger, span: Span) -> List<Finding> {
 // The place still holds two blocks that it took at different times, both after startup.
 spec fn keeps_taking(ledger: Ledger, place: PlaceId) -> Bool {
   any one in ledger.blocks.values(), other in ledger.blocks.values() {
-    one.place == place and other.place == place and ledger.startup < one.born < other.born
+    one.counts_for(ledger.tree, place)
+      and other.counts_for(ledger.tree, place)
+      and ledger.startup < one.born < other.born
   }
 }
 
@@ -126,17 +131,20 @@ spec fn keeps_at_regular_times(ledger: Ledger, span: Span, finding: Finding) -> 
 
 spec fn holds_only_bedrock(ledger: Ledger, span: Span, place: PlaceId) -> Bool {
   every block in ledger.blocks.values() {
-    if block.place == place { block.born <= ledger.sediment(span).scale.bedrock_until }
+    if block.counts_for(ledger.tree, place) {
+      block.born <= ledger.sediment(span).scale.bedrock_until
+    }
   }
 }
 
 spec fn is_empty_or_has_released(ledger: Ledger, place: PlaceId) -> Bool {
-  held_by(ledger.blocks.values(), place) == 0 or ledger.has_released(place)
+  held_by(ledger.blocks.values(), ledger.tree, place) == 0 or ledger.has_released(place)
 }
 
 spec fn has_little_residue(ledger: Ledger, span: Span, finding: Finding) -> Bool {
   (blocks, scale, place) = (ledger.blocks.values(), ledger.sediment(span).scale, finding.place)
-  above_bedrock = held_by(blocks, place) - born_in(blocks, scale, place, 0)
+  above_bedrock =
+    held_by(blocks, ledger.tree, place) - born_in(blocks, ledger.tree, scale, place, 0)
   10 * finding.evidence.periods.sum(period => period.residue) <= above_bedrock
 }
 
@@ -162,14 +170,26 @@ spec fn are_eighths(periods: [Period], first: Int, end: Int) -> Bool {
 
 spec fn left_residue_from_every_period(ledger: Ledger, span: Span, finding: Finding) -> Bool {
   finding.evidence.periods.size == 8 and every period in finding.evidence.periods {
-    left_residue(ledger.blocks.values(), ledger.sediment(span).scale, finding.place, period)
+    left_residue(
+      ledger.blocks.values(),
+      ledger.tree,
+      ledger.sediment(span).scale,
+      finding.place,
+      period,
+    )
   }
 }
 
 // The place still holds some bytes that were born in this period.
-spec fn left_residue(blocks: [Block], scale: Scale, place: PlaceId, period: Period) -> Bool {
+spec fn left_residue(
+  blocks: [Block],
+  tree: CallTree,
+  scale: Scale,
+  place: PlaceId,
+  period: Period,
+) -> Bool {
   any block in blocks {
-    block.place == place
+    block.counts_for(tree, place)
       and block.size > 0
       and block.born > scale.bedrock_until
       and period.first <= (block.born - scale.origin) / scale.slice_length < period.end
@@ -177,7 +197,8 @@ spec fn left_residue(blocks: [Block], scale: Scale, place: PlaceId, period: Peri
 }
 
 fn examine(ledger: Ledger, span: Span, place: PlaceId) -> Finding {
-  claim result.place == place and result.evidence.bytes == held_by(ledger.blocks.values(), place)
+  claim result.place == place
+    and result.evidence.bytes == held_by(ledger.blocks.values(), ledger.tree, place)
   claim if result.verdict is :bedrock { holds_only_bedrock(ledger, span, place) }
   claim if left_residue_from_every_period(ledger, span, result) {
     result.verdict is :leak | :warming
@@ -228,11 +249,13 @@ fn examine(ledger: Ledger, span: Span, place: PlaceId) -> Finding {
   }
 
   verdict = evidence.verdict()
-  proof place_adds_up(sediment, ledger.blocks.values(), place)
+  proof place_adds_up(sediment, ledger.blocks.values(), ledger.tree, place)
   prove every period in evidence.periods {
-    if left_residue(ledger.blocks.values(), scale, place, period) { period.residue > 0 }
+    if left_residue(ledger.blocks.values(), ledger.tree, scale, place, period) {
+      period.residue > 0
+    }
   } by {
-    residue_is_blocks(ledger.blocks.values(), sediment, place, period)
+    residue_is_blocks(ledger.blocks.values(), ledger.tree, sediment, place, period)
   }
 
   proof if verdict is :leak { leak_has_blocks(ledger, span, place, evidence.periods) }
@@ -359,12 +382,18 @@ spec fn is_residue_of(own: Strata, period: Period) -> Bool {
     and period.residue == own.layers[period.first + 1..period.end + 1].sum()
 }
 
-proof fn residue_is_blocks(blocks: [Block], sediment: Sediment, place: PlaceId, period: Period) {
-  require sediment.is_made_of(blocks), sediment.places.has(place)
+proof fn residue_is_blocks(
+  blocks: [Block],
+  tree: CallTree,
+  sediment: Sediment,
+  place: PlaceId,
+  period: Period,
+) {
+  require sediment.is_made_of(blocks, tree), sediment.places.has(place)
   require is_residue_of(sediment.places[place], period)
-  claim (period.residue > 0) == left_residue(blocks, sediment.scale, place, period)
+  claim (period.residue > 0) == left_residue(blocks, tree, sediment.scale, place, period)
 
-  layers_add_up(sediment, blocks, place, period.first + 1, period.end + 1)
+  layers_add_up(sediment, blocks, tree, place, period.first + 1, period.end + 1)
   sums_a_slice(sediment.layers_of(place), period.first + 1, period.end + 1)
 }
 
@@ -376,9 +405,9 @@ proof fn leak_has_blocks(ledger: Ledger, span: Span, place: PlaceId, periods: [P
   }
 
   claim every period in periods {
-    left_residue(ledger.blocks.values(), ledger.sediment(span).scale, place, period)
+    left_residue(ledger.blocks.values(), ledger.tree, ledger.sediment(span).scale, place, period)
   } by {
-    residue_is_blocks(ledger.blocks.values(), ledger.sediment(span), place, period)
+    residue_is_blocks(ledger.blocks.values(), ledger.tree, ledger.sediment(span), place, period)
   }
 
   // The first two periods don't overlap, so their blocks were born at different times.

@@ -1,4 +1,5 @@
 // The layers of a stretch of the run: in total, and for each place.
+import ./call_tree { CallTree }
 import ./event { ByteCount, Micros, second }
 import ./strata { Layer, Strata, bedrock, layer_born_in, max_slices }
 
@@ -35,32 +36,47 @@ pub spec fn birth_layer(scale: Scale, born: Int) -> Int {
   if born <= scale.bedrock_until { 0 } else { 1 + (born - scale.origin) / scale.slice_length }
 }
 
-// A block counts for its own place, and for the total, whose `place` is none.
-pub spec fn Block.counts_for(self, place: PlaceId?) -> Bool { place is none or place == @place }
+// A block counts for its own place, for each group that that's in, and for the total, whose `place`
+// is none.
+pub spec fn Block.counts_for(self, tree: CallTree, place: PlaceId?) -> Bool {
+  id = place else return true
+  tree.contains(id, @place)
+}
 
-pub spec fn held_by(blocks: [Block], place: PlaceId) -> Int {
-  blocks.sum(block => if block.place == place { block.size } else { 0 })
+pub spec fn held_by(blocks: [Block], tree: CallTree, place: PlaceId) -> Int {
+  blocks.sum(block => if block.counts_for(tree, place) { block.size } else { 0 })
 }
 
 // What a block adds to a layer.
-pub spec fn share(block: Block, scale: Scale, place: PlaceId?, layer: Int) -> Int {
-  if block.counts_for(place) and birth_layer(scale, block.born) == layer { block.size } else { 0 }
+pub spec fn share(block: Block, tree: CallTree, scale: Scale, place: PlaceId?, layer: Int) -> Int {
+  if block.counts_for(tree, place) and birth_layer(scale, block.born) == layer {
+    block.size
+  } else {
+    0
+  }
 }
 
-pub spec fn born_in(blocks: [Block], scale: Scale, place: PlaceId?, layer: Int) -> Int {
-  blocks.sum(block => share(block, scale, place, layer))
+pub spec fn born_in(
+  blocks: [Block],
+  tree: CallTree,
+  scale: Scale,
+  place: PlaceId?,
+  layer: Int,
+) -> Int {
+  blocks.sum(block => share(block, tree, scale, place, layer))
 }
 
 // The same for the layers from `first` up to `end`.
 pub spec fn born_between(
   blocks: [Block],
+  tree: CallTree,
   scale: Scale,
   place: PlaceId?,
   first: Int,
   end: Int,
 ) -> Int {
   blocks.sum(block => {
-    if block.counts_for(place) and first <= birth_layer(scale, block.born) < end {
+    if block.counts_for(tree, place) and first <= birth_layer(scale, block.born) < end {
       block.size
     } else {
       0
@@ -83,59 +99,68 @@ pub spec fn Sediment.bytes_in(self, place: PlaceId?, layer: Int) -> Int {
 }
 
 // Each layer, of each place and of the total, has exactly the blocks that were born in it.
-pub spec fn Sediment.is_made_of(self, blocks: [Block]) -> Bool {
+pub spec fn Sediment.is_made_of(self, blocks: [Block], tree: CallTree) -> Bool {
   every place: PlaceId?, layer: Int {
-    @bytes_in(place, layer) == born_in(blocks, @scale, place, layer)
+    @bytes_in(place, layer) == born_in(blocks, tree, @scale, place, layer)
   }
 }
 
-pub fn Sediment.of(blocks: [Block], scale: Scale) -> Sediment {
-  claim result.scale == scale and result.is_made_of(blocks)
+pub fn Sediment.of(blocks: [Block], tree: CallTree, scale: Scale) -> Sediment {
+  claim result.scale == scale and result.is_made_of(blocks, tree)
   claim result.total.bytes == blocks.sum(block => block.size)
 
   var sediment = Sediment { scale }
-  for block in blocks { sediment.apply(:deposit, block, scale.origin) }
+  for block in blocks { sediment.apply(:deposit, block, tree, scale.origin) }
 
   sediment
 }
 
 pub type Direction = deposit | erode
 
-pub fn Sediment.apply(edit self, direction: Direction, block: Block, now: Micros) {
+pub fn Sediment.apply(edit self, direction: Direction, block: Block, tree: CallTree, now: Micros) {
   spec sign = if direction is :deposit { 1 } else { -1 }
   claim @scale == old @scale and @total.bytes == old @total.bytes + sign * block.size
   claim every place: PlaceId?, layer: Int {
     @bytes_in(place, layer)
-      == (old self).bytes_in(place, layer) + sign * share(block, @scale, place, layer)
+      == (old self).bytes_in(place, layer) + sign * share(block, tree, @scale, place, layer)
   }
 
   slice = @scale.slice_at(now)
   layer = @scale.layer_of(block.born)
   change = if direction is :deposit { block.size } else { -block.size }
   @total.add(slice, layer, change)
-  @places.get_or_insert_by(block.place, Strata.new).add(slice, layer, change)
+  var next: PlaceId? = block.place
+  while next is some(place) {
+    @places.get_or_insert_by(place, Strata.new).add(slice, layer, change)
+    next = tree.group_of(place)
+  }
+}
+
+// Gives a new group the layers and the history of its only member so far.
+pub fn Sediment.add_group(edit self, group: PlaceId, member: PlaceId) {
+  if @places.get(member) is some(own) { @places[group] = own }
 }
 
 // Lengthens the slices until there's one for this time.
 pub fn Sediment.reach(edit self, time: Micros) {
   claim @total.bytes == old @total.bytes
   claim @scale.bedrock_until == old @scale.bedrock_until
-  claim every blocks: [Block] {
-    if (old self).is_made_of(blocks) { @is_made_of(blocks) }
+  claim every blocks: [Block], tree: CallTree {
+    if (old self).is_made_of(blocks, tree) { @is_made_of(blocks, tree) }
   }
 
   while @scale.slice_at(time) >= max_slices {
     spec finer = self
     @coarsen()
-    prove every blocks: [Block] {
-      if finer.is_made_of(blocks) { @is_made_of(blocks) }
+    prove every blocks: [Block], tree: CallTree {
+      if finer.is_made_of(blocks, tree) { @is_made_of(blocks, tree) }
     } by {
       prove every place: PlaceId?, layer: Int {
-        born_in(blocks, @scale, place, layer)
-          == born_in(blocks, finer.scale, place, 2 * layer - 1)
-            + born_in(blocks, finer.scale, place, 2 * layer)
+        born_in(blocks, tree, @scale, place, layer)
+          == born_in(blocks, tree, finer.scale, place, 2 * layer - 1)
+            + born_in(blocks, tree, finer.scale, place, 2 * layer)
       } by {
-        pairs_add_up(blocks, finer.scale, @scale, place, layer)
+        pairs_add_up(blocks, tree, finer.scale, @scale, place, layer)
       }
     }
   }
@@ -167,14 +192,22 @@ proof fn layers_halve(fine: Scale, coarse: Scale, born: Micros) {
     and birth_layer(coarse, born) == (birth_layer(fine, born) + 1) / 2
 }
 
-proof fn pairs_add_up(blocks: [Block], fine: Scale, coarse: Scale, place: PlaceId?, layer: Int) {
+proof fn pairs_add_up(
+  blocks: [Block],
+  tree: CallTree,
+  fine: Scale,
+  coarse: Scale,
+  place: PlaceId?,
+  layer: Int,
+) {
   require is_coarser(coarse, fine)
-  claim born_in(blocks, coarse, place, layer)
-    == born_in(blocks, fine, place, 2 * layer - 1) + born_in(blocks, fine, place, 2 * layer)
+  claim born_in(blocks, tree, coarse, place, layer)
+    == born_in(blocks, tree, fine, place, 2 * layer - 1)
+      + born_in(blocks, tree, fine, place, 2 * layer)
 
   if blocks.last() is some(last) {
     layers_halve(fine, coarse, last.born)
-    pairs_add_up(blocks[..blocks.size - 1], fine, coarse, place, layer)
+    pairs_add_up(blocks[..blocks.size - 1], tree, fine, coarse, place, layer)
   }
 }
 
@@ -182,48 +215,63 @@ proof fn pairs_add_up(blocks: [Block], fine: Scale, coarse: Scale, place: PlaceI
 pub proof fn layers_add_up(
   sediment: Sediment,
   blocks: [Block],
+  tree: CallTree,
   place: PlaceId?,
   first: Size,
   end: Size,
 ) {
-  require sediment.is_made_of(blocks), first <= end
+  require sediment.is_made_of(blocks, tree), first <= end
   claim sum_of_layers(sediment.layers_of(place), first, end)
-    == born_between(blocks, sediment.scale, place, first, end)
+    == born_between(blocks, tree, sediment.scale, place, first, end)
   decreases end
 
   if first < end {
-    layers_add_up(sediment, blocks, place, first, end - 1)
-    one_more_layer(blocks, sediment.scale, place, first, end - 1)
-    prove sediment.bytes_in(place, end - 1) == born_in(blocks, sediment.scale, place, end - 1)
+    layers_add_up(sediment, blocks, tree, place, first, end - 1)
+    one_more_layer(blocks, tree, sediment.scale, place, first, end - 1)
+    prove sediment.bytes_in(place, end - 1) == born_in(blocks, tree, sediment.scale, place, end - 1)
   }
 }
 
-proof fn one_more_layer(blocks: [Block], scale: Scale, place: PlaceId?, first: Int, end: Int) {
+proof fn one_more_layer(
+  blocks: [Block],
+  tree: CallTree,
+  scale: Scale,
+  place: PlaceId?,
+  first: Int,
+  end: Int,
+) {
   require first <= end
-  claim born_between(blocks, scale, place, first, end + 1)
-    == born_between(blocks, scale, place, first, end) + born_in(blocks, scale, place, end)
+  claim born_between(blocks, tree, scale, place, first, end + 1)
+    == born_between(blocks, tree, scale, place, first, end)
+      + born_in(blocks, tree, scale, place, end)
 }
 
 // A place's layers add up to all that it holds.
-pub proof fn place_adds_up(sediment: Sediment, blocks: [Block], place: PlaceId) {
-  require sediment.is_made_of(blocks)
-  claim held_by(blocks, place) == (sediment.places.get(place)?.bytes else 0)
+pub proof fn place_adds_up(sediment: Sediment, blocks: [Block], tree: CallTree, place: PlaceId) {
+  require sediment.is_made_of(blocks, tree)
+  claim held_by(blocks, tree, place) == (sediment.places.get(place)?.bytes else 0)
 
   spec layers = sediment.layers_of(place)
-  layers_add_up(sediment, blocks, place, 0, layers.size)
+  layers_add_up(sediment, blocks, tree, place, 0, layers.size)
   prove sum_of_layers(layers, 0, layers.size) == layers.sum()
   prove every block in blocks {
-    if block.place == place and block.size > 0 {
+    if block.counts_for(tree, place) and block.size > 0 {
       0 <= birth_layer(sediment.scale, block.born) < layers.size
     }
   } by {
-    block_is_in_its_layer(sediment, blocks, block)
+    block_is_in_its_layer(sediment, blocks, tree, place, block)
   }
 }
 
-proof fn block_is_in_its_layer(sediment: Sediment, blocks: [Block], block: Block) {
-  require sediment.is_made_of(blocks), blocks.has(block)
-  claim sediment.bytes_in(block.place, birth_layer(sediment.scale, block.born)) >= block.size
+proof fn block_is_in_its_layer(
+  sediment: Sediment,
+  blocks: [Block],
+  tree: CallTree,
+  place: PlaceId,
+  block: Block,
+) {
+  require sediment.is_made_of(blocks, tree), blocks.has(block), block.counts_for(tree, place)
+  claim sediment.bytes_in(place, birth_layer(sediment.scale, block.born)) >= block.size
 }
 
 pub proof fn sums_a_slice(layers: [Int], first: Int, end: Int) {
