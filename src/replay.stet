@@ -1,7 +1,8 @@
 // Plays the log's bytes into a ledger, and keeps count of the lines that it couldn't take as they
 // were.
-import ./event { Address, Event, Micros, Problem, max_bytes, second }
+import ./event { Address, ByteCount, Event, Micros, Problem, max_bytes, second }
 import ./ledger { Ledger, TooMuchMemory }
+import ./stacks { Stacks }
 
 // Threads log slightly out of order as a matter of course, so only a longer delay is reported.
 const usual_disorder = second
@@ -14,6 +15,8 @@ pub data Skipped { count: Int, line_number: Int, problem: Problem }
 
 pub type Replay {
   pub readonly ledger: Ledger,
+  // This is none if places are plain names.
+  pub readonly stacks: Stacks? = none,
   pub readonly skipped: Skipped? = none,
   pub readonly late_lines: Int = 0,
   pub readonly early_lines: Int = 0,
@@ -26,16 +29,19 @@ pub type Replay {
 }
   // Every run in the log has the startup that was asked for, so its startup memory is bedrock too.
   claim every method { @ledger.startup == old @ledger.startup }
+  claim every method { identical(@stacks, old @stacks) }
 
   // Null never holds bytes, and is never an unmatched release.
   claim not @ledger.blocks.has(0)
   claim every _, unmatched in @ledger.unmatched { unmatched.last_address != 0 }
 
-pub fn Replay.new(startup: Micros) -> Replay {
+pub fn Replay.new(startup: Micros, take stacks: Stacks? = none) -> Replay {
   claim result.ledger.startup == startup
 
-  Replay { ledger: Ledger.new(startup) }
+  Replay { ledger: Ledger.new(startup), stacks }
 }
+
+pub fn Replay.has_stacks(self) -> Bool { @stacks is not none }
 
 // A line only counts once its newline has come, since the writer may be partway through it.
 pub fn Replay.push(edit self, bytes: [u8]) {
@@ -93,7 +99,7 @@ fn Replay.read_line(edit self, line: [u8]) {
 
   // Any other line is played, if it can be.
   claim if not line.trim().ends_with("@@start") {
-    if event.parse(line) returns some(played) and (old self).has_room_for(played) {
+    if event.parse(line, @has_stacks()) returns some(played) and (old self).has_room_for(played) {
       has_played(old self, self, played) and @bad_lines() == (old self).bad_lines()
     } else {
       identical(self, Replay { ..old self, skipped: @skipped })
@@ -136,11 +142,11 @@ spec fn Replay.has_room_for(self, played: Event) -> Bool {
 fn Replay.play_line(edit self, line: [u8]) {
   // A line that's skipped, a blank one and a comment change nothing.
   claim if fails { identical(self, old self) }
-  claim if event.parse(line) returns none { succeeds and identical(self, old self) }
+  claim if event.parse(line, @has_stacks()) returns none { succeeds and identical(self, old self) }
 
   // A line is skipped if it can't be read, or else only if the total would be impossible.
-  claim if event.parse(line) fails { fails }
-  claim if event.parse(line) returns some(played) {
+  claim if event.parse(line, @has_stacks()) fails { fails }
+  claim if event.parse(line, @has_stacks()) returns some(played) {
     if (old self).has_room_for(played) {
       succeeds and has_played(old self, self, played)
     } else {
@@ -148,7 +154,7 @@ fn Replay.play_line(edit self, line: [u8]) {
     }
   }
 
-  Event { time, action } = event.parse(line) else return
+  Event { time, action } = event.parse(line, @has_stacks()) else return
   match action {
     :start => @begin_run(time)
     :null => @advance(time)
@@ -156,13 +162,27 @@ fn Replay.play_line(edit self, line: [u8]) {
       // This comes first, since a line that's skipped mustn't move the clock.
       if not @ledger.has_room_for(size) { fail Problem.too_much }
       @advance(time)
-      @ledger.allocate(address, size, place) catch TooMuchMemory(_) { panic("there's room") }
+      @allocate(address, size, place) catch TooMuchMemory(_) { panic("there's room") }
     }
     :free(address, place) => {
       @advance(time)
-      @ledger.release(address, place)
+      @ledger.release(address, @releaser(place))
     }
   }
+}
+
+fn Replay.allocate(edit self, address: Address, size: ByteCount, place: [u8]) {
+  stacks = @stacks else return @ledger.allocate(address, size, place)
+  path = stacks.path_of(place)
+  @ledger.add_stack(path)
+  @ledger.allocate(address, size, path)
+}
+
+// The name that a release is listed under, if it's unmatched.
+fn Replay.releaser(self, place: [u8]) -> [u8] {
+  from place
+
+  if @stacks is some(stacks) { stacks.innermost(place) } else { place }
 }
 
 // The ledger got the line's own time, address, size and place.
@@ -181,14 +201,19 @@ spec fn has_played(before: Replay, after: Replay, played: Event) -> Bool {
       and ledger.blocks.get(address) is some(block)
       and block.size == size
       and block.born == ledger.now
-      and ledger.places.position(place) == block.place
+      and before.place_named(place, ledger) == block.place
       and identical(ledger.unmatched, was.unmatched)
     :free(address, place) => is_timed
       and has_same_other_blocks(was, ledger, address)
       and not ledger.blocks.has(address)
-      and ledger.unmatched_from(place)
-        == was.unmatched_from(place) + if was.blocks.has(address) { 0 } else { 1 }
+      and ledger.unmatched_from(before.releaser(place))
+        == was.unmatched_from(before.releaser(place)) + if was.blocks.has(address) { 0 } else { 1 }
   }
+}
+
+spec fn Replay.place_named(self, place: [u8], ledger: Ledger) -> Size? {
+  stacks = @stacks else return ledger.places.position(place)
+  ledger.places.position(stacks.path_of(place))
 }
 
 // The clock goes to an event's own time, unless that's late or early.

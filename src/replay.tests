@@ -318,3 +318,11 @@ fn without_leaps(lines: [Line]) -> Text {
 }
 
 fn exact_stamp(time: Int) -> Text { "{time / second}.{(time % second).zero_pad(6)}" }
+
+test "a stack allocates along its path, and its innermost frame that's left makes a release" {
+  var replay = Replay.new(0, Stacks { skips: [copy "my_".bytes] })
+  replay.push("@@start\n1 alloc 1 5 main; load;my_malloc\n2 free 2 main;drop;my_free\n3 free 1 ;\n")
+  expect replay.ledger.places.keys().map(name => event.place_text(name)) == ["load;main;;"]
+  expect replay.ledger.unmatched_from("drop") == 1
+  expect replay.skipped?.problem == :no_place and replay.ledger.bytes == 5
+}

@@ -24,12 +24,16 @@ pub fn Stacks.path_of(self, stack: [u8]) -> List<u8> {
 
 // If every frame would be dropped, the innermost stays.
 pub fn Stacks.innermost(self, stack: [u8]) -> [u8] {
+  from stack
+
   (_, frame) = @last_kept(stack) else last_frame(stack) else panic("the line has a frame")
   frame
 }
 
 // The innermost frame that isn't dropped, after all that comes before it.
 fn Stacks.last_kept(self, stack: [u8]) -> ([u8], [u8])? {
+  from stack
+
   var rest = stack
   loop {
     (outer, frame) = try last_frame(rest)
