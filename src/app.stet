@@ -3,6 +3,8 @@ import ./event { Micros, place_text }
 import ./ledger { Span }
 import ./ranking { Finding, rank }
 import ./replay { Replay }
+import ./sediment { PlaceId }
+import ./stacks { Stacks, one_step_back, one_step_on, steps }
 
 // How the reading of the log is going.
 pub type Reading = behind(share_read: F64) | caught_up | failing(reason: Text)
@@ -12,6 +14,8 @@ pub type Page = chart | anomalies | help
 pub type App {
   pub readonly log_name: Text,
   pub readonly replay: Replay,
+  // The path of the row that's open, whose callers are the findings. It's empty at the top.
+  pub readonly open_path: List<u8> = [],
   pub readonly findings: List<Finding> = [],
   pub readonly span: Span = :whole_run,
   pub readonly charts_one_place: Bool = false,
@@ -19,18 +23,21 @@ pub type App {
   pub unmatched_row: Size = 0,
   pub reading: Reading = :behind(0.0),
   // The selection stays on its place as the ranking changes. Until the user moves it, it stays at
-  // the top.
+  // the top. With stacks, this is the row's path.
   chosen_place: List<u8>? = none,
 }
 
-pub fn App.new(log_name: Str, startup: Micros) -> App {
-  App { log_name, replay: Replay.new(startup) }
+pub fn App.new(log_name: Str, startup: Micros, take stacks: Stacks? = none) -> App {
+  App { log_name, replay: Replay.new(startup, stacks) }
 }
 
 // `play` returns whether it changed anything. Ranking costs far more than a line does, so it should
 // play all the lines that it has.
 pub fn App.update(edit self, play: fn(edit Replay) -> Bool) {
-  if play(edit @replay) { @refresh() }
+  runs = @replay.runs
+  if not play(edit @replay) { return }
+
+  if @replay.runs != runs and not @open_path.is_empty() { @go_to([], none) } else { @refresh() }
 }
 
 pub fn App.mark_baseline(edit self) {
@@ -47,16 +54,31 @@ pub fn App.switch_span(edit self) {
 fn App.refresh(edit self) {
   // A new run has no baseline.
   if @replay.ledger.since_baseline is none { @span = :whole_run }
-  @findings = rank(@replay.ledger, @span)
+  @findings = rank(@replay.ledger, @span, @replay.ledger.tree.follow(@open_path).level)
 }
 
-fn App.place_of(self, finding: Finding) -> [u8] { @replay.ledger.places.key_at(finding.place) }
+fn App.place_of(self, finding: Finding) -> [u8] {
+  name = @replay.ledger.places.key_at(finding.place)
+  if @replay.has_stacks() { one_step_on(name, @open_path.size) } else { name }
+}
 
-pub fn App.place_name(self, finding: Finding) -> Text { place_text(@place_of(finding)) }
+pub fn App.place_name(self, finding: Finding) -> Text {
+  name = @place_of(finding)
+  if not @replay.has_stacks() { return place_text(name) }
+
+  [frame] = steps(name[@open_path.size..]) else panic("a row is one step on")
+  if frame.is_empty() { "(no caller)" } else { place_text(frame) }
+}
 
 pub fn App.selected_row(self) -> Size {
   name = @chosen_place else return 0
-  place = @replay.ledger.places.position(name)
+  ledger = @replay.ledger
+  place = if @replay.has_stacks() {
+    ledger.tree.place_at(name)
+  } else {
+    ledger.places.position(name)
+  }
+
   @findings.find_where(finding => place == finding.place) else 0
 }
 
@@ -71,7 +93,32 @@ pub fn App.toggle_one_place(edit self) {
   if @findings.get(@selected_row()) is some(finding) { @chosen_place = copy @place_of(finding) }
 }
 
-// Returns none if the chart is of all places.
+// Returns none if the chart is of the whole table.
 pub fn App.charted_finding(self) -> read Finding? {
   if @charts_one_place { @findings.get(@selected_row()) } else { none }
+}
+
+// Returns none if the chart is of the whole program.
+pub fn App.charted_place(self) -> PlaceId? {
+  @charted_finding()?.place else @replay.ledger.tree.place_at(@open_path)
+}
+
+pub fn App.can_open_row(self) -> Bool {
+  @replay.has_stacks()
+    and @findings.get(@selected_row()) is some(finding)
+    and @replay.ledger.tree.has_callers(@place_of(finding))
+}
+
+// Lists the callers of the selected row, if it has any.
+pub fn App.open_row(edit self) {
+  if @can_open_row() { @go_to(copy @place_of(@findings[@selected_row()]), none) }
+}
+
+pub fn App.close_row(edit self) {
+  if not @open_path.is_empty() { @go_to(copy one_step_back(@open_path), copy @open_path) }
+}
+
+fn App.go_to(edit self, take path: List<u8>, take chosen: List<u8>?) {
+  (@open_path, @chosen_place, @charts_one_place) = (path, chosen, false)
+  @refresh()
 }

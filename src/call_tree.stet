@@ -5,7 +5,7 @@
 // those of its stacks. Any other row has just the same stacks as its only caller, and shares that
 // row's place. So there are fewer groups than stacks, however deep those are.
 import ./sediment { PlaceId }
-import ./stacks { shared_steps, step_after }
+import ./stacks { one_step_on, shared_steps }
 
 // `group` is the smallest group that the place is in.
 pub data Node { path: List<u8>, group: PlaceId?, is_group: Bool }
@@ -51,7 +51,7 @@ pub data Fork { size: Size, level: Level }
 
 pub fn CallTree.follow(self, path: [u8]) -> Fork {
   var size: Size = 0, group: PlaceId? = none
-  while size < path.size and @branches.get(first_row(path, size)) is some(place) {
+  while size < path.size and @branches.get(one_step_on(path, size)) is some(place) {
     own = @nodes[place].path
     size = shared_steps(own, path).size
     if size < own.size { return Fork { size, level: :only(place) } }
@@ -61,12 +61,15 @@ pub fn CallTree.follow(self, path: [u8]) -> Fork {
   Fork { size, level: :inside(group) }
 }
 
-// The path up to the end of the step that comes after `size` bytes.
-fn first_row(path: [u8], size: Size) -> [u8] { path[..size + step_after(path, size).size + 1] }
+// The place that stands for the row with this path, if there is such a row.
+pub fn CallTree.place_at(self, path: [u8]) -> PlaceId? {
+  fork = @follow(path)
+  if fork.size == path.size { fork.level.whole() } else { none }
+}
 
 // Whether any of this row's stacks has a further frame.
 pub fn CallTree.has_callers(self, path: [u8]) -> Bool {
-  node = @nodes[@follow(path).level.whole() else return false]
+  node = @nodes[@place_at(path) else return false]
   node.is_group or node.path.size > path.size + 1
 }
 
@@ -97,6 +100,6 @@ pub fn CallTree.add_group(edit self, group: PlaceId, member: PlaceId, size: Size
 
 fn CallTree.put(edit self, place: PlaceId, take node: Node) {
   start = if node.group is some(group) { @nodes[group].path.size } else { 0 }
-  @branches[first_row(node.path, start)] = place
+  @branches[one_step_on(node.path, start)] = place
   @nodes[place] = node
 }

@@ -1,5 +1,5 @@
 // Gathers the evidence on each place, and puts the likeliest leaks first.
-import ./call_tree { CallTree }
+import ./call_tree { CallTree, Level }
 import ./event { second }
 import ./ledger { Ledger, Span }
 import ./overdue { overdue_age_of }
@@ -35,10 +35,11 @@ pub data Finding {
 // What a level gains for each slice: on the whole, and in the period when it gains least.
 data Rise { overall: F64, slowest: F64 }
 
-pub fn rank(ledger: Ledger, span: Span) -> List<Finding> {
-  // Each place that holds memory is listed, once, with exactly the bytes that it holds.
+pub fn rank(ledger: Ledger, span: Span, level: Level = :inside(none)) -> List<Finding> {
+  // Each row of the level that holds memory is listed, once, with exactly the bytes that it holds.
   claim every place: PlaceId {
-    if held_by(ledger.blocks.values(), ledger.tree, place) > 0 {
+    if ledger.tree.is_row(place, level)
+        and held_by(ledger.blocks.values(), ledger.tree, place) > 0 {
       result.count(finding => finding.place == place) == 1
     }
   }
@@ -95,7 +96,7 @@ pub fn rank(ledger: Ledger, span: Span) -> List<Finding> {
   }
 
   var findings = List<Finding>()
-  for place, _ in ledger.sediment(span).places { findings.push(examine(ledger, span, place)) }
+  for place in rows_of(ledger, span, level) { findings.push(examine(ledger, span, place)) }
 
   prove every place: PlaceId {
     if held_by(ledger.blocks.values(), ledger.tree, place) > 0 {
@@ -109,6 +110,17 @@ pub fn rank(ledger: Ledger, span: Span) -> List<Finding> {
   findings.sort_by(finding => (-finding.growth, -finding.peak))
   findings.sort_by(finding => Int(finding.verdict))
   findings
+}
+
+// They come in the order of their first stacks, since a group can be much newer than its memory,
+// and this order settles the last ties.
+fn rows_of(ledger: Ledger, span: Span, level: Level) -> List<PlaceId> {
+  var rows = Set<PlaceId>()
+  for place, _ in ledger.sediment(span).places {
+    if ledger.tree.row_of(place, level) is some(row) { rows.add(row) }
+  }
+
+  rows.keys()
 }
 
 // The place still holds two blocks that it took at different times, both after startup.

@@ -20,6 +20,8 @@ pub type Replay {
   pub readonly skipped: Skipped? = none,
   pub readonly late_lines: Int = 0,
   pub readonly early_lines: Int = 0,
+  // How often a new run has begun.
+  pub readonly runs: Int = 0,
   // The log's own time for the run's first event.
   pub readonly started_at: Micros? = none,
   // Whether the latest event was early.
@@ -120,6 +122,7 @@ fn Replay.read_line(edit self, line: [u8]) {
 fn Replay.begin_run(edit self, time: Micros?) {
   (@ledger, @started_at) = (Ledger.new(@ledger.startup), time)
   (@late_lines, @early_lines, @was_early) = (0, 0, false)
+  @runs += 1
 }
 
 // Nothing is left of an earlier run, but its count of bad lines.

@@ -60,13 +60,21 @@ fn last_step_start(text: [u8]) -> Size {
   if text.find_last(';') is some(at) { at + 1 } else { 0 }
 }
 
-pub fn push_step(edit path: List<u8>, step: [u8]) {
+fn push_step(edit path: List<u8>, step: [u8]) {
   path.extend(step)
   path.push(';')
 }
 
-// The step that comes after the first `size` bytes of a path.
-pub fn step_after(path: [u8], size: Size) -> [u8] { path[size..].cut(';').0 }
+// The path up to the end of the step that comes after its first `size` bytes.
+pub fn one_step_on(path: [u8], size: Size) -> [u8] {
+  path[..size + path[size..].find_or_end(';') + 1]
+}
+
+pub fn one_step_back(path: [u8]) -> [u8] { path[..last_step_start(path[..path.size - 1])] }
+
+pub fn steps(path: [u8]) -> List<[u8]> {
+  if path.is_empty() { [] } else { path[..path.size - 1].split(';').list() }
+}
 
 // The steps that both paths begin with.
 pub fn shared_steps(one: [u8], other: [u8]) -> [u8] {

@@ -1,0 +1,136 @@
+// A slow model of rows: the log is played again, with each row's stacks under one plain name.
+import random
+import ./event { second }
+import ./strata { Strata }
+
+// Its frames are outermost first.
+type Deed = alloc(address: Int, size: Int, frames: List<Text>) | free(Int) | wait(Int) | baseline
+
+// `place` gives a line's PLACE for each stack.
+fn App.play(edit self, deeds: [Deed], place: fn([Text]) -> Text) {
+  var time = 0
+  @replay.push("0 start\n")
+  for deed in deeds {
+    match deed {
+      :alloc(address, size, frames) =>
+        @replay.push("{time} alloc {address} {size} {place(frames)}\n")
+      :free(address) => @replay.push("{time} free {address} drop\n")
+      :wait(seconds) => time += seconds
+      :baseline => @mark_baseline()
+    }
+  }
+
+  @refresh()
+}
+
+const elsewhere = "elsewhere"
+
+// The row that a stack is in while these frames are open, innermost first.
+fn plain_name(frames: [Text], open: [Text]) -> Text {
+  outward = frames.reversed()
+  if outward.first_items(open.size) != open { return elsewhere }
+  outward.get(open.size) else "(no caller)"
+}
+
+// All that the screen can show of each row, in the table's order.
+fn App.rows(self) -> List<(Text, Finding, Strata, Int?)> {
+  ledger = @replay.ledger
+  @findings.map(
+    finding => (
+      @place_name(finding),
+      Finding { ..finding, place: 0 },
+      ledger.sediment(@span).places[finding.place],
+      ledger.places.value_at(finding.place).lifetimes.usual(),
+    )
+  )
+}
+
+// Checks the table that's open, and then each that can be reached from it.
+fn App.expect_plain_rows(edit self, deeds: [Deed], open: [Text]) {
+  var plain = App.new("log", @replay.ledger.startup)
+  plain.play(deeds, frames => plain_name(frames, open))
+  if plain.span != @span { plain.switch_span() }
+  rows = @rows()
+  expect rows == plain.rows().filter(row => row.0 != elsewhere)
+
+  sediment = @replay.ledger.sediment(@span)
+  whole = if @charted_place() is some(place) { sediment.places[place] } else { sediment.total }
+  expect whole.layers == List.filled_by(129, layer => rows.sum(row => row.2.layers[layer]))
+
+  for at, (name, _, _, _) in rows {
+    path = copy open + [name]
+    has_callers = deeds.any(deed => {
+      deed is :alloc(_, _, frames) and plain_name(frames, path) is not "elsewhere" | "(no caller)"
+    })
+
+    @select_row(at)
+    expect @can_open_row() == has_callers
+    if has_callers {
+      @open_row()
+      expect @selected_row() == 0
+      @expect_plain_rows(deeds, path)
+      @close_row()
+      expect @selected_row() == at
+    }
+  }
+}
+
+fn expect_plain_rows_at_every_depth(deeds: [Deed]) {
+  var app = App.new("log", 2 * second, Stacks {})
+  app.play(deeds, frames => frames.join(";"))
+  app.expect_plain_rows(deeds, [])
+  app.switch_span()
+  app.expect_plain_rows(deeds, [])
+}
+
+// One name begins with another, so that stacks can share part of a frame.
+type Name = f | ff | g
+type Frames = List<Name> where 1 <= it.size <= 4
+type Few = Int where 0 <= it < 4
+type Step = alloc(address: Few, size: Few, Frames) | free(Few) | wait(u8) | baseline
+type Steps = List<Step> where it.size <= 40
+
+test "at every depth, the rows are those of a log that gave them plain names" (steps: Steps) {
+  expect_plain_rows_at_every_depth(steps.map(step => match step {
+    :alloc(address, size, frames) =>
+      Deed.alloc(address + 1, size, frames.map(name => copy name.name))
+    :free(address) => :free(address + 1)
+    :wait(seconds) => :wait(seconds)
+    :baseline => :baseline
+  }))
+}
+
+// Each stack begins at its own time, and has its own lifetime and share of blocks that it keeps.
+fn long_run(seed: u32) -> List<Deed> {
+  var rng = random.new(seed), deeds = List<Deed>(), due = Map<Int, List<Int>>()
+  stacks =
+    List.filled_by(6, _ => List.filled_by(rng.between(1, 3), _ => copy Name.all[rng.below(3)].name))
+  habits = stacks.map(_ => (rng.below(200), rng.between(1, 30), rng.below(3)))
+  baseline = rng.below(400)
+  for time in 0..300 {
+    for address in due.swap_remove(time) else [] { deeds.push(:free(address)) }
+    nth = rng.below(stacks.size)
+    (begins, life, kept) = habits[nth]
+    if time >= begins {
+      deeds.push(:alloc(time + 1, rng.between(1, 1000), stacks[nth]))
+      if rng.below(2) >= kept { due.get_or_insert(time + life, []).push(time + 1) }
+    }
+
+    if time == baseline { deeds.push(:baseline) }
+    deeds.push(:wait(7))
+  }
+
+  deeds
+}
+
+test "so are those of a run that's long enough for every verdict" (seed: u32) {
+  expect_plain_rows_at_every_depth(long_run(seed))
+}
+
+test "a tie goes to the row that came first, even if its stacks parted later" {
+  expect_plain_rows_at_every_depth([
+    :alloc(1, 5, ["a", "f"]),
+    :alloc(2, 5, ["g"]),
+    :alloc(3, 0, ["b", "f"]),
+  ])
+}
