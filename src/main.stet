@@ -4,6 +4,7 @@
 import cli
 import io
 import screen_io { ScreenIo }
+import system
 import terminal
 import extra/term_ui as ui
 import ./app { App }
@@ -11,6 +12,7 @@ import ./demo { Service }
 import ./event { Micros }
 import ./follower { Follower }
 import ./source { Source }
+import ./stacks { Stacks }
 import ./view
 
 // Follows a log of allocations and releases, and shows the surviving memory in layers by birth
@@ -19,11 +21,19 @@ data Options {
   log: cli.File?,
   demo: Bool,              // watch a made-up service, at 30 times its speed
   startup: Startup = 30s,  // how long the program takes to start
-} where demo == (log is none), "give either a LOG or --demo"
+  stacks: Bool,            // read each place as a call stack, such as main;load;strdup
+  skip: List<Skip>,        // drop each frame that begins with TEXT
+}
+  where demo == (log is none), "give either a LOG or --demo",
+    stacks or skip.is_empty(), "--skip needs --stacks"
+
+type Skip = Text where not it.is_empty(), "can't be empty"
 
 type Startup = Duration where 0s <= it and Micros.of(it.micros()) is not none, "is out of range"
 
-Options is cli.Cli { log as "LOG", startup as "--startup TIME" }
+Options is cli.Cli {
+  log as "LOG", startup as "--startup TIME", skip as "--skip TEXT"
+}
 
 const poll_interval = 100ms
 
@@ -52,7 +62,9 @@ fn open_source(log: cli.File?) -> Source {
 fn main() -> u8 {
   options = cli.read<Options>("sediment") catch e { return cli.report(e) }
   var source = open_source(options.log) catch e { return io.report(1, "sediment: {e}") }
-  var app = App.new(options.log?.text() else "the demo", options.startup.micros())
+  skips = options.skip.map(text => system.raw_name_bytes(text))
+  stacks = if options.stacks { Stacks { skips } } else { none }
+  var app = App.new(options.log?.text() else "the demo", options.startup.micros(), stacks)
   ending = run_on_screen(edit source, edit app) catch e {
     return io.report(1, "sediment: can't use the terminal: {e}")
   }

@@ -85,3 +85,22 @@ test "it takes a log or the demo, and not both" {
   Env.arguments = if each(true, false) { [] } else { ["--demo", "log"] }
   expect main() == 2 and Log.lines.any(line => line.contains("either a LOG or --demo"))
 }
+
+test "--stacks lists innermost frames, and each --skip drops some" {
+  run_as_written()
+  io.save("log", "0 alloc a 100 outer;kept;my_new;xmalloc\n")
+  Env.arguments = ["log", "--stacks", "--skip", "xm", "--skip", "my_"]
+  Stdin.after(1s, "q")
+  expect main() == 0 and Stdout.out.contains("kept")
+  for frame in ["outer", "my_new", "xmalloc"] { expect not Stdout.out.contains(frame) }
+}
+
+test "--skip needs --stacks, and some text" {
+  Env.arguments = if each(true, false) {
+    ["log", "--skip", "str"]
+  } else {
+    ["log", "--stacks", "--skip", ""]
+  }
+
+  expect main() == 2 and Log.lines.any(line => line.contains("--skip"))
+}

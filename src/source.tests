@@ -1,6 +1,8 @@
 import io
 import system { FakeDisk }
+import ./event { second }
 import ./ranking { rank }
+import ./stacks { Stacks }
 
 with Fs, Disk, FileInfo, FileControl = FakeDisk.new()
 
@@ -86,4 +88,26 @@ test "each line counts once, however the log is rotated or emptied" (upkeeps: Li
     expect app.replay.skipped is none and app.replay.ledger.missed_releases == 0
     expect app.replay.ledger.bytes == nth + 1
   }
+}
+
+test "a row has its whole history when it's opened, though its log has gone" {
+  run_as_written()
+  var log = "0 start\n1 alloc 1 5000000 main;load;strdup\n2 alloc 2 700 main;init\n"
+  for time in 60..=259_200 by 60 {
+    log.add("{time} alloc {time}a 1000 main;serve;audit;strdup\n")
+    log.add("{time} alloc {time}b 500 main;serve;parse;strdup\n{time + 1} free {time}b main;free\n")
+  }
+
+  io.save("log", log)
+  var source = Source.log(Follower.open("log")), app = App.new("log", 30 * second, Stacks {})
+  source.read_into(edit app)
+  io.remove("log")
+  io.save("log", "259201 alloc 3 8 main;load;strdup\n")
+  source.read_into(edit app)
+
+  app.open_row()
+  audit = app.findings[0]
+  expect app.place_name(audit) == "audit" and audit.verdict == :leak
+  expect audit.evidence.bytes == 4_320_000 and (audit.growth * 36.0).round() == 600.0
+  expect app.findings.sum(finding => finding.evidence.bytes) == 9_320_008
 }

@@ -6,6 +6,7 @@ import ./app { App }
 import ./chart { Chart }
 import ./help
 import ./place_table
+import ./strata { Strata }
 import ./units
 
 // This runs several times for each key or timer, so the state only changes inside a handler.
@@ -53,6 +54,9 @@ fn chart_page(edit app: App) {
     app.toggle_one_place()
   }
 
+  if app.can_open_row() and ui.is_pressed(:right, help: "callers") { app.open_row() }
+  if not app.open_path.is_empty() and ui.is_pressed(:left, help: "back") { app.close_row() }
+
   if ui.is_pressed(:char('u'), help: "unmatched") { app.page = :anomalies }
   if ui.is_pressed(:char('?'), help: "help") { app.page = :help }
 }
@@ -88,13 +92,20 @@ fn draw_chart(app: App, edit frame: Frame) {
   sediment = ledger.sediment(app.span)
   finding = app.charted_finding()
   subject = if finding is some(one) { app.place_name(one) } else { "All places" }
+
+  // Since a baseline, the open row may have no layers at all.
+  empty = Strata.new()
   Chart {
     title: if app.span is :whole_run {
       "{subject}, whole run"
     } else {
       "{subject}, since the baseline"
     },
-    strata: if finding is some(one) { sediment.places[one.place] } else { sediment.total },
+    strata: if app.charted_place() is some(place) {
+      sediment.places.get(place) else empty
+    } else {
+      sediment.total
+    },
     scale: sediment.scale,
     now: ledger.now,
     baseline: if app.span is :whole_run { ledger.since_baseline?.scale.origin } else { none },

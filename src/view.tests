@@ -1,5 +1,7 @@
 import ./event { second }
 import ./ranking { rank }
+import ./stacks { Stacks }
+import ./verdict { Verdict }
 
 // Five minutes of a program with a startup table, healthy requests and a small leak.
 fn sample_log() -> Text {
@@ -453,5 +455,201 @@ test "a line counts whatever bytes its place has, and different places stay apar
   for row in 0..names.size {
     screen.app.select_row(row)
     expect screen.app.selected_row() == row
+  }
+}
+
+const right = "\x1b[C"
+const left = "\x1b[D"
+
+fn Screen.of_stacks(log: Str, skips: [Str] = []) -> Screen {
+  stacks = Stacks { skips: skips.map(skip => copy skip.bytes) }
+  var screen = Screen { app: App.new("log", 30 * second, stacks) }
+  screen.app.reading = :caught_up
+  screen.append(log)
+  screen
+}
+
+// Three days of a service that leaks behind strdup.
+fn service_log() -> Text {
+  var log = "0 start\n1 alloc 1 5000000 main;load;strdup\n2 alloc 2 700 main;init\n"
+  for time in 60..=259_200 by 60 {
+    log.add("{time} alloc {time}a 1000 main;serve;audit;strdup\n")
+    log.add("{time} alloc {time}b 500 main;serve;parse;strdup\n{time + 1} free {time}b main;free\n")
+  }
+
+  log
+}
+
+// The verdict and the name of each row, for names of one word.
+fn rows_in(screen: Str) -> List<Text> {
+  screen.lines()
+    .map(line => line.words().list().first_items(2).join(" "))
+    .filter(row => Verdict.from_name(row.cut(' ').0) is not none)
+}
+
+fn total_in(screen: Str) -> Text { line_with(screen, " total ").cut_last(' ').1 else "" }
+
+test "a leak is followed from its wrapper out to main, and back" {
+  var screen = Screen.of_stacks(service_log())
+  top = screen.after("")
+  expect rows_in(top) == ["leak strdup", "bedrock init"] and total_in(top) == "9,320,700"
+  expect line_with(top, "leak ").starts_with("leak strdup 9.3 MB") and top.contains("+60.0 kB/h")
+
+  callers = screen.after(right)
+  expect rows_in(callers) == ["leak audit", "healthy parse", "bedrock load"]
+  expect line_with(callers, "audit") == "leak audit 4.3 MB ▇▇▇▇▇▇▇▇ +60.0 kB/h -"
+  expect total_in(callers) == "9,320,000" and bedrock_in_legend(callers) == "5,000,000"
+  expect callers.contains("9.3 MB in 4,322 blocks")
+
+  expect total_in(screen.after("\r")) == "4,320,000"
+  expect total_in(screen.after("\r")) == "9,320,000"
+  expect rows_in(screen.after(right)) == ["leak serve"]
+  outermost = screen.after(right)
+  expect rows_in(outermost) == ["leak main"] and screen.after(right) == outermost
+
+  expect screen.after(left.repeat(3)) == top
+  expect ui.highlighted_text(screen.frame()).contains("strdup")
+  expect screen.after(left) == top
+}
+
+test "skipped frames give way to their callers" {
+  var screen = Screen.of_stacks(service_log(), ["str", "main", "init"])
+  top = screen.after("")
+  expect rows_in(top) == ["leak audit", "healthy parse", "bedrock load", "bedrock init"]
+  expect total_in(top) == "9,320,700"
+
+  on_load = screen.after("\x1b[B\x1b[B")
+  expect ui.highlighted_text(screen.frame()).contains("load") and screen.after(right) == on_load
+}
+
+test "without --stacks, a stack is a plain name" {
+  var screen = Screen.of(service_log())
+  top = screen.after("")
+  expect rows_in(top) == [
+    "leak main;serve;audit;strdup",
+    "healthy main;serve;parse;strdup",
+    "bedrock main;load;strdup",
+    "bedrock main;init",
+  ]
+  expect screen.after(right) == top and screen.after(left) == top
+}
+
+test "a leak that's reached by 72 paths is one leak, though none of them is" {
+  lines =
+    List.filled_by(4320, nth => "{60 * (nth + 1)} alloc {nth}a 1000 main;job{nth / 60 + 1};audit\n")
+  var screen = Screen.of_stacks("0 start\n{lines.join("")}")
+  expect rows_in(screen.after("")) == ["leak audit"] and screen.after("").contains("+60.0 kB/h")
+
+  _ = screen.after(right)
+  expect screen.app.findings.size == 72
+  expect screen.app.findings.all(each => each.evidence.bytes == 60_000 and each.verdict != :leak)
+
+  // Left finds its row again, however far down the table that is.
+  _ = screen.after("\x1b[F")
+  last = ui.highlighted_text(screen.frame())
+  expect rows_in(screen.after(right)).size == 1
+  _ = screen.after(left)
+  expect last.contains("job") and ui.highlighted_text(screen.frame()) == last
+}
+
+test "a row's peak isn't the sum of its callers' peaks" {
+  var screen = Screen.of_stacks(
+    "0 start\n100 alloc 0x1 1000000 a;f\n100.2 free 0x1 a\n100.4 alloc 0x1 1000000 b;f\n100.6 free 0x1 b\n"
+  )
+  text = screen.after("")
+  expect rows_in(text) == ["burst f"]
+  expect text.words().list().join(" ").contains("Its highest so far is 1.0 MB.")
+}
+
+test "a recursive frame is a step each time, and stacks that end share a row" {
+  var screen = Screen.of_stacks(
+    "1 alloc 0x1 10 f\n2 alloc 0x2 20 f;f\n3 alloc 0x3 40 g; f ;;f\n4 alloc 0x4 80 ;;\n5 free 0x9 g;h\n"
+  )
+  top = screen.after("")
+  expect rows_in(top).size == 1 and line_with(top, "bedrock  f") == "bedrock f 70 B -"
+  expect line_with(screen.after("u"), "0x9") == "1 h 0x9 0s"
+
+  once = screen.after("u{right}")
+  expect line_with(once, "bedrock  f") == "bedrock f 60 B -"
+  expect line_with(once, "(no") == "bedrock (no caller) 10 B -"
+  expect line_with(once, "bad line") == "1 unmatched release, 1 bad line"
+
+  twice = screen.after(right)
+  expect line_with(twice, "bedrock  g") == "bedrock g 40 B -"
+  expect line_with(twice, "(no") == "bedrock (no caller) 20 B -"
+  expect screen.after("\x1b[B") == screen.after(right)
+}
+
+test "a baseline leaves the path open, and a new run goes back to the top" {
+  var screen = Screen.of_stacks(service_log())
+  marked = screen.after("{right}b")
+  expect total_in(marked) == "9,320,000" and bedrock_in_legend(marked) == "9,320,000"
+
+  for time in 259_260..=262_800 by 60 {
+    screen.append("{time} alloc {time}b 500 main;serve;parse;strdup\n")
+  }
+
+  grown = screen.after("")
+  expect rows_in(grown) == ["leak parse", "bedrock load", "bedrock audit"]
+  expect total_in(grown) == "9,350,000"
+  expect rows_in(screen.after("w"))[0] == "leak audit"
+
+  screen.append("@@start\n5 alloc 0x1 9 main;x\n")
+  expect rows_in(screen.after("")) == ["bedrock x"] and screen.after("").contains("All places")
+}
+
+test "a new run goes back to the top, even if it has the same stacks" {
+  var screen = Screen.of_stacks("1 alloc 1 5 a;f\n")
+  _ = screen.after("{right}\r")
+  screen.append("{each("@@start", "0 start")}\n1 alloc 1 5 a;f\n")
+  expect rows_in(screen.after("")) == ["bedrock f"] and screen.after("").contains("All places")
+}
+
+test "an open row that holds nothing at the baseline has an empty table, until it allocates" {
+  var screen = Screen.of_stacks("1 alloc 1 9 a;f\n1 alloc 2 5 g\n40 free 1 f\n")
+  empty = screen.after("{right}b")
+  expect rows_in(empty).is_empty() and total_in(empty) == "0"
+  expect screen.after(right) == empty and total_in(screen.after("\r")) == "0"
+  expect rows_in(screen.after("w")) == ["healthy a"]
+
+  screen.append("41 alloc 1 3 b;f\n")
+  expect rows_in(screen.after("w")) == ["learning b"] and total_in(screen.after("")) == "3"
+}
+
+test "Right and Left chart the whole table that they come to" {
+  var screen = Screen.of_stacks("1 alloc 1 100 a;f\n1 alloc 2 20 b;f\n1 alloc 3 3 g\n")
+  expect total_in(screen.after("\r{right}")) == "120"
+  expect total_in(screen.after("\r{left}")) == "123"
+}
+
+test "with stacks, any keys work at any size, and the rows sum to the row that's open" (
+  moves: List<Move>,
+) {
+  stacks = ["f", "a;f", "main;a;f", "main;b;f", "f;f;f", "{"long_name".repeat(9)};g"]
+  var screen = Screen.of_stacks(""), time = 0
+  for move in moves.first_items(40) {
+    _ = screen.frame()
+    match move {
+      :key(choice) => {
+        events = screen.session.active_events()
+        if not events.is_empty() { screen.session.send_event(events[choice % events.size]) }
+      }
+      :resize(columns, rows) => screen.session.resize((columns, rows % 50))
+      :allocate(address, size) =>
+        screen.append("{time} alloc {address} {size} {stacks[size % stacks.size]}\n")
+      :release(address) => screen.append("{time} free {address} main;free\n")
+      :wait(seconds) => time += seconds
+      :restart => screen.append("{time} start\n")
+    }
+
+    ledger = screen.app.replay.ledger
+    expect screen.app.findings.sum(finding => finding.evidence.bytes)
+      == ledger.blocks.values().sum(block => {
+        if ledger.places.key_at(block.place).starts_with(screen.app.open_path) {
+          block.size
+        } else {
+          0
+        }
+      })
   }
 }
