@@ -2,6 +2,7 @@
 import extra/term_ui as ui
 import extra/tui { Style }
 import ./event { place_text }
+import ./labels { show_name }
 import ./replay { Replay }
 import ./units
 
@@ -46,7 +47,7 @@ pub fn show_page(replay: Replay, edit selected: Size) {
     unmatched = ledger.unmatched.value_at(order[row])
     match column {
       0 => ui.label(unmatched.count.with_commas(), align: :right)
-      1 => ui.label(place_text(ledger.unmatched.key_at(order[row])))
+      1 => show_name(place_text(ledger.unmatched.key_at(order[row])), replay.has_stacks())
       2 => ui.label("0x{unmatched.last_address.hex(1)}", align: :right)
       else => ui.label(units.span(ledger.now - unmatched.last_time), align: :right)
     }

@@ -70,6 +70,8 @@ pub fn App.place_name(self, finding: Finding) -> Text {
   if frame.is_empty() { "(no caller)" } else { place_text(frame) }
 }
 
+pub fn App.open_frames(self) -> List<Text> { steps(@open_path).map(place_text) }
+
 pub fn App.selected_row(self) -> Size {
   name = @chosen_place else return 0
   ledger = @replay.ledger

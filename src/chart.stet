@@ -1,8 +1,9 @@
 // Draws the layers over time. Each column is the memory that was allocated at one moment, stacked
 // from oldest to youngest.
-import extra/tui { Color, Frame, Style, truncate }
+import extra/tui { Color, Frame, Style }
 import ./bands { Bands, max_age_bands }
 import ./event { Micros }
+import ./labels { fit_title }
 import ./sediment { Scale }
 import ./strata { Strata, bedrock, layer_born_in }
 import ./units
@@ -20,6 +21,8 @@ const legend_height = max_age_bands + 3
 const min_plot_width = 30
 
 pub data Chart {
+  // The frames that come before the title, innermost first.
+  path: [Text] = [],
   title: Str,
   strata: read Strata,
   scale: Scale,
@@ -32,7 +35,7 @@ data Range { low: Int, high: Int } where low < high
 
 pub fn Chart.draw(self, edit frame: Frame) {
   legend = @legend(frame)
-  frame.put(0, 0, truncate(@title, frame.columns - legend.columns), Style { bold: true })
+  frame.put(0, 0, fit_title(@path, @title, frame.columns - legend.columns), Style { bold: true })
   width = frame.columns - axis_width - legend.columns
   height = frame.rows - 3
   if width < 1 or height < 1 { return }

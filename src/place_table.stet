@@ -2,6 +2,7 @@
 import extra/term_ui as ui
 import extra/tui { Style }
 import ./app { App }
+import ./labels { show_name }
 import ./ranking { Finding }
 import ./units
 import ./verdict { Period, Verdict, period_count, residue_per_slice }
@@ -48,7 +49,7 @@ fn cell(app: App, finding: Finding, column: Size) {
   style = verdict_style(finding.verdict)
   match column {
     0 => ui.label(finding.verdict.name, style: style)
-    1 => ui.label(app.place_name(finding))
+    1 => show_name(app.place_name(finding), app.replay.has_stacks())
     2 => ui.label(units.size(finding.evidence.bytes), align: :right)
     3 => ui.label(residue_bars(finding.evidence.periods), style: style)
     4 => ui.label(

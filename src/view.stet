@@ -5,6 +5,7 @@ import ./anomalies
 import ./app { App }
 import ./chart { Chart }
 import ./help
+import ./labels { called_by }
 import ./place_table
 import ./strata { Strata }
 import ./units
@@ -90,12 +91,12 @@ fn reading_status(app: App) -> Run {
 fn draw_chart(app: App, edit frame: Frame) {
   ledger = app.replay.ledger
   sediment = ledger.sediment(app.span)
-  finding = app.charted_finding()
-  subject = if finding is some(one) { app.place_name(one) } else { "All places" }
+  (path, subject) = chart_subject(app)
 
   // Since a baseline, the open row may have no layers at all.
   empty = Strata.new()
   Chart {
+    path,
     title: if app.span is :whole_run {
       "{subject}, whole run"
     } else {
@@ -110,4 +111,13 @@ fn draw_chart(app: App, edit frame: Frame) {
     now: ledger.now,
     baseline: if app.span is :whole_run { ledger.since_baseline?.scale.origin } else { none },
   }.draw(edit frame)
+}
+
+// The frames that the title begins with, and what it says after them.
+fn chart_subject(app: App) -> (List<Text>, Text) {
+  open = app.open_frames()
+  one = app.charted_finding() else return (open, if open.is_empty() { "All places" } else { "" })
+  name = app.place_name(one)
+  if not open.is_empty() { return (open, "{called_by}{name} alone") }
+  if app.replay.has_stacks() { ([name], "") } else { ([], name) }
 }

@@ -653,3 +653,26 @@ test "with stacks, any keys work at any size, and the rows sum to the row that's
       })
   }
 }
+
+test "the title gives the path that's open, and any caller that's charted alone" {
+  var screen = Screen.of_stacks("1 alloc 1 5 main;serve;strdup\n")
+  expect screen.after("\r").contains(" strdup, whole run")
+  expect screen.after(right.repeat(2)).contains(" strdup ← serve, whole run")
+  expect screen.after("\rb").contains(" strdup ← serve ← main alone, since the baseline")
+}
+
+test "a long path shows its latest step, and a long frame its line number" {
+  frames =
+    List.filled_by(9, nth => "Service::handle_a_very_long_request(int) service.cc:{100 + nth}")
+  log = "1 alloc 1 5 {frames.join(";")};new\n2 free 2 {"x".repeat(90)}.c:55\n"
+  var screen = Screen.of_stacks(log)
+  text = screen.after(right.repeat(4))
+  expect text.lines()[1].contains("Service::handle") and text.lines()[1].contains("service.cc:106")
+  row = ui.highlighted_text(screen.frame())
+  expect row.contains("Service::") and row.contains("…") and row.contains(".cc:105")
+  expect line_with(screen.after("u"), "0x2").ends_with("x.c:55 0x2 0s")
+
+  var plain = Screen.of(log)
+  expect line_with(plain.after(""), "bedrock  Service").ends_with("… 5 B -")
+  expect line_with(plain.after("u"), "0x2").ends_with("x… 0x2 0s")
+}
