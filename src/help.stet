@@ -18,8 +18,13 @@ const about_chart = "Each column of the chart is the memory that was allocated a
 
 const about_table = "Residue is memory that has outlived the age by which its place gives memory back. Its eight bars are the periods of the run, oldest first. Lives is how long the place's released memory usually lived."
 
-pub fn show_page() {
+const about_stacks = "Each row is a frame, and all the call stacks that lead to it are judged as one place. The table begins with the innermost frames. Right opens a row and lists its callers, and Left goes back. Stacks that end there share the row (no caller). The chart is of the open row, and Enter goes between that and the selected caller alone. To see past a wrapper, start with --skip TEXT, which drops each frame that begins with TEXT."
+
+const about_option = "If your log has call stacks, --stacks follows a leak to its callers."
+
+pub fn show_page(has_stacks: Bool) {
   ui.scroll("help", () => ui.column(gap: 1, padding: (0, 1), () => {
+    if has_stacks { ui.text(about_stacks) }
     ui.text(about_chart)
     ui.text(about_table)
     ui.column(
@@ -30,5 +35,6 @@ pub fn show_page() {
         })
       }
     )
+    if not has_stacks { ui.text(about_option) }
   }))
 }

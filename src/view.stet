@@ -21,16 +21,32 @@ pub fn show(edit app: App) {
         back_key(edit app, 'u')
       }
       :help => {
-        help.show_page()
+        help.show_page(app.replay.has_stacks())
         back_key(edit app, '?')
       }
     }
 
     anomalies.show_summary(app.replay)
+    if app.page is :chart and app.replay.has_stacks() { arrow_hints(app) }
     ui.key_help()
   })
 
   if ui.is_pressed(:char('q'), help: "quit") { ui.quit() }
+}
+
+// These have a line of their own, since the other keys can fill 80 columns.
+fn arrow_hints(app: App) {
+  ui.row(height: :fixed(1), gap: 2, () => {
+    if app.can_open_row() { hint("right", "list its callers") }
+    if not app.open_path.is_empty() { hint("left", "back") }
+  })
+}
+
+fn hint(key: Str, effect: Str) {
+  ui.styled_text(
+    [Run { text: "{key} " }, Run { text: effect, style: Style { dim: true } }],
+    wraps: false,
+  )
 }
 
 // The key that opened a page also closes it.
@@ -55,8 +71,8 @@ fn chart_page(edit app: App) {
     app.toggle_one_place()
   }
 
-  if app.can_open_row() and ui.is_pressed(:right, help: "callers") { app.open_row() }
-  if not app.open_path.is_empty() and ui.is_pressed(:left, help: "back") { app.close_row() }
+  if ui.is_pressed(:right) { app.open_row() }
+  if ui.is_pressed(:left) { app.close_row() }
 
   if ui.is_pressed(:char('u'), help: "unmatched") { app.page = :anomalies }
   if ui.is_pressed(:char('?'), help: "help") { app.page = :help }

@@ -676,3 +676,26 @@ test "a long path shows its latest step, and a long frame its line number" {
   expect line_with(plain.after(""), "bedrock  Service").ends_with("… 5 B -")
   expect line_with(plain.after("u"), "0x2").ends_with("x… 0x2 0s")
 }
+
+test "Right and Left are listed while they do something, and no other key is crowded out" {
+  var screen = Screen.of_stacks("1 alloc 1 5 main;serve;strdup\n")
+  expect line_with(screen.after(""), "right") == "right list its callers"
+  both = screen.after("bw{right}")
+  expect line_with(both, "right") == "right list its callers left back"
+  expect line_with(both, "quit")
+    == "b baseline w since baseline enter one place u unmatched ? help q quit"
+  expect line_with(screen.after(right), "left") == "left back"
+}
+
+test "? teaches stacks, and can be scrolled to the verdicts" {
+  var screen = Screen.of_stacks("")
+  page = screen.after("?").words().list().join(" ")
+  for text in ["Right opens", "Left", "Enter", "(no caller)", "--skip"] {
+    expect page.contains(text)
+  }
+
+  expect screen.after("\x1b[F").contains("took all that it holds")
+
+  var plain = Screen.of("")
+  expect plain.after("?").contains("--stacks")
+}
