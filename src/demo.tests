@@ -1,6 +1,8 @@
+import ./app { App }
 import ./event { place_text, second }
 import ./ranking { rank }
 import ./replay { Replay }
+import ./stacks { Stacks }
 import ./verdict { Verdict }
 
 fn verdicts(replay: Replay) -> List<(Text, Verdict)> {
@@ -35,4 +37,25 @@ test "after its first five minutes, the demo's leak is always first, and the onl
     ranked = verdicts(replay)
     expect ranked[0] == ("session", :leak) and ranked[1].1 != :leak
   }
+}
+
+fn leaks(app: App) -> List<Text> {
+  app.findings.filter(finding => finding.verdict is :leak).map(finding => app.place_name(finding))
+}
+
+test "with stacks, the demo's only leak is its wrapper, and then one of that wrapper's callers" {
+  var service = Service.new(has_stacks: true), app = App.new("the demo", 30 * second, Stacks {})
+  for seconds in [300] + List.filled(50, 19) {
+    app.update((edit replay) => {
+      replay.push(service.run(seconds))
+      true
+    })
+
+    expect leaks(app) == ["util.c:8 xmalloc"]
+    app.open_row()
+    expect leaks(app) == ["session.c:77 open_session"] and app.findings.size == 3
+    app.close_row()
+  }
+
+  expect app.replay.skipped is none and app.replay.ledger.unmatched_from("plugin.c:66 unload") == 3
 }

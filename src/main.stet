@@ -55,13 +55,16 @@ fn run_on_screen(edit source: Source, edit app: App) -> ui.Ending {
   ending
 }
 
-fn open_source(log: cli.File?) -> Source {
-  if log is some(file) { :log(Follower.open(file.path())) } else { :demo(Service.new()) }
+fn open_source(log: cli.File?, has_stacks: Bool) -> Source {
+  if log is some(file) { :log(Follower.open(file.path())) } else { :demo(Service.new(has_stacks)) }
 }
 
 fn main() -> u8 {
   options = cli.read<Options>("sediment") catch e { return cli.report(e) }
-  var source = open_source(options.log) catch e { return io.report(1, "sediment: {e}") }
+  var source = open_source(options.log, options.stacks) catch e {
+    return io.report(1, "sediment: {e}")
+  }
+
   skips = options.skip.map(text => system.raw_name_bytes(text))
   stacks = if options.stacks { Stacks { skips } } else { none }
   var app = App.new(options.log?.text() else "the demo", options.startup.micros(), stacks)

@@ -81,6 +81,13 @@ test "the demo needs no log" {
   expect main() == 0 and Stdout.out.contains("open_session")
 }
 
+test "the demo has a wrapper if it's run with --stacks" {
+  run_as_written()
+  Env.arguments = ["--demo", "--stacks"]
+  Stdin.after(1s, "q")
+  expect main() == 0 and Stdout.out.contains("xmalloc") and not Stdout.out.contains("open_session")
+}
+
 test "it takes a log or the demo, and not both" {
   Env.arguments = if each(true, false) { [] } else { ["--demo", "log"] }
   expect main() == 2 and Log.lines.any(line => line.contains("either a LOG or --demo"))
