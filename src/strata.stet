@@ -74,7 +74,7 @@ pub fn Strata.past_layers(self, current: SliceIndex) -> List<List<Int>> {
     past.push(layers)
     layers[layer_born_in(slice)] = 0
     for layer in 0..layer_born_in(slice) {
-      layers[layer] -= @history.changes.get((slice, layer)) else 0
+      layers[layer] -= @history.changes.get((u8(slice), u8(layer))) else 0
     }
   }
 
@@ -103,7 +103,8 @@ pub fn layer_born_in(slice: SliceIndex) -> Layer { slice + 1 }
 type History {
   // How much each layer changed in each slice. A slice's own layer is left out, since it began the
   // slice empty. Most memory is released in the slice of its birth, so this stays small.
-  changes: Map<(SliceIndex, Layer), Int> = Map(),
+  // The key is a slice and a layer, in a byte each, since thousands of stacks can each have many.
+  changes: Map<(u8, u8), Int> = Map(),
   // This ends at the last slice in which anything changed.
   peaks: List<Int> = [],
 }
@@ -115,7 +116,7 @@ fn History.record(edit self, slice: SliceIndex, layer: Layer, bytes_before: Int,
 }
 
 fn History.add_change(edit self, slice: SliceIndex, layer: Layer, change: Int) {
-  if layer != layer_born_in(slice) { @changes.get_or_insert((slice, layer), 0) += change }
+  if layer != layer_born_in(slice) { @changes.get_or_insert((u8(slice), u8(layer)), 0) += change }
 }
 
 fn History.merge_pairs(edit self) {
