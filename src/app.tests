@@ -134,3 +134,19 @@ test "a tie goes to the row that came first, even if its stacks parted later" {
     :alloc(3, 0, ["b", "f"]),
   ])
 }
+
+test "10,000 stacks of 20 frames take hardly more than a place each" {
+  var rng = random.new(1), app = App.new("log", 0, Stacks {})
+  for nth in 1..=10_000 {
+    frames = List.filled_by(19, _ => "frame{rng.below(300)};")
+    app.replay.push("0 alloc {nth} 100 {frames.join("")}malloc\n")
+  }
+
+  app.refresh()
+  expect app.findings.map(finding => app.place_name(finding)) == ["malloc"]
+  expect app.replay.ledger.places.size < 11_000
+
+  app.open_row()
+  expect app.findings.size == 300
+  expect app.findings.sum(finding => finding.evidence.bytes) == 1_000_000
+}
