@@ -18,18 +18,25 @@ pub type CallTree {
 }
   // A group's path is shorter than those inside it, so no place is inside itself.
   claim every _, node in @nodes {
-    if node.group is some(group) {
-      @nodes.has(group) and @nodes[group].path.size < node.path.size
-    }
+    if node.group is some(group) { @is_group(group) and @depth(group) < node.path.size }
   }
 
-pub fn CallTree.new() -> CallTree { CallTree {} }
+pub fn CallTree.new() -> CallTree {
+  claim result.nodes.is_empty()
+
+  CallTree {}
+}
+
+pub fn CallTree.is_group(self, place: PlaceId) -> Bool { @nodes.get(place)?.is_group else false }
+
+fn CallTree.depth(self, place: PlaceId) -> Size { @nodes.get(place)?.path.size else 0 }
 
 pub fn CallTree.group_of(self, place: PlaceId) -> PlaceId? { (try @nodes.get(place)).group }
 
 // The outer place is the inner one, or a group that it's in at any depth.
 pub spec fn CallTree.contains(self, outer: PlaceId, inner: PlaceId) -> Bool {
-  decreases @nodes.get(inner)?.path.size else 0
+  claim if result and outer != inner { @is_group(outer) and @depth(outer) < @depth(inner) }
+  decreases @depth(inner)
 
   outer == inner or (@group_of(inner) is some(group) and @contains(outer, group))
 }
@@ -75,6 +82,9 @@ pub fn CallTree.has_callers(self, path: [u8]) -> Bool {
 
 // The row of this level that stands for the place, if any does.
 pub fn CallTree.row_of(self, place: PlaceId, level: Level) -> PlaceId? {
+  claim if result is some(row) { @is_row(row, level) }
+  claim if @is_row(place, level) { result == place }
+
   var row = place
   while not @is_row(row, level) { row = try @group_of(row) }
   row
@@ -88,18 +98,122 @@ pub fn CallTree.is_row(self, place: PlaceId, level: Level) -> Bool {
 }
 
 pub fn CallTree.add_stack(edit self, place: PlaceId, path: [u8], group: PlaceId?) {
-  @put(place, Node { path, group, is_group: false })
+  require not @nodes.has(place)
+  require if group is some(outer) { @is_group(outer) and @depth(outer) < path.size }
+  claim @has_gained_stack(old self, place)
+  claim every outer: PlaceId, inner: PlaceId {
+    inner == place or @contains(outer, inner) == (old self).contains(outer, inner)
+  } by {
+    stack_moves_nothing(old self, self, place, outer, inner)
+  }
+
+  @branches[one_step_on(path, @start_inside(group))] = place
+  @nodes[place] = Node { path, group, is_group: false }
 }
 
 // Puts a new group around `member`, where another stack parts from it after `size` bytes.
 pub fn CallTree.add_group(edit self, group: PlaceId, member: PlaceId, size: Size) {
-  node = @nodes[member]
-  @put(group, Node { path: node.path[..size], group: node.group, is_group: true })
-  @put(member, Node { ..node, group })
+  require not @nodes.has(group), @start_inside(@group_of(member)) < size < @depth(member)
+  claim @has_gained_group(old self, group, member)
+
+  // The group has all that its member has, and every other place has just what it had.
+  claim every outer: PlaceId, inner: PlaceId {
+    inner == group
+      or @contains(outer, inner)
+        == (old self).contains(if outer == group { member } else { outer }, inner)
+  } by {
+    group_moves_nothing(old self, self, group, member, outer, inner)
+  }
+
+  node = copy @nodes[member]
+  @branches[one_step_on(node.path, @start_inside(node.group))] = group
+  @branches[one_step_on(node.path, size)] = member
+  @nodes[group] = Node { path: node.path[..size], group: node.group, is_group: true }
+  @nodes[member].group = group
 }
 
-fn CallTree.put(edit self, place: PlaceId, take node: Node) {
-  start = if node.group is some(group) { @nodes[group].path.size } else { 0 }
-  @branches[one_step_on(node.path, start)] = place
-  @nodes[place] = node
+// How many bytes of their paths all the places inside this group share.
+fn CallTree.start_inside(self, group: PlaceId?) -> Size { @depth(group else return 0) }
+
+pub spec fn CallTree.has_gained_stack(self, before: CallTree, place: PlaceId) -> Bool {
+  not before.nodes.has(place) and not @is_group(place) and every other: PlaceId {
+    other == place or @nodes.get(other) == before.nodes.get(other)
+  }
+}
+
+pub spec fn CallTree.has_gained_group(
+  self,
+  before: CallTree,
+  group: PlaceId,
+  member: PlaceId,
+) -> Bool {
+  not before.nodes.has(group)
+    and before.nodes.has(member)
+    and @group_of(member) == group
+    and @group_of(group) == before.group_of(member)
+    and @is_group(member) == before.is_group(member)
+    and every other: PlaceId {
+      other == group or other == member or @nodes.get(other) == before.nodes.get(other)
+    }
+}
+
+proof fn stack_moves_nothing(
+  before: CallTree,
+  after: CallTree,
+  place: PlaceId,
+  outer: PlaceId,
+  inner: PlaceId,
+) {
+  require after.has_gained_stack(before, place)
+  claim inner == place or after.contains(outer, inner) == before.contains(outer, inner)
+  decreases before.depth(inner)
+
+  if before.group_of(inner) is some(next) { stack_moves_nothing(before, after, place, outer, next) }
+}
+
+proof fn group_moves_nothing(
+  before: CallTree,
+  after: CallTree,
+  group: PlaceId,
+  member: PlaceId,
+  outer: PlaceId,
+  inner: PlaceId,
+) {
+  require after.has_gained_group(before, group, member)
+  claim inner == group
+    or after.contains(outer, inner)
+      == before.contains(if outer == group { member } else { outer }, inner)
+  decreases before.depth(inner)
+
+  if before.group_of(inner) is some(next) {
+    group_moves_nothing(before, after, group, member, outer, next)
+  }
+}
+
+// A walk out from `start` through its groups has been to this place, if it's now at `next`.
+pub spec fn CallTree.has_passed(self, place: PlaceId, start: PlaceId, next: PlaceId?) -> Bool {
+  @contains(place, start) and not (next is some(ahead) and @contains(place, ahead))
+}
+
+// Each step of that walk passes one more place.
+pub proof fn passes_one(tree: CallTree, start: PlaceId, at: PlaceId) {
+  require tree.contains(at, start)
+  claim if tree.group_of(at) is some(next) { tree.contains(next, start) }
+  claim not tree.has_passed(at, start, at)
+  claim every place: PlaceId {
+    tree.has_passed(place, start, tree.group_of(at))
+      == (place == at or tree.has_passed(place, start, at))
+  }
+
+  if tree.group_of(at) is some(next) { contains_in_turn(tree, next, at, start) }
+}
+
+proof fn contains_in_turn(tree: CallTree, outer: PlaceId, middle: PlaceId, inner: PlaceId) {
+  require tree.contains(outer, middle), tree.contains(middle, inner)
+  claim tree.contains(outer, inner)
+  decreases tree.depth(inner)
+
+  if inner != middle and tree.group_of(inner) is some(next) {
+    contains_in_turn(tree, outer, middle, next)
+  }
 }

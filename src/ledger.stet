@@ -1,9 +1,9 @@
 // Which blocks of memory are still allocated, the layers that they lie in, and which releases
 // matched none.
-import ./call_tree { CallTree, Fork }
+import ./call_tree { CallTree, Fork, passes_one }
 import ./event { Address, ByteCount, Micros, max_bytes }
 import ./lifetimes { Lifetimes }
-import ./sediment { Block, PlaceId, Scale, Sediment }
+import ./sediment { Block, PlaceId, Scale, Sediment, stays_made_of }
 
 // What's known about a place that allocates, or a group of them. A baseline doesn't erase it.
 pub data Place { last_birth: Micros = 0, lifetimes: Lifetimes = Lifetimes.new() }
@@ -35,6 +35,10 @@ pub type Ledger {
   claim if @since_baseline is some(recent) {
     recent.total.layers.sum() == @bytes and recent.is_made_of(@blocks.values(), @tree)
   }
+
+  // Only places are in the tree, and a group has no blocks but those of its stacks.
+  claim every place, _ in @tree.nodes { place < @places.size }
+  claim every block in @blocks.values() { not @tree.is_group(block.place) }
 
   // Memory from startup is bedrock in both.
   claim @whole_run.scale.bedrock_until == @startup
@@ -73,7 +77,7 @@ pub type Ledger {
 // What's allocated in the first `startup` of the run is its bedrock.
 pub fn Ledger.new(startup: Micros) -> Ledger {
   claim result.startup == startup and result.now == 0 and result.since_baseline is none
-  claim result.blocks.is_empty() and result.places.is_empty()
+  claim result.blocks.is_empty() and result.places.is_empty() and result.tree.nodes.is_empty()
   claim result.unmatched.is_empty() and result.missed_releases == 0
 
   Ledger {
@@ -121,12 +125,9 @@ pub fn Ledger.allocate(edit self, address: Address, size: ByteCount, place_name:
   if @remove(address) is not none { @missed_releases += 1 }
 
   place = @places.position_or_insert(place_name, Place {})
-  var next: PlaceId? = place
-  while next is some(each) {
-    @places.value_at(each).last_birth = @now
-    next = @tree.group_of(each)
-  }
+  if @tree.is_group(place) { panic("only a whole stack allocates") }
 
+  note_birth(edit @places, @tree, place, @now)
   block = Block { size, place, born: @now }
   @blocks[address] = block
   @bytes += size
@@ -170,16 +171,92 @@ pub fn Ledger.release(edit self, address: Address, place_name: [u8]) {
     return
   }
 
+  learn_life(edit @places, @tree, block, @now - block.born)
+}
+
+type Places = Map<List<u8>, Place>
+
+spec fn has_same_names(places: Places, before: Places) -> Bool {
+  places.size == before.size
+    and every place in 0..places.size { places.key_at(place) == before.key_at(place) }
+}
+
+fn note_birth(edit places: Places, tree: CallTree, start: PlaceId, now: Micros) {
+  claim has_same_names(places, old places)
+  claim every place in 0..places.size {
+    identical(places.value_at(place).lifetimes, (old places).value_at(place).lifetimes)
+      and places.value_at(place).last_birth
+        == if tree.contains(place, start) { now } else { (old places).value_at(place).last_birth }
+  }
+
+  var next: PlaceId? = start
+  while next is some(at) {
+    invariant has_same_names(places, old places)
+      and if next is some(ahead) { tree.contains(ahead, start) }
+    invariant every place in 0..places.size {
+      identical(places.value_at(place).lifetimes, (old places).value_at(place).lifetimes)
+        and places.value_at(place).last_birth
+          == if tree.has_passed(place, start, next) {
+            now
+          } else {
+            (old places).value_at(place).last_birth
+          }
+    }
+
+    proof passes_one(tree, start, at)
+    places.value_at(at).last_birth = now
+    next = tree.group_of(at)
+  }
+}
+
+// It has learned of a release if `has_learned`, and is otherwise just as it was.
+spec fn Place.follows(self, before: Place, has_learned: Bool) -> Bool {
+  @last_birth == before.last_birth
+    and if has_learned {
+      @lifetimes.has_released()
+    } else {
+      identical(@lifetimes, before.lifetimes)
+    }
+}
+
+fn learn_life(edit places: Places, tree: CallTree, block: Block, age: Micros) {
+  claim has_same_names(places, old places)
+  claim every place in 0..places.size {
+    places.value_at(place)
+      .follows((old places).value_at(place), block.size > 0 and tree.contains(place, block.place))
+  }
+
   var next: PlaceId? = block.place
-  while next is some(place) {
-    @places.value_at(place).lifetimes.learn(@now - block.born, block.size)
-    next = @tree.group_of(place)
+  while next is some(at) {
+    invariant has_same_names(places, old places)
+      and if next is some(ahead) { tree.contains(ahead, block.place) }
+    invariant every place in 0..places.size {
+      places.value_at(place).follows(
+        (old places).value_at(place),
+        block.size > 0 and tree.has_passed(place, block.place, next),
+      )
+    }
+
+    proof passes_one(tree, block.place, at)
+    places.value_at(at).lifetimes.learn(age, block.size)
+    next = tree.group_of(at)
   }
 }
 
 // Makes a whole stack's path the name of a place, if it isn't yet. What's allocated there will then
 // count for each row along it.
 pub fn Ledger.add_stack(edit self, path: [u8]) {
+  claim identical(@blocks, old @blocks) and @bytes == old @bytes
+
+  // A place that was there already learns nothing from this, and a new stack has released nothing.
+  claim every place in 0..old @places.size {
+    identical(@lifetimes_of(place), (old self).lifetimes_of(place))
+  }
+
+  claim every place in old @places.size..@places.size {
+    @tree.is_group(place) or not @has_released(place)
+  }
+
   if @places.has(path) { return }
 
   Fork { size, level } = @tree.follow(path)
@@ -188,15 +265,37 @@ pub fn Ledger.add_stack(edit self, path: [u8]) {
     :only(member) => @add_group(path[..size], member)
   }
 
-  @tree.add_stack(@places.position_or_insert(path, Place {}), path, group)
+  spec before = @tree
+  place = @places.position_or_insert(path, Place {})
+  @tree.add_stack(place, path, group)
+  proof stays_made_of(@blocks.values(), @whole_run, before, @whole_run, @tree, place, place)
+  proof if @since_baseline is some(recent) {
+    stays_made_of(@blocks.values(), recent, before, recent, @tree, place, place)
+  }
 }
 
 // Until now, all the stacks along this path were those of `member`. So its past is the group's too.
 fn Ledger.add_group(edit self, path: [u8], member: PlaceId) -> PlaceId {
+  require not @places.has(path)
+  claim result == old @places.size and @places.size == result + 1 and @tree.is_group(result)
+  claim @places.key_at(result) == path
+  claim identical(@blocks, old @blocks) and @bytes == old @bytes
+  claim every place: PlaceId {
+    identical(
+      @lifetimes_of(place),
+      (old self).lifetimes_of(if place == result { member } else { place }),
+    )
+  }
+
   group = @places.position_or_insert(path, copy @places.value_at(member))
   @tree.add_group(group, member, path.size)
   @whole_run.add_group(group, member)
   if edit @since_baseline is some(recent) { recent.add_group(group, member) }
+  proof stays_made_of(@blocks.values(), old @whole_run, old @tree, @whole_run, @tree, group, member)
+  proof if @since_baseline is some(recent) and (old @since_baseline) is some(before) {
+    stays_made_of(@blocks.values(), before, old @tree, recent, @tree, group, member)
+  }
+
   group
 }
 

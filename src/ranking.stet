@@ -96,7 +96,14 @@ pub fn rank(ledger: Ledger, span: Span, level: Level = :inside(none)) -> List<Fi
   }
 
   var findings = List<Finding>()
-  for place in rows_of(ledger, span, level) { findings.push(examine(ledger, span, place)) }
+  rows = rows_of(ledger, span, level)
+  for done, row in rows {
+    invariant every place: PlaceId {
+      findings.count(finding => finding.place == place) == rows[..done].count(each => each == place)
+    }
+
+    findings.push(examine(ledger, span, row))
+  }
 
   prove every place: PlaceId {
     if held_by(ledger.blocks.values(), ledger.tree, place) > 0 {
@@ -115,6 +122,11 @@ pub fn rank(ledger: Ledger, span: Span, level: Level = :inside(none)) -> List<Fi
 // They come in the order of their first stacks, since a group can be much newer than its memory,
 // and this order settles the last ties.
 fn rows_of(ledger: Ledger, span: Span, level: Level) -> List<PlaceId> {
+  claim every row in result { ledger.tree.is_row(row, level) }
+  claim every place, _ in ledger.sediment(span).places {
+    if ledger.tree.is_row(place, level) { result.count(row => row == place) == 1 }
+  }
+
   var rows = Set<PlaceId>()
   for place, _ in ledger.sediment(span).places {
     if ledger.tree.row_of(place, level) is some(row) { rows.add(row) }

@@ -130,6 +130,7 @@ spec fn Replay.is_new_run(self) -> Bool {
   @ledger.now == 0
     and @ledger.blocks.is_empty()
     and @ledger.places.is_empty()
+    and @ledger.tree.nodes.is_empty()
     and @ledger.since_baseline is none
     and @ledger.unmatched.is_empty()
     and @ledger.missed_releases == 0
@@ -175,6 +176,8 @@ fn Replay.play_line(edit self, line: [u8]) {
 }
 
 fn Replay.allocate(edit self, address: Address, size: ByteCount, place: [u8]) {
+  proved require address != 0
+
   stacks = @stacks else return @ledger.allocate(address, size, place)
   path = stacks.path_of(place)
   @ledger.add_stack(path)

@@ -1,5 +1,5 @@
 // The layers of a stretch of the run: in total, and for each place.
-import ./call_tree { CallTree }
+import ./call_tree { CallTree, passes_one }
 import ./event { ByteCount, Micros, second }
 import ./strata { Layer, Strata, bedrock, layer_born_in, max_slices }
 
@@ -131,6 +131,14 @@ pub fn Sediment.apply(edit self, direction: Direction, block: Block, tree: CallT
   @total.add(slice, layer, change)
   var next: PlaceId? = block.place
   while next is some(place) {
+    invariant if next is some(ahead) { tree.contains(ahead, block.place) }
+    invariant every each: PlaceId, any_layer: Int {
+      @bytes_in(each, any_layer)
+        == (old self).bytes_in(each, any_layer)
+          + if tree.has_passed(each, block.place, next) and any_layer == layer { change } else { 0 }
+    }
+
+    proof passes_one(tree, block.place, place)
     @places.get_or_insert_by(place, Strata.new).add(slice, layer, change)
     next = tree.group_of(place)
   }
@@ -138,6 +146,13 @@ pub fn Sediment.apply(edit self, direction: Direction, block: Block, tree: CallT
 
 // Gives a new group the layers and the history of its only member so far.
 pub fn Sediment.add_group(edit self, group: PlaceId, member: PlaceId) {
+  require not @places.has(group)
+  claim @scale == old @scale and identical(@total, old @total)
+  claim every place: PlaceId?, layer: Int {
+    @bytes_in(place, layer)
+      == (old self).bytes_in(if place == group { member } else { place }, layer)
+  }
+
   if @places.get(member) is some(own) { @places[group] = own }
 }
 
@@ -280,4 +295,39 @@ pub proof fn sums_a_slice(layers: [Int], first: Int, end: Int) {
     == layers[min(first, layers.size)..min(end, layers.size)].sum()
 
   if not layers.is_empty() { sums_a_slice(layers[..layers.size - 1], first, end) }
+}
+
+// A change to the tree keeps the layers right, if each place has the blocks and the layers that it
+// had, and `new` has those that `like` had.
+pub proof fn stays_made_of(
+  blocks: [Block],
+  before: Sediment,
+  old_tree: CallTree,
+  after: Sediment,
+  tree: CallTree,
+  new: PlaceId,
+  like: PlaceId,
+) {
+  require before.is_made_of(blocks, old_tree), after.scale == before.scale
+  require every block in blocks, place: PlaceId {
+    tree.contains(place, block.place)
+      == old_tree.contains(if place == new { like } else { place }, block.place)
+  }
+
+  require every place: PlaceId?, layer: Int {
+    after.bytes_in(place, layer) == before.bytes_in(if place == new { like } else { place }, layer)
+  }
+
+  claim after.is_made_of(blocks, tree)
+
+  prove every place: PlaceId?, layer: Int {
+    born_in(blocks, tree, after.scale, place, layer)
+      == born_in(blocks, old_tree, after.scale, if place == new { like } else { place }, layer)
+  } by {
+    sum_same(
+      blocks,
+      block => share(block, tree, after.scale, place, layer),
+      block => share(block, old_tree, after.scale, if place == new { like } else { place }, layer),
+    )
+  }
 }
