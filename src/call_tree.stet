@@ -217,3 +217,32 @@ proof fn contains_in_turn(tree: CallTree, outer: PlaceId, middle: PlaceId, inner
     contains_in_turn(tree, outer, middle, next)
   }
 }
+
+// The open row, or the whole program at the top, has this place among its stacks.
+pub spec fn CallTree.is_under(self, place: PlaceId, level: Level) -> Bool {
+  match level {
+    :inside(some(group)) => place != group and @contains(group, place)
+    :inside(none) => true
+    :only(one) => @contains(one, place)
+  }
+}
+
+pub spec fn CallTree.row_for(self, place: PlaceId, level: Level) -> PlaceId? {
+  decreases @depth(place)
+
+  if @is_row(place, level) { return place }
+  group = @group_of(place) else return none
+  @row_for(group, level)
+}
+
+// A place that's under a level is in exactly one of its rows, and any other place is in none.
+pub proof fn is_in_one_row(tree: CallTree, place: PlaceId, level: Level) {
+  claim (tree.row_for(place, level) is not none) == tree.is_under(place, level)
+  claim every row: PlaceId {
+    (tree.is_row(row, level) and tree.contains(row, place)) == (tree.row_for(place, level) == row)
+  }
+
+  decreases tree.depth(place)
+
+  if tree.group_of(place) is some(group) { is_in_one_row(tree, group, level) }
+}

@@ -4,6 +4,7 @@ import ./event { second }
 import ./ledger { Ledger, Span }
 import ./overdue { overdue_age_of }
 import ./rhythm
+import ./row_sums { rows_add_up }
 import ./sediment {
   Block, PlaceId, Scale, Sediment, birth_layer, born_in, held_by, layers_add_up, place_adds_up,
   sums_a_slice,
@@ -36,6 +37,22 @@ pub data Finding {
 data Rise { overall: F64, slowest: F64 }
 
 pub fn rank(ledger: Ledger, span: Span, level: Level = :inside(none)) -> List<Finding> {
+  require if level is :inside(some(group)) { ledger.tree.is_group(group) }
+
+  // The top rows sum to exactly the bytes still allocated, and a row's callers to exactly that row,
+  // layer by layer.
+  claim result.sum(finding => finding.evidence.bytes)
+    == if level.whole() is some(open) {
+      held_by(ledger.blocks.values(), ledger.tree, open)
+    } else {
+      ledger.bytes
+    }
+
+  claim every layer: Int {
+    result.sum(finding => ledger.sediment(span).bytes_in(finding.place, layer))
+      == ledger.sediment(span).bytes_in(level.whole(), layer)
+  }
+
   // Each row of the level that holds memory is listed, once, with exactly the bytes that it holds.
   claim every place: PlaceId {
     if ledger.tree.is_row(place, level)
@@ -116,6 +133,7 @@ pub fn rank(ledger: Ledger, span: Span, level: Level = :inside(none)) -> List<Fi
   // Ties go by the peak and not by what's held now, so that rows don't swap at every frame.
   findings.sort_by(finding => (-finding.growth, -finding.peak))
   findings.sort_by(finding => Int(finding.verdict))
+  proof rows_add_up(ledger, span, level, findings)
   findings
 }
 
