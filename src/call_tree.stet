@@ -204,18 +204,6 @@ pub proof fn passes_one(tree: CallTree, start: PlaceId, at: PlaceId) {
     tree.has_passed(place, start, tree.group_of(at))
       == (place == at or tree.has_passed(place, start, at))
   }
-
-  if tree.group_of(at) is some(next) { contains_in_turn(tree, next, at, start) }
-}
-
-proof fn contains_in_turn(tree: CallTree, outer: PlaceId, middle: PlaceId, inner: PlaceId) {
-  require tree.contains(outer, middle), tree.contains(middle, inner)
-  claim tree.contains(outer, inner)
-  decreases tree.depth(inner)
-
-  if inner != middle and tree.group_of(inner) is some(next) {
-    contains_in_turn(tree, outer, middle, next)
-  }
 }
 
 // The open row, or the whole program at the top, has this place among its stacks.

@@ -191,8 +191,6 @@ fn note_birth(edit places: Places, tree: CallTree, start: PlaceId, now: Micros) 
 
   var next: PlaceId? = start
   while next is some(at) {
-    invariant has_same_names(places, old places)
-      and if next is some(ahead) { tree.contains(ahead, start) }
     invariant every place in 0..places.size {
       identical(places.value_at(place).lifetimes, (old places).value_at(place).lifetimes)
         and places.value_at(place).last_birth

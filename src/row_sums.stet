@@ -43,21 +43,11 @@ pub proof fn rows_add_up(ledger: Ledger, span: Span, level: Level, findings: [Fi
   }
 
   bytes_add_up(blocks, tree, level, findings)
-  sum_same(
-    findings,
-    finding => finding.evidence.bytes,
-    finding => held_by(blocks, tree, finding.place),
-  )
   prove every layer: Int {
     findings.sum(finding => sediment.bytes_in(finding.place, layer))
       == sediment.bytes_in(level.whole(), layer)
   } by {
     layer_adds_up(blocks, tree, sediment.scale, level, findings, layer)
-    sum_same(
-      findings,
-      finding => sediment.bytes_in(finding.place, layer),
-      finding => born_in(blocks, tree, sediment.scale, finding.place, layer),
-    )
   }
 }
 
@@ -81,12 +71,6 @@ proof fn block_is_listed_once(
   is_in_one_row(tree, block.place, level)
   if tree.row_for(block.place, level) is some(row) {
     prove tree.is_row(row, level) and block.counts_for(tree, row)
-    prove held_by(blocks, tree, row) >= block.size
-    count_same(
-      findings,
-      finding => block.counts_for(tree, finding.place),
-      finding => finding.place == row,
-    )
   }
 }
 

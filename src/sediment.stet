@@ -323,11 +323,5 @@ pub proof fn stays_made_of(
   prove every place: PlaceId?, layer: Int {
     born_in(blocks, tree, after.scale, place, layer)
       == born_in(blocks, old_tree, after.scale, if place == new { like } else { place }, layer)
-  } by {
-    sum_same(
-      blocks,
-      block => share(block, tree, after.scale, place, layer),
-      block => share(block, old_tree, after.scale, if place == new { like } else { place }, layer),
-    )
   }
 }
