@@ -13,8 +13,8 @@ pub data Node { path: List<u8>, group: PlaceId?, is_group: Bool }
 // A place with a plain name isn't in the tree, so it's a top row with no callers.
 pub type CallTree {
   pub readonly nodes: Map<PlaceId, Node> = Map(),
-  // Each place, under the path of the first row that it stands for.
-  branches: Map<List<u8>, PlaceId> = Map(),
+  // Each place, under its group and its first step beyond that.
+  branches: Map<(PlaceId?, List<u8>), PlaceId> = Map(),
 }
   // A group's path is shorter than those inside it, so no place is inside itself.
   claim every _, node in @nodes {
@@ -58,14 +58,19 @@ pub data Fork { size: Size, level: Level }
 
 pub fn CallTree.follow(self, path: [u8]) -> Fork {
   var size: Size = 0, group: PlaceId? = none
-  while size < path.size and @branches.get(one_step_on(path, size)) is some(place) {
+  while size < path.size and @branches.get(branch(group, path, size)) is some(place) {
     own = @nodes[place].path
-    size = shared_steps(own, path).size
+    size += shared_steps(own[size..], path[size..]).size
     if size < own.size { return Fork { size, level: :only(place) } }
     group = place
   }
 
   Fork { size, level: :inside(group) }
+}
+
+// The way that a path goes on from a group, whose own path is its first `size` bytes.
+fn branch(group: PlaceId?, path: [u8], size: Size) -> (PlaceId?, List<u8>) {
+  (group, copy one_step_on(path, size)[size..])
 }
 
 // The place that stands for the row with this path, if there is such a row.
@@ -107,7 +112,7 @@ pub fn CallTree.add_stack(edit self, place: PlaceId, path: [u8], group: PlaceId?
     stack_moves_nothing(old self, self, place, outer, inner)
   }
 
-  @branches[one_step_on(path, @start_inside(group))] = place
+  @branches[branch(group, path, @start_inside(group))] = place
   @nodes[place] = Node { path, group, is_group: false }
 }
 
@@ -126,8 +131,8 @@ pub fn CallTree.add_group(edit self, group: PlaceId, member: PlaceId, size: Size
   }
 
   node = copy @nodes[member]
-  @branches[one_step_on(node.path, @start_inside(node.group))] = group
-  @branches[one_step_on(node.path, size)] = member
+  @branches[branch(node.group, node.path, @start_inside(node.group))] = group
+  @branches[branch(group, node.path, size)] = member
   @nodes[group] = Node { path: node.path[..size], group: node.group, is_group: true }
   @nodes[member].group = group
 }
