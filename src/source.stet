@@ -4,7 +4,11 @@ import ./demo { Service }
 import ./follower { Follower }
 
 // Reading stops after this many chunks, so that keys still work while a long log is caught up with.
-const chunks_in_a_turn = 64
+// A line of stacks counts for every group that it's in, so it can take several times as long.
+fn chunks_in_a_turn(has_stacks: Bool) -> Int {
+  if has_stacks { 16 } else { 64 }
+}
+
 const demo_seconds_in_a_turn = 3
 
 pub type Source = log(Follower) | demo(Service)
@@ -28,7 +32,7 @@ fn read_log(edit follower: Follower, edit app: App) {
   app.update((edit replay) => {
     var has_changed = false
     {
-      for _ in 0..chunks_in_a_turn {
+      for _ in 0..chunks_in_a_turn(replay.has_stacks()) {
         match follower.next() {
           :bytes(bytes) => replay.push(bytes)
           :new_file => replay.change_file()

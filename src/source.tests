@@ -36,6 +36,14 @@ test "a long log is read in turns, with the table up to date and the share read 
   expect app.reading == :caught_up and app.replay.ledger.missed_releases == 10 * 1024 - 1
 }
 
+test "a log of stacks is read in shorter turns" {
+  run_as_written()
+  io.save("log", "0 alloc 1 1 {"a".repeat(1011)}\n".repeat(4 * 1024))
+  var source = Source.log(Follower.open("log")), app = App.new("log", 0, Stacks {})
+  source.read_into(edit app)
+  expect app.reading == :behind(0.5)
+}
+
 test "half a line at the end of a rotated log is reported, and isn't joined to the next" {
   run_as_written()
   io.save("log", "0 alloc 1 5")
