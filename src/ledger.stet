@@ -39,6 +39,7 @@ pub type Ledger {
   // Only places are in the tree, and a group has no blocks but those of its stacks.
   claim every place, _ in @tree.nodes { place < @places.size }
   claim every block in @blocks.values() { not @tree.is_group(block.place) }
+  claim every method except [add_stack, add_group] { identical(@tree, old @tree) }
 
   // Memory from startup is bedrock in both.
   claim @whole_run.scale.bedrock_until == @startup

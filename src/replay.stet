@@ -33,6 +33,9 @@ pub type Replay {
   claim every method { @ledger.startup == old @ledger.startup }
   claim every method { identical(@stacks, old @stacks) }
 
+  // Places with plain names are never grouped, so each has just its own blocks.
+  claim if @stacks is none { @ledger.tree.nodes.is_empty() }
+
   // Null never holds bytes, and is never an unmatched release.
   claim not @ledger.blocks.has(0)
   claim every _, unmatched in @ledger.unmatched { unmatched.last_address != 0 }
