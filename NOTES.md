@@ -1,5 +1,8 @@
 # Notes
 
+## Open questions
+- Does the 500 MB for 10,000 stacks also cover stacks that release blocks of every age? A row has to have just the chart of a plain place, whose history takes up to 260 kB then. A million such allocations stayed under 500 MB, as README.md shows, but many millions would take gigabytes before the memory stopped growing, as 10,000 plain places would. The exact chart was kept.
+
 ## Rules that must always hold
 1. The layers sum to exactly the bytes still allocated, and each byte lies in the layer of its birth.
 2. An address that's reused after its release starts a new life, with its own age, size and place.
