@@ -1,7 +1,7 @@
 # Notes
 
 ## Open questions
-- Does the 500 MB for 10,000 stacks also cover stacks that release blocks of every age? A row has to have just the chart of a plain place, whose history takes up to 260 kB then. A million such allocations stayed under 500 MB, as README.md shows, but many millions would take gigabytes before the memory stopped growing, as 10,000 plain places would. The exact chart was kept.
+None.
 
 ## Rules that must always hold
 1. The layers sum to exactly the bytes still allocated, and each byte lies in the layer of its birth.
@@ -18,15 +18,16 @@
 12. Null never holds bytes, and is never an unmatched release.
 13. With `--stacks`, the top rows sum to exactly the bytes still allocated, and a row's callers sum to exactly that row, layer by layer.
 14. A row is judged as one place would be, so every rule about places holds at every depth. Its verdict, reason, figures, peak, chart and rank are just what they would be if the log had given its stacks one plain name.
+15. Memory that was taken in an older log keeps its own age and place.
 
 ## Other rules
 - The log is plain text, with a line for each allocation or release, in the format that README.md gives.
 - Startup is the log's first 30 seconds, unless `--startup` says otherwise. A startup that overruns by up to its own length isn't called a leak either, but a longer one can be, as README.md says.
 - A cache before its first expiries, and a pool that fills at an even pace, may be called leaks until the log shows otherwise.
 - Time is the log's own. If no lines come, the chart stands still.
-- Lines count in the order of the file. A `TIME start` line is its run's first event, so the line after it can be early. Blank lines, comments and bad lines aren't events, so they don't part an early line from the event after it.
+- Lines count in the order of the logs as they were given, and then of each file. A `TIME start` line is its run's first event, so the line after it can be early. Blank lines, comments and bad lines aren't events, so they don't part an early line from the event after it.
 - A line counts once its newline is written. A bad line is skipped and reported, and so is one whose size and all that's held come to over an exbibyte. Neither moves the clock.
-- Bad lines are counted over the whole log, and all else that's reported is forgotten at a new run. Blanks before `@@start` aren't a bad line.
+- Bad lines are counted over all the logs, and all else that's reported is forgotten at a new run. Blanks before `@@start` aren't a bad line.
 - An allocation at an address that's still in use ends the old block, and is reported as a missed release. It teaches no lifetime, and doesn't count as its place having released anything.
 - A line for null needs its place like any other, and a failed allocation needs its size, which may be over an exbibyte.
 - Places are told apart by their bytes. So one with the byte E9 and one that's really named with `\xE9` have a row each, though they look alike.
@@ -37,8 +38,12 @@
 - Whether a row has callers goes by the whole run. So since a baseline, a row can open to just `(no caller)`.
 - Right and Left each end the chart of one row alone, and so does a new run that closes a row. If the row that Left comes back to isn't in the table, as can happen since a baseline, the top one is selected.
 - A title that's too long loses its earliest steps first, then its end, and last the middle of its latest step. Without `--stacks`, a long name loses its end.
-- The log has to be a regular file. If it's emptied or replaced, the new contents continue the same run, unless they begin a new one. Zero bytes before a line are passed over, since emptying a log can leave them. Only the file that has the log's name is ever opened, so one that comes and goes while an older one is still being read is missed.
-- If a read fails, the header says so, and it's tried again.
+- Every log is opened at the start, so one that's renamed or removed before its turn is still read. One that's emptied before its turn has lost its lines. A log that's given twice is read twice.
+- An older log is read to its end once, even if the logs after it are empty. What's added to it after that isn't seen, and nor is a new file of its name.
+- Half a line at the end of an older log, or of a file that's been rotated, is a bad line of that file. It isn't joined to the next.
+- A bad line's log is named as it was given, even if that file has been rotated since.
+- Each log has to be a regular file. If the last is emptied or replaced, the new contents continue the same run, unless they begin a new one. Zero bytes before a line are passed over, since emptying a log can leave them. Only the file that has the log's name is ever opened, so one that comes and goes while an older one is still being read is missed.
+- If a read fails, the header says so, and it's tried again. Later logs wait for it.
 - A span (the whole run, or the time since the baseline) is cut into at most 128 slices. They begin as one second, and double as it grows. A column of the chart shows the end of a slice, and anything higher within it as a shaded peak.
 - If bedrock fills over half of the chart, only its top is drawn, and the upper mark on the axis counts from the lower one.
 - A place's residue is its memory that's past the overdue age: the age at which four fifths of the bytes that ever reached it are still held. The time that's old enough is cut into eight periods.
@@ -52,4 +57,4 @@
 - A place that would be healthy, but holds memory and has never released any, is settled. A release before the baseline counts, and one of 0 bytes doesn't.
 - The order is leak, growing, warming, burst, settled, learning, healthy, bedrock. Ties go by the growth that's shown, and then by peak. It's that of the latest two periods' residue, unless the place is growing and has a rhythm or a rising level. A rising level prevails if it's over twice as fast in every period, or if the residue is a one-off.
 - A baseline is marked at the last line read, and replaces any earlier one. Later lines with that same time are bedrock too. Learned lifetimes and unmatched releases are kept.
-- It exits with 0 after q, 130 after Ctrl-C, 1 if it can't use the log or the terminal, and 2 for a wrong option.
+- It exits with 0 after q, 130 after Ctrl-C, 1 if it can't use a log or the terminal, and 2 for a wrong option.
