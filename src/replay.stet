@@ -10,8 +10,8 @@ const usual_disorder = second
 // A leap of the clock that's longer than this isn't believed on the word of one line.
 const week = 7 * 24 * 3600 * second
 
-// How many lines were skipped, and the latest of them.
-pub data Skipped { count: Int, line_number: Int, problem: Problem }
+// How many lines were skipped, and the latest of them. Its number is counted within its own file.
+pub data Skipped { count: Int, log_index: Size = 0, line_number: Int, problem: Problem }
 
 pub type Replay {
   pub readonly ledger: Ledger,
@@ -24,6 +24,8 @@ pub type Replay {
   pub readonly runs: Int = 0,
   // The log's own time for the run's first event.
   pub readonly started_at: Micros? = none,
+  // Which of the logs is being played. The oldest is 0.
+  pub readonly log_index: Size = 0,
   // Whether the latest event was early.
   was_early: Bool = false,
   line_number: Int = 0,
@@ -80,6 +82,24 @@ pub fn Replay.change_file(edit self) {
   }
 
   (@line_number, @unfinished_line) = (0, [])
+}
+
+// The run goes on in the next of the logs, as it does when one is rotated.
+pub fn Replay.next_log(edit self) {
+  // Each block keeps its age and place, and the clock and the startup are still the run's.
+  claim identical(@ledger, old @ledger)
+  claim @started_at == old @started_at and @was_early == old @was_early
+
+  // Half a line is a bad line of the log that it's in, and isn't joined to the next.
+  claim @unfinished_line.is_empty() and @line_number == 0 and @log_index == old @log_index + 1
+  claim if (old @unfinished_line).is_empty() {
+    @skipped == old @skipped
+  } else {
+    @bad_lines() == (old self).bad_lines() + 1 and @skipped?.log_index == old @log_index
+  }
+
+  @change_file()
+  @log_index += 1
 }
 
 pub fn Replay.mark_baseline(edit self) {
@@ -256,5 +276,10 @@ fn Replay.advance(edit self, time: Micros) {
 pub fn Replay.bad_lines(self) -> Int { @skipped?.count else 0 }
 
 fn Replay.skip(edit self, problem: Problem) {
-  @skipped = Skipped { count: @bad_lines() + 1, line_number: @line_number, problem }
+  @skipped = Skipped {
+    count: @bad_lines() + 1,
+    log_index: @log_index,
+    line_number: @line_number,
+    problem,
+  }
 }

@@ -108,6 +108,16 @@ test "half a line isn't joined to the next file" {
   expect replay.ledger.bytes == 0
 }
 
+test "half a line at the end of an older log is a bad line of that log" {
+  var replay = played("0 alloc a 10 f\n")
+  replay.next_log()
+  replay.push("1 alloc b 5 f\n2 alloc c 7 sess")
+  replay.next_log()
+  replay.push("3 free a f\n")
+  expect replay.skipped == Skipped { count: 1, log_index: 1, line_number: 2, problem: :cut_off }
+  expect replay.ledger.bytes == 5
+}
+
 type Few = Int where 0 <= it < 3
 type Tenths = Int where 0 <= it < 60
 type Weeks = Int where 1 <= it <= 4
@@ -232,6 +242,22 @@ test "any log, in pieces of any size, agrees with a plain account of its lines" 
       if line is :baseline { replay.mark_baseline() }
       expect account_of(replay) == account and replay.skipped == skipped
     }
+  }
+}
+
+test "several logs play as one, but a bad line is counted within its own" (logs: List<List<Line>>) {
+  var replay = Replay.new(2 * second), joined = Replay.new(2 * second), skipped: Skipped? = none
+  for log_index, lines in logs {
+    if log_index > 0 { replay.next_log() }
+    replay.push(log_of(lines))
+    joined.push(log_of(lines))
+    if lines.find_last_where(line => line is :bad(_)) is some(index) {
+      count = joined.bad_lines()
+      skipped = Skipped { count, log_index, line_number: index + 1, problem: :bad_size }
+    }
+
+    expect replay.ledger == joined.ledger and account_of(replay) == account_of(joined)
+    expect replay.runs == joined.runs and replay.skipped == skipped
   }
 }
 
