@@ -33,7 +33,7 @@ pub fn show_summary(replay: Replay) {
   ui.text(parts.join(", "), style: Style { color: :yellow })
 }
 
-pub fn show_page(replay: Replay, edit selected: Size) {
+pub fn show_page(replay: Replay, log_names: [Text], edit selected: Size) {
   ledger = replay.ledger
   ui.text(
     "An unmatched release names an address that isn't allocated. It may be a double release, or its allocation may be from before the log began. It changes no layer.",
@@ -60,7 +60,10 @@ pub fn show_page(replay: Replay, edit selected: Size) {
   }
 
   if replay.skipped is some(skipped) {
-    ui.text("The latest bad line was line {skipped.line_number}: {skipped.problem.message}.")
+    of_log = if log_names.size > 1 { " of {log_names[skipped.log_index]}" } else { "" }
+    ui.text(
+      "The latest bad line was line {skipped.line_number}{of_log}: {skipped.problem.message}."
+    )
   }
 
   if replay.late_lines > 0 {

@@ -12,7 +12,8 @@ pub type Reading = behind(share_read: F64) | caught_up | failing(reason: Text)
 pub type Page = chart | anomalies | help
 
 pub type App {
-  pub readonly log_name: Text,
+  // These are as they were given, oldest first.
+  pub readonly log_names: List<Text>,
   pub readonly replay: Replay,
   // The path of the row that's open, whose callers are the findings. It's empty at the top.
   pub readonly open_path: List<u8> = [],
@@ -27,9 +28,12 @@ pub type App {
   chosen_place: List<u8>? = none,
 }
 
-pub fn App.new(log_name: Str, startup: Micros, take stacks: Stacks? = none) -> App {
-  App { log_name, replay: Replay.new(startup, stacks) }
+pub fn App.new(take log_names: List<Text>, startup: Micros, take stacks: Stacks? = none) -> App {
+  App { log_names, replay: Replay.new(startup, stacks) }
 }
+
+// The name of the log that's being read or followed.
+pub fn App.log_name(self) -> Str { @log_names[@replay.log_index] }
 
 // `play` returns whether it changed anything. Ranking costs far more than a line does, so it should
 // play all the lines that it has.

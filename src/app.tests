@@ -47,7 +47,7 @@ fn App.rows(self) -> List<(Text, Finding, Strata, Int?)> {
 
 // Checks the table that's open, and then each that can be reached from it.
 fn App.expect_plain_rows(edit self, deeds: [Deed], open: [Text]) {
-  var plain = App.new("log", @replay.ledger.startup)
+  var plain = App.new(["log"], @replay.ledger.startup)
   plain.play(deeds, frames => plain_name(frames, open))
   if plain.span != @span { plain.switch_span() }
   rows = @rows()
@@ -76,7 +76,7 @@ fn App.expect_plain_rows(edit self, deeds: [Deed], open: [Text]) {
 }
 
 fn expect_plain_rows_at_every_depth(deeds: [Deed]) {
-  var app = App.new("log", 2 * second, Stacks {})
+  var app = App.new(["log"], 2 * second, Stacks {})
   app.play(deeds, frames => frames.join(";"))
   app.expect_plain_rows(deeds, [])
   app.switch_span()
@@ -136,7 +136,7 @@ test "a tie goes to the row that came first, even if its stacks parted later" {
 }
 
 test "10,000 stacks of 20 frames take hardly more than a place each" {
-  var rng = random.new(1), app = App.new("log", 0, Stacks {})
+  var rng = random.new(1), app = App.new(["log"], 0, Stacks {})
   for nth in 1..=10_000 {
     frames = List.filled_by(19, _ => "frame{rng.below(300)};")
     app.replay.push("0 alloc {nth} 100 {frames.join("")}malloc\n")

@@ -44,7 +44,7 @@ fn leaks(app: App) -> List<Text> {
 }
 
 test "with stacks, the demo's only leak is its wrapper, and then one of that wrapper's callers" {
-  var service = Service.new(has_stacks: true), app = App.new("the demo", 30 * second, Stacks {})
+  var service = Service.new(has_stacks: true), app = App.new(["the demo"], 30 * second, Stacks {})
   for seconds in [300] + List.filled(50, 19) {
     app.update((edit replay) => {
       replay.push(service.run(seconds))

@@ -67,7 +67,7 @@ fn main() -> u8 {
 
   skips = options.skip.map(text => system.raw_name_bytes(text))
   stacks = if options.stacks { Stacks { skips } } else { none }
-  var app = App.new(options.log?.text() else "the demo", options.startup.micros(), stacks)
+  var app = App.new([options.log?.text() else "the demo"], options.startup.micros(), stacks)
   ending = run_on_screen(edit source, edit app) catch e {
     return io.report(1, "sediment: can't use the terminal: {e}")
   }

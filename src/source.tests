@@ -8,7 +8,7 @@ with Fs, Disk, FileInfo, FileControl = FakeDisk.new()
 
 test "each line counts once, even if the disk fails while the log is read and rotated" {
   io.save("log", "0 alloc 1 1 a\n1 alloc 2 20 a\n".repeat(5000))
-  var source = Source.log(Follower.open("log")), app = App.new("log", 0)
+  var source = Source.log(Follower.open("log")), app = App.new(["log"], 0)
   simulate(() => source.read_into(edit app))
   expect app.findings == rank(app.replay.ledger, app.span)
 
@@ -27,7 +27,7 @@ test "a long log is read in turns, with the table up to date and the share read 
   run_as_written()
   line = "0 alloc 1 1 {"a".repeat(1011)}\n"
   io.save("log", line.repeat(10 * 1024))
-  var source = Source.log(Follower.open("log")), app = App.new("log", 0)
+  var source = Source.log(Follower.open("log")), app = App.new(["log"], 0)
   source.read_into(edit app)
   expect app.reading == :behind(0.8) and app.replay.ledger.missed_releases == 8 * 1024 - 1
   expect app.findings.size == 1
@@ -39,7 +39,7 @@ test "a long log is read in turns, with the table up to date and the share read 
 test "a log of stacks is read in shorter turns" {
   run_as_written()
   io.save("log", "0 alloc 1 1 {"a".repeat(1011)}\n".repeat(4 * 1024))
-  var source = Source.log(Follower.open("log")), app = App.new("log", 0, Stacks {})
+  var source = Source.log(Follower.open("log")), app = App.new(["log"], 0, Stacks {})
   source.read_into(edit app)
   expect app.reading == :behind(0.5)
 }
@@ -47,7 +47,7 @@ test "a log of stacks is read in shorter turns" {
 test "half a line at the end of a rotated log is reported, and isn't joined to the next" {
   run_as_written()
   io.save("log", "0 alloc 1 5")
-  var source = Source.log(Follower.open("log")), app = App.new("log", 0)
+  var source = Source.log(Follower.open("log")), app = App.new(["log"], 0)
   io.rename("log", "log.1")
   io.save("log", "1 alloc 2 7 a\n")
   source.read_into(edit app)
@@ -58,7 +58,7 @@ test "no line is lost when the log is emptied under a writer that keeps its posi
   run_as_written()
   first = "0 alloc 1 5 a\n"
   io.save("log", first)
-  var source = Source.log(Follower.open("log")), app = App.new("log", 0)
+  var source = Source.log(Follower.open("log")), app = App.new(["log"], 0)
   source.read_into(edit app)
 
   writer = io.open_to_write("log")
@@ -75,7 +75,7 @@ type Upkeep = nothing | rename | empty(writer_appends: Bool)
 test "each line counts once, however the log is rotated or emptied" (upkeeps: List<Upkeep>) {
   run_as_written()
   io.save("log", "")
-  var source = Source.log(Follower.open("log")), app = App.new("log", 0), position = 0
+  var source = Source.log(Follower.open("log")), app = App.new(["log"], 0), position = 0
   for nth, upkeep in upkeeps.first_items(20) {
     match upkeep {
       :nothing => {}
@@ -107,7 +107,7 @@ test "a row has its whole history when it's opened, though its log has gone" {
   }
 
   io.save("log", log)
-  var source = Source.log(Follower.open("log")), app = App.new("log", 30 * second, Stacks {})
+  var source = Source.log(Follower.open("log")), app = App.new(["log"], 30 * second, Stacks {})
   source.read_into(edit app)
   io.remove("log")
   io.save("log", "259201 alloc 3 8 main;load;strdup\n")

@@ -17,7 +17,7 @@ pub fn show(edit app: App) {
     match app.page {
       :chart => chart_page(edit app)
       :anomalies => {
-        anomalies.show_page(app.replay, edit app.unmatched_row)
+        anomalies.show_page(app.replay, app.log_names, edit app.unmatched_row)
         back_key(edit app, 'u')
       }
       :help => {
@@ -95,9 +95,9 @@ fn header(app: App) {
 
 fn reading_status(app: App) -> Run {
   match app.reading {
-    :caught_up => Run { text: "following {app.log_name}", style: Style { dim: true } }
+    :caught_up => Run { text: "following {app.log_name()}", style: Style { dim: true } }
     :behind(share) => Run {
-      text: "has read {(100.0 * share).floor()}% of {app.log_name}",
+      text: "has read {(100.0 * share).floor()}% of {app.log_name()}",
       style: Style { color: :yellow },
     }
     :failing(reason) => Run { text: "can't read {reason}", style: Style { color: :red } }

@@ -16,7 +16,7 @@ fn sample_log() -> Text {
 
 // The view, with no terminal.
 type Screen {
-  app: App = App.new("log", 30 * second),
+  app: App = App.new(["log"], 30 * second),
   session: ui.Session = ui.Session.new((80, 24)),
 }
 
@@ -72,6 +72,29 @@ test "the header says when the log is behind or can't be read" {
   expect screen.after("").contains("has read 25% of log")
   screen.app.reading = :failing("log: denied")
   expect screen.after("").contains("can't read log: denied")
+}
+
+fn Screen.next_log(edit self) {
+  @app.update((edit replay) => {
+    replay.next_log()
+    true
+  })
+}
+
+test "with several logs, the header names the one that's being read, and a bad line its own" {
+  var screen = Screen { app: App.new(["a.log.2", "old/a.log.1", "a.log"], 30 * second) }
+  expect screen.after("").contains("has read 0% of a.log.2 ")
+
+  screen.append("1 alloc 1 5 a\n")
+  screen.next_log()
+  screen.append("2 alloc 2 5 a\nnonsense\n")
+  screen.app.reading = :behind(0.5)
+  expect screen.after("").contains("has read 50% of old/a.log.1 ")
+
+  screen.next_log()
+  screen.app.reading = :caught_up
+  page = screen.after("u")
+  expect page.contains("following a.log ") and page.contains("was line 2 of old/a.log.1: it")
 }
 
 test "b marks a baseline, and w goes between it and the whole run" {
@@ -463,7 +486,7 @@ const left = "\x1b[D"
 
 fn Screen.of_stacks(log: Str, skips: [Str] = []) -> Screen {
   stacks = Stacks { skips: skips.map(skip => copy skip.bytes) }
-  var screen = Screen { app: App.new("log", 30 * second, stacks) }
+  var screen = Screen { app: App.new(["log"], 30 * second, stacks) }
   screen.app.reading = :caught_up
   screen.append(log)
   screen
