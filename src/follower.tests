@@ -2,13 +2,14 @@ import system { FakeDisk }
 
 with Fs, Disk, FileInfo, FileControl = FakeDisk.new()
 
-// Returns all that's new, with a bar where the file changed.
+// Returns all that's new, with a bar where the file changed, and a > where the next log began.
 fn Follower.drain(edit self) -> Text {
   var seen = ""
   loop {
     match @next() {
       :bytes(bytes) => seen.add(bytes.utf8_lossy())
       :new_file => seen.add("|")
+      :next_log => seen.add(">")
       :caught_up => return seen
     }
   }
@@ -17,7 +18,7 @@ fn Follower.drain(edit self) -> Text {
 fn following(contents: Str) -> Follower {
   run_as_written()
   io.save("log", contents)
-  var follower = Follower.open("log")
+  var follower = Follower.open(["log"])
   expect follower.drain() == contents
   follower
 }
@@ -55,5 +56,34 @@ test "a renamed file is read to its end before its successor" {
 test "a folder is refused" {
   run_as_written()
   io.make_folders("logs")
-  expect Follower.open("logs") fails io.Error { reason: :not_file, .. }
+  expect Follower.open(["logs"]) fails io.Error { reason: :not_file, .. }
+}
+
+fn three_logs() -> Follower {
+  run_as_written()
+  io.save("log.2", "one\n")
+  io.save("log.1", "two\n")
+  io.save("log", "three\n")
+  Follower.open(["log.2", "log.1", "log"])
+}
+
+test "logs are read in the order given, and only the last is followed and kept open" {
+  var follower = three_logs()
+  expect follower.drain() == "one\n>two\n>three\n" and Fs.open_count() == 1
+
+  io.append_lines("log.1", "unseen\n")
+  io.append_lines("log", "four\n")
+  expect follower.drain() == "four\n"
+}
+
+test "a rotation at any point of the catching up neither loses a log nor repeats one" {
+  var follower = three_logs()
+  rest = ["one\n>two\n>three\n", ">two\n>three\n", "two\n>three\n", ">three\n", "three\n", ""]
+  steps = each(0..6)
+  for _ in 0..steps { _ = follower.next() }
+
+  io.rename("log.1", "log.2")
+  io.rename("log", "log.1")
+  io.save("log", "four\n")
+  expect follower.drain() == "{rest[steps]}|four\n"
 }

@@ -56,7 +56,11 @@ fn run_on_screen(edit source: Source, edit app: App) -> ui.Ending {
 }
 
 fn open_source(log: cli.File?, has_stacks: Bool) -> Source {
-  if log is some(file) { :log(Follower.open(file.path())) } else { :demo(Service.new(has_stacks)) }
+  if log is some(file) {
+    :log(Follower.open([file.path()]))
+  } else {
+    :demo(Service.new(has_stacks))
+  }
 }
 
 fn main() -> u8 {

@@ -36,6 +36,7 @@ fn read_log(edit follower: Follower, edit app: App) {
         match follower.next() {
           :bytes(bytes) => replay.push(bytes)
           :new_file => replay.change_file()
+          :next_log => replay.next_log()
           :caught_up => return has_changed
         }
 

@@ -2,13 +2,14 @@ import io
 import system { FakeDisk }
 import ./event { second }
 import ./ranking { rank }
+import ./replay { Skipped }
 import ./stacks { Stacks }
 
 with Fs, Disk, FileInfo, FileControl = FakeDisk.new()
 
 test "each line counts once, even if the disk fails while the log is read and rotated" {
   io.save("log", "0 alloc 1 1 a\n1 alloc 2 20 a\n".repeat(5000))
-  var source = Source.log(Follower.open("log")), app = App.new(["log"], 0)
+  var source = Source.log(Follower.open(["log"])), app = App.new(["log"], 0)
   simulate(() => source.read_into(edit app))
   expect app.findings == rank(app.replay.ledger, app.span)
 
@@ -27,7 +28,7 @@ test "a long log is read in turns, with the table up to date and the share read 
   run_as_written()
   line = "0 alloc 1 1 {"a".repeat(1011)}\n"
   io.save("log", line.repeat(10 * 1024))
-  var source = Source.log(Follower.open("log")), app = App.new(["log"], 0)
+  var source = Source.log(Follower.open(["log"])), app = App.new(["log"], 0)
   source.read_into(edit app)
   expect app.reading == :behind(0.8) and app.replay.ledger.missed_releases == 8 * 1024 - 1
   expect app.findings.size == 1
@@ -39,7 +40,7 @@ test "a long log is read in turns, with the table up to date and the share read 
 test "a log of stacks is read in shorter turns" {
   run_as_written()
   io.save("log", "0 alloc 1 1 {"a".repeat(1011)}\n".repeat(4 * 1024))
-  var source = Source.log(Follower.open("log")), app = App.new(["log"], 0, Stacks {})
+  var source = Source.log(Follower.open(["log"])), app = App.new(["log"], 0, Stacks {})
   source.read_into(edit app)
   expect app.reading == :behind(0.5)
 }
@@ -47,7 +48,7 @@ test "a log of stacks is read in shorter turns" {
 test "half a line at the end of a rotated log is reported, and isn't joined to the next" {
   run_as_written()
   io.save("log", "0 alloc 1 5")
-  var source = Source.log(Follower.open("log")), app = App.new(["log"], 0)
+  var source = Source.log(Follower.open(["log"])), app = App.new(["log"], 0)
   io.rename("log", "log.1")
   io.save("log", "1 alloc 2 7 a\n")
   source.read_into(edit app)
@@ -58,7 +59,7 @@ test "no line is lost when the log is emptied under a writer that keeps its posi
   run_as_written()
   first = "0 alloc 1 5 a\n"
   io.save("log", first)
-  var source = Source.log(Follower.open("log")), app = App.new(["log"], 0)
+  var source = Source.log(Follower.open(["log"])), app = App.new(["log"], 0)
   source.read_into(edit app)
 
   writer = io.open_to_write("log")
@@ -75,7 +76,7 @@ type Upkeep = nothing | rename | empty(writer_appends: Bool)
 test "each line counts once, however the log is rotated or emptied" (upkeeps: List<Upkeep>) {
   run_as_written()
   io.save("log", "")
-  var source = Source.log(Follower.open("log")), app = App.new(["log"], 0), position = 0
+  var source = Source.log(Follower.open(["log"])), app = App.new(["log"], 0), position = 0
   for nth, upkeep in upkeeps.first_items(20) {
     match upkeep {
       :nothing => {}
@@ -107,7 +108,7 @@ test "a row has its whole history when it's opened, though its log has gone" {
   }
 
   io.save("log", log)
-  var source = Source.log(Follower.open("log")), app = App.new(["log"], 30 * second, Stacks {})
+  var source = Source.log(Follower.open(["log"])), app = App.new(["log"], 30 * second, Stacks {})
   source.read_into(edit app)
   io.remove("log")
   io.save("log", "259201 alloc 3 8 main;load;strdup\n")
@@ -118,4 +119,37 @@ test "a row has its whole history when it's opened, though its log has gone" {
   expect app.place_name(audit) == "audit" and audit.verdict == :leak
   expect audit.evidence.bytes == 4_320_000 and (audit.growth * 36.0).round() == 600.0
   expect app.findings.sum(finding => finding.evidence.bytes) == 9_320_008
+}
+
+test "the share that's been read is that of the log that's being read" {
+  run_as_written()
+  line = "0 alloc 1 1 {"a".repeat(1011)}\n"
+  io.save("older", line.repeat(10 * 1024))
+  io.save("log", line.repeat(94 * 128))
+  var source = Source.log(Follower.open(["older", "log"])), app = App.new(["older", "log"], 0)
+  source.read_into(edit app)
+  expect app.log_name() == "older" and app.reading == :behind(0.8)
+
+  // Of this turn's 64 steps, 16 finish the older log and one goes on to the next.
+  source.read_into(edit app)
+  expect app.log_name() == "log" and app.reading == :behind(0.5)
+
+  source.read_into(edit app)
+  expect app.log_name() == "log" and app.reading == :caught_up
+}
+
+test "each line of several logs counts once, even if the disk fails between them" {
+  io.save("one", "0 alloc 1 1 a\n1 alloc 2 20 a\n".repeat(5000))
+  io.save("two", "")
+  io.save("three", "2 alloc 3 300 a\n3 alloc 4 4")
+  io.save("four", "4 free 1 a\n")
+  var source = Source.log(Follower.open(["one", "two", "three", "four"]))
+  var app = App.new(["one", "two", "three", "four"], 0)
+  simulate(() => for _ in 0..3 { source.read_into(edit app) })
+  expect app.findings == rank(app.replay.ledger, app.span)
+
+  source.read_into(edit app)
+  expect app.reading == :caught_up and app.log_name() == "four"
+  expect app.replay.skipped == Skipped { count: 1, log_index: 2, line_number: 2, problem: :cut_off }
+  expect app.replay.ledger.bytes == 320 and app.replay.ledger.missed_releases == 9998
 }
