@@ -1,4 +1,4 @@
-// sediment LOG, or sediment --demo
+// sediment LOG..., or sediment --demo
 //
 // Shows a program's surviving memory in layers by birth time.
 import cli
@@ -16,15 +16,15 @@ import ./stacks { Stacks }
 import ./view
 
 // Follows a log of allocations and releases, and shows the surviving memory in layers by birth
-// time.
+// time. Give the parts of a rotated log oldest first, as in: sediment a.log.2 a.log.1 a.log
 data Options {
-  log: cli.File?,
+  logs: List<cli.File>,    // read in this order, and the last is then followed
   demo: Bool,              // watch a made-up service, at 30 times its speed
   startup: Startup = 30s,  // how long the program takes to start
   stacks: Bool,            // read each place as a call stack, such as main;load;strdup
   skip: List<Skip>,        // drop each frame that begins with TEXT
 }
-  where demo == (log is none), "give either a LOG or --demo",
+  where demo == logs.is_empty(), "give either a LOG or --demo",
     stacks or skip.is_empty(), "--skip needs --stacks"
 
 type Skip = Text where not it.is_empty(), "can't be empty"
@@ -32,7 +32,7 @@ type Skip = Text where not it.is_empty(), "can't be empty"
 type Startup = Duration where 0s <= it and Micros.of(it.micros()) is not none, "is out of range"
 
 Options is cli.Cli {
-  log as "LOG", startup as "--startup TIME", skip as "--skip TEXT"
+  logs as "LOG", startup as "--startup TIME", skip as "--skip TEXT"
 }
 
 const poll_interval = 100ms
@@ -55,23 +55,21 @@ fn run_on_screen(edit source: Source, edit app: App) -> ui.Ending {
   ending
 }
 
-fn open_source(log: cli.File?, has_stacks: Bool) -> Source {
-  if log is some(file) {
-    :log(Follower.open([file.path()]))
-  } else {
-    :demo(Service.new(has_stacks))
-  }
+fn open_source(logs: [cli.File], has_stacks: Bool) -> Source {
+  if logs.is_empty() { return :demo(Service.new(has_stacks)) }
+  :log(Follower.open(logs.map(log => log.path())))
 }
 
 fn main() -> u8 {
   options = cli.read<Options>("sediment") catch e { return cli.report(e) }
-  var source = open_source(options.log, options.stacks) catch e {
+  var source = open_source(options.logs, options.stacks) catch e {
     return io.report(1, "sediment: {e}")
   }
 
   skips = options.skip.map(text => system.raw_name_bytes(text))
   stacks = if options.stacks { Stacks { skips } } else { none }
-  var app = App.new([options.log?.text() else "the demo"], options.startup.micros(), stacks)
+  names: List<Text> = if options.demo { ["the demo"] } else { options.logs.map(log => log.text()) }
+  var app = App.new(names, options.startup.micros(), stacks)
   ending = run_on_screen(edit source, edit app) catch e {
     return io.report(1, "sediment: can't use the terminal: {e}")
   }

@@ -3,6 +3,8 @@ import sockets { FakeSignals }
 import system { FakeDisk, FakeEnv, FakeLog, FakeStdin, FakeStdout }
 import tasks
 import unix { FakeTerminal }
+import extra/tui
+import ./verdict { Verdict }
 
 with Env = FakeEnv { vars: Map(), arguments: ["log"] },
   Fs, Disk, FileInfo, FileControl = disk_with_log(),
@@ -110,4 +112,157 @@ test "--skip needs --stacks, and some text" {
   }
 
   expect main() == 2 and Log.lines.any(line => line.contains("--skip"))
+}
+
+// Runs the program while `look` does, and then quits.
+fn watch(arguments: Str, look: fn()) {
+  run_as_written()
+  Env.arguments = arguments.words().map(word => copy word)
+  (code, _) = tasks.all(main, () => {
+    look()
+    Stdin.after(0s, "q")
+  })
+
+  expect code == 0
+}
+
+// What's on the terminal a second from now, with one blank between the words of each line.
+fn screen() -> Text {
+  _ = tasks.sleep(1s)
+  var pane = tui.Pane.new(80, 24, 0)
+  _ = pane.push(Stdout.out)
+  pane.frame(0).text().lines().map(line => "{line.words().list().join(" ")}\n").join("")
+}
+
+fn screen_after(keys: Str) -> Text {
+  Stdin.after(0s, keys)
+  screen()
+}
+
+// The verdict, name and size of each row.
+fn rows_in(shown: Str) -> List<Text> {
+  shown.lines()
+    .filter(line => Verdict.from_name(line.cut(' ').0) is not none)
+    .map(line => line.words().list().first_items(4).join(" "))
+}
+
+// Three days of a service, a day to a file. `audit` leaks, and a session lasts just over an hour.
+fn save_three_days() {
+  var logs: List<Text> = ["0 start\n1 alloc 1 5000000 load\n", "", ""]
+  for time in 60..=259_200 by 30 {
+    edit log = logs[(time - 1) / 86_400]
+    if time % 60 == 0 {
+      log.add("{time} alloc {time}a 1000 audit\n{time} alloc {time}b 500 session\n")
+    } else if time > 3630 {
+      log.add("{time} free {time - 3630}b session\n")
+    }
+  }
+
+  for day, name in ["a.log.2", "a.log.1", "a.log"] { io.save("./{name}", logs[day]) }
+}
+
+test "memory from the older logs keeps its age and place, and the last log is followed" {
+  save_three_days()
+  watch("a.log.2 a.log.1 a.log", () => {
+    shown = screen()
+    expect shown.starts_with("sediment following a.log 9.4 MB in 4,382 blocks after 3d\n")
+    expect rows_in(shown) == ["leak audit 4.3 MB", "healthy session 30.5 kB", "bedrock load 5.0 MB"]
+    for text in ["+60.0 kB/h", "total 9,350,500\n", "bedrock 5,000,000\n", "No unmatched"] {
+      expect shown.contains(text)
+    }
+
+    io.append_lines("a.log", "259260 alloc c 1000 audit\n")
+    expect screen().contains("total 9,351,500\n")
+
+    io.remove("a.log")
+    io.save("a.log", "259320 alloc d 1000 audit\n")
+    expect screen().contains("total 9,352,500\n") and screen().contains("following a.log ")
+  })
+}
+
+test "the last log alone has only its own day" {
+  save_three_days()
+  watch("a.log", () => {
+    expect screen().contains("total 1,470,500\n") and screen().contains("\n61 unmatched releases\n")
+  })
+}
+
+test "logs are read in the order given, whatever their times" {
+  io.save("x", "10 alloc 0x1 100 p\n")
+  io.save("y", "20 free 0x1 q\n")
+  (logs, total, trouble) =
+    each(("x y", 0, "No unmatched releases"), ("y x", 100, "1 unmatched release, 1 late line"))
+  watch(logs, () => {
+    expect screen().contains("total {total}\n") and screen().contains("\n{trouble}\n")
+  })
+}
+
+test "a new run in one log goes on past an empty one" {
+  io.save("one", "1 alloc 0x1 100 old\n")
+  io.save("two", "2 alloc 0x2 200 old\n@@start\n5 alloc 0x3 7 new\n")
+  io.save("three", "")
+  io.save("four", "6 alloc 0x4 8 new\n")
+  watch("one two three four", () => {
+    expect rows_in(screen()) == ["bedrock new 15 B"]
+    expect screen().contains("following four 15 B in 2 blocks after 1s\n")
+  })
+}
+
+test "a bad line's log is named as it was given, if there are several" {
+  io.save("one", "1 alloc 0x1 10 p\n2 alloc 0x2 10 p\n")
+  io.save("two", "3 alloc 0x3 10 p\nnonsense\n")
+  io.save("three", "4 alloc 0x4 10 p\n")
+  (logs, total, line) = each(
+    ("one two three", 40, "line 2 of two"),
+    ("one ./two", 30, "line 2 of ./two"),
+    ("two", 10, "line 2"),
+  )
+
+  watch(logs, () => {
+    expect screen().contains("total {total}\n") and screen().contains("\n1 bad line\n")
+    expect screen_after("u")
+      .replace("\n", " ")
+      .contains("The latest bad line was {line}: it doesn't begin with a time in seconds.")
+  })
+}
+
+test "a bad line in a file that has replaced the last log is counted from that file's start" {
+  io.save("older", "0 alloc b 1 p\n")
+  watch("older log", () => {
+    expect screen().contains("total 101\n")
+    io.rename("log", "older")
+    io.save("log", "nonsense\n")
+    expect screen_after("u").contains("line 1 of log:")
+  })
+}
+
+test "stacks from several logs share a row" {
+  io.save("one", "1 alloc 0x1 10 a;f\n")
+  io.save("two", "2 alloc 0x2 20 b;f\n")
+  watch("--stacks one two", () => {
+    expect rows_in(screen()) == ["bedrock f 30 B"]
+    expect rows_in(screen_after("\x1b[C")) == ["bedrock b 20 B", "bedrock a 10 B"]
+  })
+}
+
+test "the first log that can't be used is named" {
+  run_as_written()
+  for name in ["one", "two", "secret"] { io.save("./{name}", "") }
+  io.make_folders("dir")
+  Fs.denied = ["secret"]
+  (logs, first) = each(
+    ("one gone lost two", "gone"),
+    ("dir two", "dir"),
+    ("one secret gone", "secret"),
+    ("one dir gone", "dir"),
+    ("one two lost", "lost"),
+  )
+
+  Env.arguments = logs.words().map(word => copy word)
+  expect main() == 1 and Log.lines.size == 1 and Log.lines[0].contains("\"{first}\": ")
+}
+
+test "the demo takes no logs, however many" {
+  Env.arguments = ["--demo", "log", "log"]
+  expect main() == 2 and Log.lines.any(line => line.contains("either a LOG or --demo"))
 }
