@@ -1,5 +1,6 @@
 // Types into the built program, PROGRAM, on a terminal of its own, and checks what it draws.
 // It follows a log of four days on a real disk, as that grows, is rotated and begins a new run.
+// Then it starts again from the older log too.
 import exec
 import io
 import net
@@ -28,7 +29,8 @@ fn write_long_log() {
   })
 }
 
-fn main() {
+// Starts the program, and quits it when `look` has returned.
+fn watch<E>(has_older_log: Bool, look: fn(net.Conn, edit tui.Pane) fails E) {
   program = settings.program("PROGRAM") else panic("PROGRAM isn't set")
   options = exec.Start {
     input: :terminal,
@@ -38,10 +40,24 @@ fn main() {
     input_permit: exec.any_input(),
   }
 
-  write_long_log()
-  :started(child) = exec.start("{program} log", options) else panic("it didn't start")
+  started = if has_older_log {
+    exec.start("{program} log.1 log", options)
+  } else {
+    exec.start("{program} log", options)
+  }
+
+  :started(child) = started else panic("it didn't start")
   terminal = Exec.stream(child, :input) else panic("it has no terminal")
   var screen = tui.Pane.new(80, 24, 0)
+  look(terminal, edit screen)
+  terminal.add("q".bytes)
+
+  // Read to the end, since it can't end while the terminal's buffer is full.
+  while tasks.limit_waits(60s, () => terminal.next()) is not none {}
+  if not exec.wait_for_end(child) is :exited(0) { panic("it didn't end cleanly") }
+}
+
+fn follow_one_log(terminal: net.Conn, edit screen: tui.Pane) {
   wait_for(terminal, edit screen, "345,600 unmatched releases")
   wait_for(terminal, edit screen, "35,560,000")
   wait_for(terminal, edit screen, "leak     remember_user")
@@ -62,10 +78,23 @@ fn main() {
   wait_for(terminal, edit screen, "4.3 kB in 1 block after 0s")
   wait_for(terminal, edit screen, `bedrock  caf\xE9`)
   wait_for(terminal, edit screen, "1 bad line, 1 early line")
+}
 
-  terminal.add("q".bytes)
+// The logs are rotated as soon as it has drawn anything, while it's still reading the older one.
+fn catch_up_through_a_rotation(terminal: net.Conn, edit screen: tui.Pane) {
+  wait_for(terminal, edit screen, "sediment")
+  io.rename("log", "log.1")
+  io.save("log", "1800345603 alloc 5 20 newest\n")
+  wait_for(terminal, edit screen, "34,560,027")
+  wait_for(terminal, edit screen, "following log ")
+  wait_for(terminal, edit screen, "leak     remember_user")
+  wait_for(terminal, edit screen, "345,600 unmatched releases")
+}
 
-  // Read to the end, since it can't end while the terminal's buffer is full.
-  while tasks.limit_waits(60s, () => terminal.next()) is not none {}
-  if not exec.wait_for_end(child) is :exited(0) { panic("it didn't end cleanly") }
+fn main() {
+  write_long_log()
+  watch(has_older_log: false, follow_one_log)
+
+  io.save("log", "1800345602 free 1 rotated\n")
+  watch(has_older_log: true, catch_up_through_a_rotation)
 }
