@@ -41,6 +41,7 @@ None.
 - Every log is opened at the start, so one that's renamed or removed before its turn is still read. One that's emptied before its turn has lost its lines. A log that's given twice is read twice.
 - An older log is read to its end once, even if the logs after it are empty. What's added to it after that isn't seen, and nor is a new file of its name.
 - Half a line at the end of an older log, or of a file that's been rotated, is a bad line of that file. It isn't joined to the next.
+- With several logs, a name that's too long for the header loses its middle. With one, it loses its end.
 - A bad line's log is named as it was given, even if that file has been rotated since.
 - Each log has to be a regular file. If the last is emptied or replaced, the new contents continue the same run, unless they begin a new one. Zero bytes before a line are passed over, since emptying a log can leave them. Only the file that has the log's name is ever opened, so one that comes and goes while an older one is still being read is missed.
 - If a read fails, the header says so, and it's tried again. Later logs wait for it.

@@ -12,10 +12,10 @@ pub fn show_name(name: Str, is_frame: Bool) {
   ui.with_size(height: :fixed(1), (columns, _) => ui.label(without_middle(name, columns)))
 }
 
-// The end of a frame often has its line number.
-fn without_middle(frame: Str, columns: Size) -> Text {
+// The end of a frame often has its line number, and the end of a rotated log's name has its age.
+pub fn without_middle(name: Str, columns: Size) -> Text {
   // A tab's width depends on where it falls.
-  text = frame.replace("\t", " ")
+  text = name.replace("\t", " ")
   if display_width(text) <= columns { return text }
 
   var start = text.size

@@ -5,7 +5,7 @@ import ./anomalies
 import ./app { App }
 import ./chart { Chart }
 import ./help
-import ./labels { called_by }
+import ./labels { called_by, without_middle }
 import ./place_table
 import ./strata { Strata }
 import ./units
@@ -81,11 +81,11 @@ fn chart_page(edit app: App) {
 fn header(app: App) {
   ledger = app.replay.ledger
   ui.row(gap: 2, () => {
-    ui.styled_text(
-      [Run { text: "sediment ", style: Style { bold: true } }, reading_status(app)],
-      wraps: false,
-      width: :fill,
-    )
+    ui.with_size(width: :fill, height: :fixed(1), (columns, _) => {
+      title = Run { text: "sediment ", style: Style { bold: true } }
+      ui.styled_text([title, reading_status(app, columns - title.text.size)], wraps: false)
+    })
+
     ui.label(
       "{units.size(ledger.bytes)} in {ledger.blocks.size.with_commas()} {if ledger.blocks.size == 1 { "block" } else { "blocks" }} after {units.span(ledger.now)}",
       style: Style { bold: true },
@@ -93,14 +93,28 @@ fn header(app: App) {
   })
 }
 
-fn reading_status(app: App) -> Run {
+fn reading_status(app: App, columns: Int) -> Run {
   match app.reading {
-    :caught_up => Run { text: "following {app.log_name()}", style: Style { dim: true } }
+    :caught_up => Run {
+      text: with_log_name("following ", app, columns),
+      style: Style { dim: true },
+    }
     :behind(share) => Run {
-      text: "has read {(100.0 * share).floor()}% of {app.log_name()}",
+      text: with_log_name("has read {(100.0 * share).floor()}% of ", app, columns),
       style: Style { color: :yellow },
     }
     :failing(reason) => Run { text: "can't read {reason}", style: Style { color: :red } }
+  }
+}
+
+// The names of several logs often differ only at their ends, so one that's too long keeps its end.
+fn with_log_name(words: Str, app: App, columns: Int) -> Text {
+  room = columns - words.size
+  name = app.log_name()
+  if app.log_names.size > 1 and room > 0 {
+    words + without_middle(name, room)
+  } else {
+    words + name
   }
 }
 

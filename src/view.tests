@@ -97,6 +97,22 @@ test "with several logs, the header names the one that's being read, and a bad l
   expect page.contains("following a.log ") and page.contains("was line 2 of old/a.log.1: it")
 }
 
+test "a long name in the header loses its middle if there are several logs, and else its end" {
+  name = "/var/log/my-service/allocations/alloc.log"
+  var several = Screen { app: App.new(["{name}.2", name], 0) }
+  expect line_with(several.after(""), "sediment")
+    == "sediment has read 0% of /var/log/my-se…s/alloc.log.2 0 B in 0 blocks after 0s"
+
+  var one = Screen { app: App.new(["{name}.2"], 0) }
+  expect line_with(one.after(""), "sediment")
+    == "sediment has read 0% of /var/log/my-service/allocat… 0 B in 0 blocks after 0s"
+
+  for columns in 0..80 {
+    several.session.resize((columns, 24))
+    _ = several.frame()
+  }
+}
+
 test "b marks a baseline, and w goes between it and the whole run" {
   var screen = Screen.of(sample_log())
   marked = screen.after("b")
