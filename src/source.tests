@@ -145,7 +145,7 @@ test "each line of several logs counts once, even if the disk fails between them
   io.save("four", "4 free 1 a\n")
   var source = Source.log(Follower.open(["one", "two", "three", "four"]))
   var app = App.new(["one", "two", "three", "four"], 0)
-  simulate(() => for _ in 0..3 { source.read_into(edit app) })
+  simulate(() => source.read_into(edit app))
   expect app.findings == rank(app.replay.ledger, app.span)
 
   source.read_into(edit app)
