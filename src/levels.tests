@@ -1,0 +1,101 @@
+// Verdicts that go by what a place holds in all, as that rises or stays level over days.
+import math
+import ./event { place_text, second }
+import ./ledger { Ledger }
+import ./ranking { Finding, rank }
+
+const hour = 60
+const day = 24 * hour
+
+// A program that's played into a ledger a minute at a time.
+type Program {
+  ledger: Ledger = Ledger.new(30 * second),
+  minute: Int = 0,
+  last_address: u64 = 0,
+  // The blocks that are waiting for their turn to be released, oldest first.
+  queue: Deque<u64> = Deque(),
+}
+
+fn Program.allocate(edit self, place: Str, size: Int) -> u64 {
+  @last_address += 1
+  @ledger.allocate(@last_address, size, place)
+  @last_address
+}
+
+fn Program.enqueue(edit self, place: Str, size: Int) { @queue.push_back(@allocate(place, size)) }
+
+fn Program.release_oldest(edit self) {
+  if @queue.pop_front() is some(address) { @ledger.release(address, "release") }
+}
+
+// The minute `last` is played too.
+fn Program.play_to(edit self, last: Int, each_minute: fn(edit Program)) {
+  while @minute <= last {
+    @ledger.advance(@minute * 60 * second)
+    each_minute(edit self)
+    @minute += 1
+  }
+}
+
+// These are since the baseline, if there is one.
+fn Program.findings(self) -> List<Finding> { rank(@ledger, :since_baseline) }
+
+fn Program.finding(self, place: Str) -> Finding {
+  @findings().first_where(each => place_text(@ledger.places.key_at(each.place)) == place)
+    else panic("it has allocated")
+}
+
+fn Program.serve_queue(edit self, is_behind: Bool) {
+  for _ in 0..2 { @enqueue("queue", 100_000) }
+  for _ in 0..if is_behind and @minute % 2 == 0 { 1 } else { 2 } { @release_oldest() }
+}
+
+fn expect_about_3_mb_an_hour(finding: Finding, megabytes: Int) {
+  expect finding.evidence.bytes == megabytes * 1_000_000
+  expect finding.verdict == :growing and 2e6 < 3600.0 * finding.growth < 4e6
+}
+
+test "a backlog that begins after two days is growing, at its own pace" {
+  var program = Program {}
+  for (days, megabytes) in [(3, 72), (4, 144), (7, 360), (14, 864)] {
+    program.play_to(days * day, (edit now) => now.serve_queue(now.minute > 2 * day))
+    expect_about_3_mb_an_hour(program.finding("queue"), megabytes)
+  }
+}
+
+test "so is a buffer that's reallocated, and begins to grow after two days" {
+  var program = Program {}
+  for (days, megabytes) in [(3, 73), (4, 145), (5, 217), (7, 361)] {
+    program.play_to(days * day, (edit now) => {
+      now.release_oldest()
+      now.enqueue("buffer", 1_000_000 + 50_000 * max(now.minute - 2 * day, 0))
+    })
+
+    expect_about_3_mb_an_hour(program.finding("buffer"), megabytes)
+  }
+}
+
+test "a backlog that has stopped growing is healthy" {
+  var program = Program {}
+  program.play_to(7 * day, (edit now) => now.serve_queue(2 * day < now.minute <= 5 * day))
+  finding = program.finding("queue")
+  expect finding.verdict == :healthy and finding.evidence.bytes == 216_000_000
+}
+
+// It follows the time of day, and each block lives ten and a half minutes.
+fn Program.serve_traffic(edit self, place: Str) {
+  size = 100_000.0 + 90_000.0 * (math.tau * F64(@minute) / F64(day)).sin()
+  @enqueue(place, size.round().to_int() else panic("it's finite"))
+  if @minute >= 10 {
+    @ledger.advance((@minute * 60 + 30) * second)
+    @release_oldest()
+  }
+}
+
+test "traffic that rises every morning is healthy from the fourth day on" {
+  var program = Program {}
+  for hours in 72..=168 {
+    program.play_to(hours * hour, (edit now) => now.serve_traffic("traffic"))
+    expect program.finding("traffic").verdict == :healthy
+  }
+}
