@@ -1,5 +1,6 @@
 // Verdicts that go by what a place holds in all, as that rises or stays level over days.
 import math
+import random
 import ./event { place_text, second }
 import ./ledger { Ledger }
 import ./ranking { Finding, rank }
@@ -97,5 +98,42 @@ test "traffic that rises every morning is healthy from the fourth day on" {
   for hours in 72..=168 {
     program.play_to(hours * hour, (edit now) => now.serve_traffic("traffic"))
     expect program.finding("traffic").verdict == :healthy
+  }
+}
+
+// Draws when the rise begins, its pace, what it's made of and what else its place holds. The level
+// is worked out here, and not asked of the ledger.
+test "any level that has climbed for the latest quarter, to well above its median, is growing" (
+  seed: u32,
+) {
+  var rng = random.new(seed), program = Program {}, levels = List<Int>()
+  shown = rng.between(2 * hour, 7 * day)
+  origin = if rng.chance(0.3) { rng.below(3 * day) } else { 0 }
+  climb = rng.between(shown / 4, shown)
+  pace = 1 << rng.below(20)
+  is_queue = rng.chance(0.5)
+
+  base = rng.below(pace * climb / 2)
+  _ = program.allocate("place", base)
+  scrap_minutes = List.filled_by(rng.below(3), _ => rng.below(origin + shown))
+  program.play_to(origin + shown, (edit now) => {
+    behind = max(now.minute - (origin + shown - climb), 0)
+    if is_queue {
+      for _ in 0..4 { now.enqueue("place", pace) }
+      for _ in 0..if behind > 0 { 3 } else { 4 } { now.release_oldest() }
+    } else {
+      now.release_oldest()
+      now.enqueue("place", pace * behind)
+    }
+
+    if scrap_minutes.has(now.minute) { _ = now.allocate("place", 1) }
+    if now.minute == origin and origin > 0 { now.ledger.mark_baseline() }
+    if now.minute >= origin { levels.push(base + pace * behind) }
+  })
+
+  if 10 * levels[shown] > 16 * levels.sorted()[shown / 2] {
+    finding = program.finding("place")
+    expect finding.verdict == :growing and finding.is_by_level
+    expect 0.8 * F64(pace) < 60.0 * finding.growth < 1.2 * F64(pace)
   }
 }
