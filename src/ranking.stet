@@ -2,6 +2,7 @@
 import ./call_tree { CallTree, Level }
 import ./event { second }
 import ./ledger { Ledger, Span }
+import ./levels { Rise, has_spiked, steady_rise, stepwise_rise }
 import ./overdue { overdue_age_of }
 import ./rhythm
 import ./row_sums { rows_add_up }
@@ -10,13 +11,10 @@ import ./sediment {
   sums_a_slice,
 }
 import ./strata { Strata, bedrock }
-import ./verdict { Evidence, Period, Verdict, period_count, residue_per_slice }
+import ./verdict { Evidence, Period, Verdict, period_count, period_start, residue_per_slice }
 
 // How many slices in a row have to leave a residue to show that something new has begun.
 const fresh_slices = 4
-
-// How many times its usual level a place has to reach for a burst.
-const spike_factor = 4
 
 // An array lies in one layer, and its place may also have some bedrock and some passing traffic.
 const array_layers = 3
@@ -32,9 +30,6 @@ pub data Finding {
   // The growth is the pace at which its level rises, and not that of its residue.
   is_by_level: Bool,
 }
-
-// What a level gains for each slice: on the whole, and in the period when it gains least.
-data Rise { overall: F64, slowest: F64 }
 
 pub fn rank(ledger: Ledger, span: Span, level: Level = :inside(none)) -> List<Finding> {
   require if level is :inside(some(group)) { ledger.tree.is_group(group) }
@@ -321,9 +316,6 @@ fn overdue_slices(ledger: Ledger, scale: Scale, overdue_age: Int) -> Int {
 
 fn born_in_slices(own: Strata, first: Int, end: Int) -> [Int] { own.layers[first + 1..end + 1] }
 
-// Where the nth of the equal parts of `size` slices begins.
-fn period_start(size: Int, nth: Int) -> Int { size * nth / period_count }
-
 fn residue_by_period(own: Strata, first: Size, end: Int) -> List<Period> {
   claim if end - first < 8 { result.is_empty() } else { are_eighths(result, first, end) }
   claim every period in result { is_residue_of(own, period) }
@@ -335,59 +327,6 @@ fn residue_by_period(own: Strata, first: Size, end: Int) -> List<Period> {
     to = first + period_start(end - first, nth + 1)
     Period { first: from, end: to, residue: born_in_slices(own, from, to).sum() }
   })
-}
-
-// The lowest level of each period, or nothing if there are too few levels.
-fn period_lows(levels: [Int]) -> List<Int> {
-  if levels.size < period_count { return [] }
-
-  List.filled_by(period_count, nth => {
-    period = levels[period_start(levels.size, nth)..period_start(levels.size, nth + 1)]
-    period.min() else panic("each period has a slice")
-  })
-}
-
-// Returns none unless each period's low is above that of the one before.
-fn steady_rise(levels: [Int]) -> Rise? {
-  lows = period_lows(levels)
-  [first, .., last] = lows else return none
-  var least_step = last - first
-  for nth in 1..lows.size { least_step = min(least_step, lows[nth] - lows[nth - 1]) }
-  if least_step <= 0 { return none }
-
-  Rise {
-    overall: F64(last - first) / F64(period_start(levels.size, period_count - 1)),
-    slowest: F64(least_step) * F64(period_count) / F64(levels.size),
-  }
-}
-
-// Returns none unless the level never falls and is a quarter higher each time that the span has
-// tripled. An array that's reallocated as it grows rises like that, in ever longer steps.
-fn stepwise_rise(levels: [Int]) -> Rise? {
-  lows = period_lows(levels)
-  if lows.is_empty() or not lows.is_sorted() { return none }
-
-  slices = [9, 3, 1].map(part => (levels.size - 1) / part)
-  marks = slices.map(slice => levels[slice])
-  for nth in 1..marks.size {
-    if marks[nth] <= marks[nth - 1] + marks[nth - 1] / 4 { return none }
-
-    // The lows miss a fall that comes in every period, as it does with idle nights. An array can
-    // lose up to half, since both copies are held while it moves.
-    if levels[slices[nth - 1]..].any(level => level < marks[nth - 1] / 2) { return none }
-  }
-
-  Rise { overall: F64(marks[2] - marks[0]) / F64(levels.size - 1), slowest: 0.0 }
-}
-
-// Whether the latest quarter of the levels went far above the usual one. A step up that has lasted
-// all that quarter is no longer a spike.
-fn has_spiked(levels: [Int]) -> Bool {
-  if levels.size < period_count { return false }
-
-  latest = levels.last_items(levels.size / 4).sorted()
-  usual = max(levels.sorted()[levels.size / 2], latest[0])
-  latest[latest.size - 1] > spike_factor * usual
 }
 
 // Also returns whether it's the rising level that gives it.

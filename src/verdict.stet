@@ -6,6 +6,9 @@ pub type Verdict = leak | growing | warming | burst | settled | learning | healt
 
 pub const period_count = 8
 
+// Where the nth of the equal parts of `size` slices begins.
+pub fn period_start(size: Int, nth: Int) -> Int { size * nth / period_count }
+
 // The slices from `first` up to `end`. Its residue is the overdue memory that was born in them.
 pub data Period { first: Int, end: Int, residue: Int }
 
