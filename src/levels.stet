@@ -22,13 +22,12 @@ fn period_lows(levels: [Int]) -> List<Int> {
 pub fn steady_rise(levels: [Int]) -> Rise? {
   lows = period_lows(levels)
   [first, .., last] = lows else return none
-  var least_step = last - first
-  for nth in 1..lows.size { least_step = min(least_step, lows[nth] - lows[nth - 1]) }
-  if least_step <= 0 { return none }
+  least = least_step(lows)
+  if least <= 0 { return none }
 
   Rise {
     overall: F64(last - first) / F64(period_start(levels.size, period_count - 1)),
-    slowest: F64(least_step) * F64(period_count) / F64(levels.size),
+    slowest: F64(least) * F64(period_count) / F64(levels.size),
   }
 }
 
@@ -51,12 +50,39 @@ pub fn stepwise_rise(levels: [Int]) -> Rise? {
   Rise { overall: F64(marks[2] - marks[0]) / F64(levels.size - 1), slowest: 0.0 }
 }
 
+// What the level has gained for each slice of the latest quarter. Returns none unless it has risen
+// all through that, and what's `held` now is over half as much again as usual.
+pub fn recent_climb(levels: [Int], held: Int) -> F64? {
+  size = levels.size / 4
+  if size < period_count { return none }
+
+  // A rising level is lowest as each part begins, so it takes a fifth mark to show that the last
+  // part rose too. The current slice may have only just begun, so that mark looks at two.
+  quarter = levels.last_items(size + 1)
+  var marks = period_lows(quarter[..size]).chunks(2).filter_map(pair => pair.min())
+  marks.push(max(quarter[size - 1], quarter[size]))
+
+  // Each of the four steps has to be over a quarter of the average one.
+  if least_step(marks) <= (marks[4] - marks[0]) / 16 { return none }
+
+  usual = median(levels)
+  if held <= usual + usual / 2 { return none }
+  F64(marks[3] - marks[0]) / F64(period_start(size, period_count - 2))
+}
+
+fn least_step(marks: [Int]) -> Int {
+  List.filled_by(marks.size - 1, nth => marks[nth + 1] - marks[nth]).min()
+    else panic("there are two marks or more")
+}
+
+fn median(levels: [Int]) -> Int { levels.sorted()[levels.size / 2] }
+
 // Whether the latest quarter of the levels went far above the usual one. A step up that has lasted
 // all that quarter is no longer a spike.
 pub fn has_spiked(levels: [Int]) -> Bool {
   if levels.size < period_count { return false }
 
   latest = levels.last_items(levels.size / 4).sorted()
-  usual = max(levels.sorted()[levels.size / 2], latest[0])
+  usual = max(median(levels), latest[0])
   latest[latest.size - 1] > spike_factor * usual
 }

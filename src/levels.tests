@@ -137,3 +137,24 @@ test "any level that has climbed for the latest quarter, to well above its media
     expect 0.8 * F64(pace) < 60.0 * finding.growth < 1.2 * F64(pace)
   }
 }
+
+// The levels of 64 slices, which stay at 1,000 and then go up by these steps in the latest quarter.
+fn climbing_by(steps: [Int]) -> List<Int> {
+  List.filled(47, 1000) + List.filled_by(17, nth => 1000 + steps[..nth / 4].sum())
+}
+
+test "a climb ends at over one and a half times the usual level" {
+  expect recent_climb(climbing_by([125; 4]), 1500) is none
+  expect recent_climb(climbing_by([128; 4]), 1512) == 32.0
+
+  // It has been drained within the current slice.
+  expect recent_climb(climbing_by([128; 4]), 0) is none
+}
+
+test "each of its four steps is over a quarter of the average" {
+  slow = each(0..4)
+  expect [100, 101].map(least => {
+    steps = List.filled_by(4, nth => if nth == slow { least } else { 500 })
+    recent_climb(climbing_by(steps), 2600) is not none
+  }) == [false, true]
+}

@@ -2,7 +2,7 @@
 import ./call_tree { CallTree, Level }
 import ./event { second }
 import ./ledger { Ledger, Span }
-import ./levels { Rise, has_spiked, steady_rise, stepwise_rise }
+import ./levels { Rise, has_spiked, recent_climb, steady_rise, stepwise_rise }
 import ./overdue { overdue_age_of }
 import ./rhythm
 import ./row_sums { rows_add_up }
@@ -264,7 +264,8 @@ fn examine(ledger: Ledger, span: Span, place: PlaceId) -> Finding {
   current = scale.slice_at(ledger.now)
   peaks = own.peaks(current)
   levels = if can_judge(ledger, ledger.now) { peaks[first..] } else { [] }
-  could_be_array = own.layers.count(bytes => bytes > 0) <= array_layers
+  climb = recent_climb(levels, own.bytes)
+  could_be_array = climb is none and own.layers.count(bytes => bytes > 0) <= array_layers
   rise = steady_rise(levels) else if could_be_array { stepwise_rise(levels) } else { none }
 
   evidence = Evidence {
@@ -282,6 +283,7 @@ fn examine(ledger: Ledger, span: Span, place: PlaceId) -> Finding {
       rhythm.find(born_in_slices(own, first, current + 1), overdue_end - first, scale.slice_length)
     },
     is_rising: rise is not none,
+    has_climbed: climb is not none,
     has_spiked: has_spiked(levels),
   }
 
@@ -296,7 +298,7 @@ fn examine(ledger: Ledger, span: Span, place: PlaceId) -> Finding {
   }
 
   proof if verdict is :leak { leak_has_blocks(ledger, span, place, evidence.periods) }
-  (growth, is_by_level) = growth_of(evidence, verdict, rise, scale)
+  (growth, is_by_level) = growth_of(evidence, verdict, rise, climb, scale)
   peak = peaks.max() else panic("there's always a current slice")
   Finding { place, verdict, evidence, overdue_age, peak, growth, is_by_level }
 }
@@ -330,7 +332,13 @@ fn residue_by_period(own: Strata, first: Size, end: Int) -> List<Period> {
 }
 
 // Also returns whether it's the rising level that gives it.
-fn growth_of(evidence: Evidence, verdict: Verdict, rise: Rise?, scale: Scale) -> (F64, Bool) {
+fn growth_of(
+  evidence: Evidence,
+  verdict: Verdict,
+  rise: Rise?,
+  climb: F64?,
+  scale: Scale,
+) -> (F64, Bool) {
   if verdict is not :leak | :growing | :warming { return (0.0, false) }
 
   kept = if verdict is :growing and evidence.rhythm is some(regular) {
@@ -341,17 +349,23 @@ fn growth_of(evidence: Evidence, verdict: Verdict, rise: Rise?, scale: Scale) ->
     per_second(residue_per_slice(evidence.periods.last_items(2)), scale)
   }
 
+  if verdict is not :growing { return (kept, false) }
+
   // The residue may be just an array's own block, or some scraps beside a backlog.
   is_one_off = evidence.rhythm is none
     and not evidence.has_fresh_residue
     and evidence.periods_with_residue() <= 1
-  if verdict is :growing
-      and rise is some(level)
+  (growth, is_by_level) = if rise is some(level)
       and (is_one_off or kept == 0.0 or per_second(level.slowest, scale) > 2.0 * kept) {
-    return (per_second(level.overall, scale), true)
+    (per_second(level.overall, scale), true)
+  } else {
+    (kept, false)
   }
 
-  (kept, false)
+  // A climb is measured over less time, so it only overrules a figure that's far from its own.
+  pace = per_second(climb else return (growth, is_by_level), scale)
+  is_far_off = (growth - pace).abs() > pace / 3.0 or (is_one_off and not is_by_level)
+  if is_far_off { (pace, true) } else { (growth, is_by_level) }
 }
 
 fn per_second(per_slice: F64, scale: Scale) -> F64 {

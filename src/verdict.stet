@@ -29,6 +29,8 @@ pub data Evidence {
   rhythm: Rhythm? = none,
   // What it holds keeps rising, as a backlog or a growing array does without leaving a residue.
   is_rising: Bool = false,
+  // What it holds has risen all through the latest quarter of the time, to well above the usual.
+  has_climbed: Bool = false,
   // Lately it has held several times what it usually does.
   has_spiked: Bool = false,
 } where periods.size == 0 or periods.size == period_count
@@ -40,7 +42,7 @@ pub fn Evidence.verdict(self) -> Verdict {
       and @periods.all(period => period.residue > 0)
       and not is_tapering(@periods))
   claim (result is :bedrock) == @is_dormant
-  claim if @rhythm is not none { result is :leak | :growing | :warming | :bedrock }
+  claim if @rhythm is not none or @has_climbed { result is :leak | :growing | :warming | :bedrock }
   claim if not @is_dormant
       and @periods.size == period_count
       and @periods.all(period => period.residue > 0) {
@@ -49,7 +51,7 @@ pub fn Evidence.verdict(self) -> Verdict {
 
   if @is_dormant { return :bedrock }
   if @residue_trend() is some(trend) { return trend }
-  if @rhythm is not none or @is_rising { return :growing }
+  if @rhythm is not none or @is_rising or @has_climbed { return :growing }
   if @has_spiked { return :burst }
   if @periods.is_empty() and @bytes > 0 { return :learning }
   if @keeps_everything or @residue() > (@bytes - @bedrock).floor_div(10) {
