@@ -158,3 +158,87 @@ test "each of its four steps is over a quarter of the average" {
     recent_climb(climbing_by(steps), 2600) is not none
   }) == [false, true]
 }
+
+// A table's entries, whose sizes are drawn from 1,000 less `spread` to 1,000 more.
+type Table { rng: random.Rng, spread: Int = 0, entries: List<u64> = [] }
+
+fn Table.new_entry(edit self, edit program: Program) -> u64 {
+  program.allocate("table", @rng.between(1000 - @spread, 1000 + @spread))
+}
+
+fn Table.load(edit self, edit program: Program, count: Int) {
+  for _ in 0..count { @entries.push(@new_entry(edit program)) }
+}
+
+fn Table.replace_one(edit self, edit program: Program) {
+  at = @rng.below(@entries.size)
+  program.ledger.release(@entries[at], "release")
+  @entries[at] = @new_entry(edit program)
+}
+
+// It's loaded at time 0, and then an entry is replaced each minute.
+fn Table.serve(edit self, edit program: Program, count: Int) {
+  if program.minute == 0 { @load(edit program, count) } else { @replace_one(edit program) }
+}
+
+fn expect_not_gaining(finding: Finding) {
+  expect finding.verdict is not :leak | :growing | :warming and finding.growth == 0.0
+}
+
+test "a table whose entries are slowly replaced isn't gaining, and the real leak is first" {
+  (count, spread, baseline, days) = each<(Int, Int, Int?, Int)>(
+    (20_000, 0, none, 1),
+    (20_000, 0, none, 3),
+    (20_000, 0, none, 7),
+    (5000, 0, none, 1),
+    (100_000, 0, none, 7),
+    (20_000, 500, none, 7),
+    (20_000, 0, 3 * day, 7),
+  )
+
+  var program = Program {}, entries = Table { rng: random.new(each(1..=3)), spread }
+  program.play_to(days * day, (edit now) => {
+    entries.serve(edit now, count)
+    if now.minute > 0 { _ = now.allocate("real_leak", 100) }
+    if now.minute == baseline { now.ledger.mark_baseline() }
+  })
+
+  expect_not_gaining(program.finding("table"))
+  leak = program.finding("real_leak")
+  expect program.findings()[0] == leak and leak.verdict == :leak
+  expect (leak.growth * 36.0).round() == 60.0
+}
+
+test "a leak in such a table's place is still a leak" {
+  kept = each(1000, 100, 1)
+  var program = Program {}, entries = Table { rng: random.new(1) }
+  program.play_to(7 * day, (edit now) => {
+    entries.serve(edit now, 20_000)
+    _ = now.allocate("table", kept)
+  })
+
+  expect program.finding("table").verdict == :leak
+}
+
+test "so is a small one beneath traffic that follows the time of day" {
+  var program = Program {}
+  for hours in 72..=168 {
+    program.play_to(hours * hour, (edit now) => {
+      _ = now.allocate("traffic", 10)
+      now.serve_traffic("traffic")
+    })
+
+    expect program.finding("traffic").verdict == :leak
+  }
+}
+
+test "so is one whose place holds less than it did at startup" {
+  var program = Program {}
+  program.enqueue("place", 100_000_000)
+  program.play_to(7 * day, (edit now) => {
+    if now.minute == day { now.release_oldest() }
+    _ = now.allocate("place", 1000)
+  })
+
+  expect program.finding("place").verdict == :leak
+}
