@@ -242,3 +242,70 @@ test "so is one whose place holds less than it did at startup" {
 
   expect program.finding("place").verdict == :leak
 }
+
+// How a table is loaded and replaced. Times are in minutes.
+data Habit { count: Int, loaded: Int, first: Int, spacing: Int, batch: Int, takes_first: Bool }
+
+// It's loaded at startup, or at any time up to `end`, and is replaced steadily or by a rare job.
+fn draw_habit(edit rng: random.Rng, end: Int) -> Habit {
+  loaded = if rng.chance(0.5) { 0 } else { rng.below(end) }
+  spacing = rng.between(1, 1 << rng.below(12))
+  Habit {
+    count: rng.between(1, 1 << rng.below(15)),
+    loaded,
+    first: if rng.chance(0.5) { loaded } else { rng.between(loaded, end) },
+    spacing,
+    batch: rng.between(1, spacing),
+    takes_first: rng.chance(0.5),
+  }
+}
+
+fn Table.follow(edit self, edit program: Program, habit: Habit) {
+  if program.minute == habit.loaded { @load(edit program, habit.count) }
+  if program.minute <= habit.first or program.minute % habit.spacing != 0 { return }
+
+  if habit.takes_first { @load(edit program, habit.batch) }
+  for _ in 0..habit.batch {
+    if habit.takes_first {
+      program.ledger.release(@entries.swap_remove(@rng.below(@entries.size)), "release")
+    } else {
+      @replace_one(edit program)
+    }
+  }
+}
+
+test "however a place replaces its memory, it's never gaining while its total stays the same" (
+  seed: u32,
+) {
+  var rng = random.new(seed), program = Program {}, entries = Table { rng: random.new(seed) }
+  end = rng.between(hour, 7 * day)
+  habit = draw_habit(edit rng, end)
+  baseline = rng.below(3 * end)
+  for tenths in 1..=10 {
+    program.play_to(habit.loaded + (end - habit.loaded) * tenths / 10, (edit now) => {
+      entries.follow(edit now, habit)
+      if now.minute == baseline { now.ledger.mark_baseline() }
+    })
+
+    expect program.ledger.bytes == 1000 * habit.count
+    for finding in rank(program.ledger, :whole_run) + program.findings() {
+      expect_not_gaining(finding)
+    }
+  }
+}
+
+test "however a place replaces its memory, a steady leak of any size there is still gaining" (
+  seed: u32,
+) {
+  var rng = random.new(seed), program = Program {}, entries = Table { rng: random.new(seed) }
+  end = rng.between(hour, 7 * day)
+  habit = Habit { ..draw_habit(edit rng, end), loaded: 0 }
+  kept = 1 << rng.below(14)
+  program.play_to(end, (edit now) => {
+    entries.follow(edit now, habit)
+    _ = now.allocate("table", kept)
+  })
+
+  finding = program.finding("table")
+  expect finding.verdict is :leak | :growing | :warming and finding.growth > 0.0
+}
