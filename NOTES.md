@@ -11,7 +11,7 @@ None.
 5. A place is called a leak only if it left a residue from every period, and leaks are listed first.
 6. Marking a baseline loses nothing: the same bytes are still allocated, and the whole run can still be seen.
 7. Each line of the log counts once, however its bytes arrive, and one that can't be read is reported.
-8. A place that keeps memory at regular times, and is still doing so, is never shown as settled or healthy once it has done so three times and the third is old enough to judge. README.md gives the limits of "regular".
+8. A place that keeps memory at regular times, and is still doing so, is never shown as settled or healthy once it has done so three times and the third is old enough to judge, unless rule 17 applies. README.md gives the limits of "regular".
 9. A place that holds memory and has never released any is never healthy, and the screen never says that it gives its memory back.
 10. After `@@start`, nothing of the run before is on the chart, at whatever byte that run's log was cut off.
 11. A single wrong time never moves the clock by over a week, with two exceptions: one that comes straight after the early line of a real leap, and a run's first time that's far too low, once two right ones have followed it. An early line's bytes still count exactly.
@@ -20,6 +20,7 @@ None.
 14. A row is judged as one place would be, so every rule about places holds at every depth. Its verdict, reason, figures, peak, chart and rank are just what they would be if the log had given its stacks one plain name.
 15. Memory that was taken in an older log keeps its own age and place.
 16. A place whose level has risen steadily through the latest quarter of the time shown, to well above its usual level, is growing, unless it's a leak or warming. README.md gives the limits.
+17. A place that gives back old memory as fast as it keeps new, so that its total stays level, is never a leak, growing or warming. A steady leak beside a table or beneath traffic is still a leak. README.md says how level is level.
 
 ## Other rules
 - The log is plain text, with a line for each allocation or release, in the format that README.md gives.
@@ -52,7 +53,7 @@ None.
 - What a place took all at once doesn't set its overdue age. That age is also worked out with the bedrock left out, and no slice counting for more than the third fullest, and this prevails where the two are far apart. It takes three slices with memory that outlived them.
 - Since a baseline, the overdue age is the whole run's, or longer if what was born since the baseline has lived longer. So an old leak doesn't make its fixed place seem to gain.
 - No place's residue is judged until that time has eight slices, reaches to three times the startup, and reaches to the overdue age.
-- A place that left a residue from every period is warming, and not a leak, if each quarter left less than the one before, and the last left at most three quarters of the second. So is one that skipped some periods, unless its level rose in all of them.
+- A place that left a residue from every period, and isn't level, is warming, and not a leak, if each quarter left less than the one before, and the last left at most three quarters of the second. So is one that skipped some periods, unless its level rose in all of them.
 - A place that holds memory in at most three layers is growing, like a reallocated array, if it's a quarter higher each time that the span has tripled, and never falls to under half of those levels. So traffic that's gone each night isn't.
 - If a place's occasions make several rhythms, the one that lasts longest gives its growth and its reason. What it keeps each time is the median of that rhythm's three occasions.
 - A place that isn't gaining is settled if its residue is over a tenth of what it holds above the bedrock.

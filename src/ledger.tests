@@ -129,6 +129,7 @@ fn expect_same_past(ledger: Ledger, sediment: Sediment, lives: [Life]) {
     its_lives = lives.filter(life => life.place == ledger.places.key_at(place))
     past = ends.map(end => model_layers(its_lives, scale, end))
     expect own.past_layers(current) == past
+    expect own.totals(current) == past.map(layers => layers.sum())
     expect own.laid_down(current) == List.filled_by(current + 1, slice => past[slice][slice + 1])
   }
 }

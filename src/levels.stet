@@ -1,5 +1,5 @@
 // Reads the shape of all that a place has held. Its *level* in a slice is the most that it held
-// then.
+// then, and its *total* is what it held at the end.
 import ./verdict { period_count, period_start }
 
 // How many times its usual level a place has to reach for a burst.
@@ -70,10 +70,11 @@ pub fn recent_climb(levels: [Int], held: Int) -> F64? {
   F64(marks[3] - marks[0]) / F64(period_start(size, period_count - 2))
 }
 
-fn least_step(marks: [Int]) -> Int {
-  List.filled_by(marks.size - 1, nth => marks[nth + 1] - marks[nth]).min()
-    else panic("there are two marks or more")
+fn steps_of(marks: [Int]) -> List<Int> {
+  List.filled_by(marks.size - 1, nth => marks[nth + 1] - marks[nth])
 }
+
+fn least_step(marks: [Int]) -> Int { steps_of(marks).min() else panic("there are several marks") }
 
 fn median(levels: [Int]) -> Int { levels.sorted()[levels.size / 2] }
 
@@ -85,4 +86,89 @@ pub fn has_spiked(levels: [Int]) -> Bool {
   latest = levels.last_items(levels.size / 4).sorted()
   usual = max(median(levels), latest[0])
   latest[latest.size - 1] > spike_factor * usual
+}
+
+// Whether a place has given back old memory as fast as it has kept this residue, since it first
+// held anything or since halfway from then. Both lists begin with the same slice.
+pub fn offsets_its_residue(totals: [Int], residue: [Int]) -> Bool {
+  claim if result { has_stood_still(totals, residue) }
+  claim if is_constant(totals) and residue.all(bytes => bytes >= 0) { result }
+
+  start = totals[..residue.size].find_where(total => total > 0) else 0
+  halfway = (start + residue.size - 1) / 2
+  (offsets_since(start, totals, residue) or offsets_since(halfway, totals, residue))
+    and not creeps_up(totals[start..])
+}
+
+fn offsets_since(from: Size, totals: [Int], residue: [Int]) -> Bool {
+  claim if result {
+    10 * (totals[totals.size - 1] - totals[from]).abs() <= residue[from + 1..].sum()
+  }
+
+  claim if is_constant(totals) and residue.all(bytes => bytes >= 0) { result }
+
+  is_near_its_end(totals[from..], sum_since(from, residue).floor_div(10))
+}
+
+// Whether a rise in a place's levels is just chance, as it can be if its blocks vary in size.
+// `held` is what survives from each slice.
+pub fn only_drifts(totals: [Int], levels: [Int], held: [Int]) -> Bool {
+  start = totals.find_where(total => total > 0) else return false
+  is_near_its_end(totals[start..], sum_since(start, held) / 20)
+    and not creeps_up(totals[start..])
+    and not rises_evenly(levels)
+}
+
+// At some slice in the first half of the time since it first held anything, the total was so near
+// today's that the difference is at most a tenth of the residue that has been left since.
+pub spec fn has_stood_still(totals: [Int], residue: [Int]) -> Bool {
+  residue.size <= totals.size and any from in 0..residue.size {
+    2 * from < (totals[..residue.size].find_where(total => total > 0) else 0) + residue.size
+      and 10 * (totals[totals.size - 1] - totals[from]).abs() <= residue[from + 1..].sum()
+  }
+}
+
+pub spec fn is_constant(totals: [Int]) -> Bool {
+  every total in totals { total == totals[0] }
+}
+
+// The sizes after this slice. None counts for more than the third fullest of all, or a table that
+// was reloaded once would leave room to hide a leak.
+fn sum_since(from: Size, sizes: [Int]) -> Int {
+  claim result <= sizes[from + 1..].sum()
+  claim if sizes.all(size => size >= 0) { result >= 0 }
+
+  cap = sizes.sorted()[sizes.size - 3]
+  sizes[from + 1..].sum(size => min(size, cap))
+}
+
+// A few of the totals may stray, since a slice can end during a burst or halfway through a swap.
+fn is_near_its_end(totals: [Int], margin: Int) -> Bool {
+  now = totals[totals.size - 1]
+  (totals[0] - now).abs() <= margin
+    and totals.count(total => (total - now).abs() > margin) <= totals.size / 8
+}
+
+// A leak can be far smaller than what its place replaces. But it still shows, as a total that has
+// risen evenly, or that in each third of the time went up by over four times as much as down.
+fn creeps_up(totals: [Int]) -> Bool {
+  claim if is_constant(totals) { not result }
+
+  for part in [1, 2, 4] {
+    if rises_evenly(totals.last_items(totals.size / part)) { return true }
+  }
+
+  steps = steps_of(totals)
+  [0, 1, 2].all(nth => {
+    third = steps[steps.size * nth / 3..steps.size * (nth + 1) / 3]
+    third.sum(step => if step > 0 { i128(step) } else { 4 * i128(step) }) > 0
+  })
+}
+
+// A total that drifts at random rises in every period about one time in 70, but this evenly only
+// about one time in 10,000.
+fn rises_evenly(totals: [Int]) -> Bool {
+  claim if is_constant(totals) { not result }
+
+  steady_rise(totals) is some(rise) and 3.0 * rise.slowest >= 2.0 * rise.overall
 }

@@ -306,6 +306,85 @@ test "however a place replaces its memory, a steady leak of any size there is st
     _ = now.allocate("table", kept)
   })
 
+  // Until there's residue to judge, the peaks of a swap can hide a leak that's far smaller.
   finding = program.finding("table")
+  expect not finding.evidence.stays_level
+  if habit.takes_first and finding.verdict is :learning { return }
   expect finding.verdict is :leak | :growing | :warming and finding.growth > 0.0
+}
+
+test "a block that's held twice as it's swapped isn't gaining, though its peaks go up in steps" {
+  var program = Program {}, entries = Table { rng: random.new(1) }
+  habit = Habit { count: 1, loaded: 400, first: 1300, spacing: 1, batch: 1, takes_first: true }
+  program.play_to(1350, (edit now) => entries.follow(edit now, habit))
+  finding = program.finding("table")
+  expect finding.evidence.is_rising
+  expect_not_gaining(finding)
+}
+
+// A table this small turns over too fast to be judged by its residue.
+test "a table whose entries vary in size isn't gaining, even if its level has risen by chance" {
+  var rises = 0
+  for seed in 0..40 {
+    var program = Program {}, entries = Table { rng: random.new(u32(seed)), spread: 500 }
+    for hours in 24..=168 by 12 {
+      program.play_to(hours * hour, (edit now) => entries.serve(edit now, 5000))
+      finding = program.finding("table")
+      expect_not_gaining(finding)
+      if finding.evidence.is_rising and not finding.evidence.is_leaving_residue() { rises += 1 }
+    }
+  }
+
+  expect rises > 0
+}
+
+test "a cache that filled in its first two days, and has been level since, isn't gaining" {
+  var program = Program {}, entries = Table { rng: random.new(1) }
+  program.play_to(7 * day, (edit now) => {
+    if now.minute < 2 * day { entries.load(edit now, 7) } else { entries.replace_one(edit now) }
+  })
+
+  expect_not_gaining(program.finding("table"))
+}
+
+test "a table doesn't hide a small leak that comes nightly, or one that began late" {
+  is_nightly = each(true, false)
+  var program = Program {}, entries = Table { rng: random.new(1) }
+  program.play_to(7 * day, (edit now) => {
+    entries.serve(edit now, 20_000)
+    leaks = if is_nightly { now.minute % day == 2 * hour } else { now.minute > 5 * day }
+    if leaks { _ = now.allocate("table", 10) }
+  })
+
+  expect program.finding("table").verdict == :leak
+}
+
+test "a table that was reloaded once doesn't hide a leak beneath traffic" {
+  var program = Program {}
+  first = program.allocate("place", 100_000_000)
+  program.play_to(4 * day, (edit now) => {
+    if now.minute == day {
+      now.ledger.release(first, "release")
+      _ = now.allocate("place", 100_000_000)
+    }
+
+    _ = now.allocate("place", 10)
+    now.serve_traffic("place")
+  })
+
+  expect program.finding("place").verdict == :leak
+}
+
+// The 15 slices after the first have left 15,000 bytes, and those after halfway 8,000.
+test "a total is level to within a tenth of the residue since, in seven slices out of eight" {
+  residue = List.filled(16, 1000)
+  sign = each(1, -1)
+  excess = each(0, 1)
+  totals = List.filled(15, 50_000) + [50_000 + sign * (1500 + excess)]
+  expect offsets_its_residue(totals, residue) == (excess == 0)
+
+  expect [2, 3].map(strays => {
+    bursts = List.filled_by(16, slice => if 10 <= slice < 10 + strays { 90_000 } else { 50_000 })
+    offsets_its_residue(bursts, residue)
+  }) == [true, false]
 }

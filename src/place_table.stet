@@ -92,6 +92,8 @@ fn explanation(finding: Finding) -> Text {
     :warming =>
       "It holds {residue} from {periods}, but keeps less and less, like a pool that's filling."
     :burst => "It rose far above its usual level lately, but not steadily. Its highest so far is {units.size(finding.peak)}."
+    :settled if evidence.stays_level and not evidence.keeps_everything =>
+      "It holds {residue} from {periods}, but gives back old memory as fast as it keeps new."
     :settled if evidence.residue() == 0 =>
       "It has released none of its {units.size(evidence.bytes)}, but isn't adding to that steadily."
     :settled => "It holds {residue} from {periods}, but isn't adding to that steadily."

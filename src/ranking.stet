@@ -2,13 +2,16 @@
 import ./call_tree { CallTree, Level }
 import ./event { second }
 import ./ledger { Ledger, Span }
-import ./levels { Rise, has_spiked, recent_climb, steady_rise, stepwise_rise }
+import ./levels {
+  Rise, has_spiked, has_stood_still, is_constant, offsets_its_residue, only_drifts, recent_climb,
+  steady_rise, stepwise_rise,
+}
 import ./overdue { overdue_age_of }
 import ./rhythm
 import ./row_sums { rows_add_up }
 import ./sediment {
-  Block, PlaceId, Scale, Sediment, birth_layer, born_in, held_by, layers_add_up, place_adds_up,
-  sums_a_slice,
+  Block, PlaceId, Scale, Sediment, birth_layer, born_in, held_by, layers_add_up,
+  no_layer_is_negative, place_adds_up, sums_a_slice,
 }
 import ./strata { Strata, bedrock }
 import ./verdict { Evidence, Period, Verdict, period_count, period_start, residue_per_slice }
@@ -70,9 +73,17 @@ pub fn rank(ledger: Ledger, span: Span, level: Level = :inside(none)) -> List<Fi
     if finding.verdict is :leak { left_residue_from_every_period(ledger, span, finding) }
   }
 
-  // A place that has done so is never passed over: it's a leak, or else warming.
+  // A place that has done so is a leak, or else warming, unless its total has stood still.
   claim every finding in result {
-    if left_residue_from_every_period(ledger, span, finding) { finding.verdict is :leak | :warming }
+    if left_residue_from_every_period(ledger, span, finding) {
+      finding.verdict is :leak | :warming or total_has_stood_still(ledger, span, finding)
+    }
+  }
+
+  // Whatever residue it leaves, a place whose total never changes isn't shown as gaining. Only
+  // peaks that keep rising within the slices could make it so.
+  claim every finding in result {
+    if is_constant(finding.evidence.totals) { gains_only_by_its_peaks(finding) }
   }
 
   // The periods that a place is judged by cover all the time that's old enough.
@@ -97,9 +108,12 @@ pub fn rank(ledger: Ledger, span: Span, level: Level = :inside(none)) -> List<Fi
     if finding.verdict is :healthy { has_little_residue(ledger, span, finding) }
   }
 
-  // A place that keeps memory at regular times, and is still doing so, is never settled or healthy.
+  // A place that keeps memory at regular times, and is still doing so, is never settled or healthy,
+  // unless its total has stood still.
   claim every finding in result {
-    if keeps_at_regular_times(ledger, span, finding) { finding.verdict is not :settled | :healthy }
+    if keeps_at_regular_times(ledger, span, finding) {
+      finding.verdict is not :settled | :healthy or total_has_stood_still(ledger, span, finding)
+    }
   }
 
   // No place is put last as bedrock while it holds anything newer.
@@ -164,6 +178,20 @@ spec fn keeps_at_regular_times(ledger: Ledger, span: Span, finding: Finding) -> 
   layers = sediment.layers_of(finding.place)
   0 <= oldest.first <= latest.end < layers.size
     and rhythm.is_regular(layers[oldest.first + 1..latest.end + 1], current - oldest.first)
+}
+
+spec fn total_has_stood_still(ledger: Ledger, span: Span, finding: Finding) -> Bool {
+  [oldest, .., latest] = finding.evidence.periods else return false
+  layers = ledger.sediment(span).layers_of(finding.place)
+  0 <= oldest.first <= latest.end < layers.size
+    and has_stood_still(finding.evidence.totals, layers[oldest.first + 1..latest.end + 1])
+}
+
+spec fn gains_only_by_its_peaks(finding: Finding) -> Bool {
+  finding.verdict is not :leak | :warming
+    and if finding.verdict is :growing {
+      finding.evidence.is_rising or finding.evidence.has_climbed
+    }
 }
 
 spec fn holds_only_bedrock(ledger: Ledger, span: Span, place: PlaceId) -> Bool {
@@ -238,9 +266,10 @@ fn examine(ledger: Ledger, span: Span, place: PlaceId) -> Finding {
     and result.evidence.bytes == held_by(ledger.blocks.values(), ledger.tree, place)
   claim if result.verdict is :bedrock { holds_only_bedrock(ledger, span, place) }
   claim if left_residue_from_every_period(ledger, span, result) {
-    result.verdict is :leak | :warming
+    result.verdict is :leak | :warming or total_has_stood_still(ledger, span, result)
   }
 
+  claim if is_constant(result.evidence.totals) { gains_only_by_its_peaks(result) }
   claim if result.verdict is :healthy { is_empty_or_has_released(ledger, place) }
   claim if result.verdict is :healthy { has_little_residue(ledger, span, result) }
   claim if result.verdict is :leak { keeps_taking(ledger, place) }
@@ -248,7 +277,7 @@ fn examine(ledger: Ledger, span: Span, place: PlaceId) -> Finding {
   claim has_fair_periods(ledger, span, result)
   claim ledger.has_released(place) or result.overdue_age == 0
   claim if keeps_at_regular_times(ledger, span, result) {
-    result.verdict is not :settled | :healthy
+    result.verdict is not :settled | :healthy or total_has_stood_still(ledger, span, result)
   }
 
   sediment = ledger.sediment(span)
@@ -268,7 +297,7 @@ fn examine(ledger: Ledger, span: Span, place: PlaceId) -> Finding {
   could_be_array = climb is none and own.layers.count(bytes => bytes > 0) <= array_layers
   rise = steady_rise(levels) else if could_be_array { stepwise_rise(levels) } else { none }
 
-  evidence = Evidence {
+  var evidence = Evidence {
     bytes: own.bytes,
     bedrock: own.layers[bedrock],
     is_dormant: own.bytes > 0 and known.last_birth <= scale.bedrock_until,
@@ -285,6 +314,17 @@ fn examine(ledger: Ledger, span: Span, place: PlaceId) -> Finding {
     is_rising: rise is not none,
     has_climbed: climb is not none,
     has_spiked: has_spiked(levels),
+  }
+
+  proof no_layer_is_negative(sediment, ledger.blocks.values(), ledger.tree, place)
+  is_leaving_residue = evidence.is_leaving_residue()
+  if is_leaving_residue or evidence.is_rising or evidence.has_climbed {
+    evidence.totals = own.totals(current)[first..]
+    evidence.stays_level = if is_leaving_residue {
+      offsets_its_residue(evidence.totals, born_in_slices(own, first, overdue_end))
+    } else {
+      only_drifts(evidence.totals, levels, born_in_slices(own, first, current + 1))
+    }
   }
 
   verdict = evidence.verdict()

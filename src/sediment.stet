@@ -278,6 +278,20 @@ pub proof fn place_adds_up(sediment: Sediment, blocks: [Block], tree: CallTree, 
   }
 }
 
+pub proof fn no_layer_is_negative(
+  sediment: Sediment,
+  blocks: [Block],
+  tree: CallTree,
+  place: PlaceId,
+) {
+  require sediment.is_made_of(blocks, tree)
+  claim every layer in 0..sediment.layers_of(place).size {
+    sediment.layers_of(place)[layer] >= 0
+  } by {
+    prove sediment.bytes_in(place, layer) == born_in(blocks, tree, sediment.scale, place, layer)
+  }
+}
+
 proof fn block_is_in_its_layer(
   sediment: Sediment,
   blocks: [Block],

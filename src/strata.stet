@@ -82,6 +82,16 @@ pub fn Strata.past_layers(self, current: SliceIndex) -> List<List<Int>> {
   past
 }
 
+// What was held at the end of each slice. The last entry is the present.
+pub fn Strata.totals(self, current: SliceIndex) -> List<Int> {
+  var gains = @laid_down(current)
+  for (slice, _), change in @history.changes { gains[slice] += change }
+
+  var totals = List.filled(current + 1, @bytes)
+  for slice in reverse 0..current { totals[slice] = totals[slice + 1] - gains[slice + 1] }
+  totals
+}
+
 // What each slice's own layer held at the end of that slice, up to the current one.
 pub fn Strata.laid_down(self, current: SliceIndex) -> List<Int> {
   var sizes = copy @layers[layer_born_in(0)..layer_born_in(current) + 1]

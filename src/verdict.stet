@@ -31,6 +31,11 @@ pub data Evidence {
   is_rising: Bool = false,
   // What it holds has risen all through the latest quarter of the time, to well above the usual.
   has_climbed: Bool = false,
+  // What it held at the end of each slice since the bedrock. It's empty unless the place shows one
+  // of those signs of gaining.
+  totals: List<Int> = [],
+  // For all those signs, it gives back old memory as fast as it keeps new.
+  stays_level: Bool = false,
   // Lately it has held several times what it usually does.
   has_spiked: Bool = false,
 } where periods.size == 0 or periods.size == period_count
@@ -38,20 +43,33 @@ pub data Evidence {
 pub fn Evidence.verdict(self) -> Verdict {
   claim (result is :leak)
     == (not @is_dormant
+      and not @stays_level
       and @periods.size == period_count
       and @periods.all(period => period.residue > 0)
       and not is_tapering(@periods))
   claim (result is :bedrock) == @is_dormant
-  claim if @rhythm is not none or @has_climbed { result is :leak | :growing | :warming | :bedrock }
+  claim if not @is_leaving_residue() {
+    result is not :leak | :warming and if result is :growing { @is_rising or @has_climbed }
+  }
+
+  claim if @stays_level { result is not :leak | :growing | :warming }
+  claim if (@rhythm is not none or @has_climbed) and not @stays_level {
+    result is :leak | :growing | :warming | :bedrock
+  }
+
   claim if not @is_dormant
+      and not @stays_level
       and @periods.size == period_count
       and @periods.all(period => period.residue > 0) {
     result is :leak | :warming
   }
 
   if @is_dormant { return :bedrock }
-  if @residue_trend() is some(trend) { return trend }
-  if @rhythm is not none or @is_rising or @has_climbed { return :growing }
+  if not @stays_level {
+    if @residue_trend() is some(trend) { return trend }
+    if @rhythm is not none or @is_rising or @has_climbed { return :growing }
+  }
+
   if @has_spiked { return :burst }
   if @periods.is_empty() and @bytes > 0 { return :learning }
   if @keeps_everything or @residue() > (@bytes - @bedrock).floor_div(10) {
@@ -59,6 +77,10 @@ pub fn Evidence.verdict(self) -> Verdict {
   } else {
     :healthy
   }
+}
+
+pub fn Evidence.is_leaving_residue(self) -> Bool {
+  @residue_trend() is not none or @rhythm is not none
 }
 
 // Returns none unless the place is still leaving a residue.

@@ -345,6 +345,14 @@ test "a pool, a backlog and a leak that began late are each given their own reas
     .contains("It's still gaining, and holds 34.0 kB from 3 of 8 periods.")
 }
 
+test "a table that's replaced by a nightly job is settled, and the screen says why" {
+  old_parts =
+    List.filled_by(4, night => Taken { at: 1, size: 60_000_000, life: (2 + 24 * night) * hour - 1 })
+  blocks = old_parts + nights(4)
+  expect job_verdict(blocks, 96) == "settled"
+  expect job_words(blocks, 96).contains("but gives back old memory as fast as it keeps new.")
+}
+
 test "the reason gives the age at which memory is residue, once that has been learned" {
   expect job_words(hourly(1, 96, _ => 1000, _ => 600), 96)
     .contains("It gives its memory back. Its memory counts as residue after 10m")
