@@ -58,6 +58,6 @@ None.
 - If a place's occasions make several rhythms, the one that lasts longest gives its growth and its reason. What it keeps each time is the median of that rhythm's three occasions.
 - A place that isn't gaining is settled if its residue is over a tenth of what it holds above the bedrock.
 - A place that would be healthy, but holds memory and has never released any, is settled. A release before the baseline counts, and one of 0 bytes doesn't.
-- The order is leak, growing, warming, burst, settled, learning, healthy, bedrock. Ties go by the growth that's shown, and then by peak. It's that of the latest two periods' residue, unless the place is growing and has a rhythm or a rising level. A rising level prevails if it's over twice as fast in every period, or if the residue is a one-off. The pace of a climb through the latest quarter prevails over any of those that's off by more than a third of it.
+- The order is leak, growing, warming, burst, settled, learning, healthy, bedrock. Ties go by the growth that's shown, and then by peak. It's that of the latest two periods' residue, unless the place is growing and has a rhythm or a rising level. A rising level prevails if it's over twice as fast in every period, or if the residue is a one-off. The pace of a climb through the latest quarter prevails over any of those that's off by more than a third of it, and over a level whose slowest period rose at under half its average.
 - A baseline is marked at the last line read, and replaces any earlier one. Later lines with that same time are bedrock too. Learned lifetimes and unmatched releases are kept.
 - It exits with 0 after q, 130 after Ctrl-C, 1 if it can't use a log or the terminal, and 2 for a wrong option.

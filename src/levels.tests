@@ -388,3 +388,15 @@ test "a total is level to within a tenth of the residue since, in seven slices o
     offsets_its_residue(bursts, residue)
   }) == [true, false]
 }
+
+// The few bytes make the level rise in the first period too, and so in all eight.
+test "a backlog's growth isn't averaged over the time before it began" {
+  var program = Program {}
+  program.play_to(8 * day, (edit now) => {
+    if now.minute == 12 * hour { _ = now.allocate("queue", 8) }
+    now.serve_queue(now.minute > 46 * hour)
+  })
+
+  finding = program.finding("queue")
+  expect finding.evidence.is_rising and 2.9e6 < 3600.0 * finding.growth < 3.1e6
+}

@@ -294,7 +294,7 @@ fn examine(ledger: Ledger, span: Span, place: PlaceId) -> Finding {
   peaks = own.peaks(current)
   levels = if can_judge(ledger, ledger.now) { peaks[first..] } else { [] }
   climb = recent_climb(levels, own.bytes)
-  could_be_array = climb is none and own.layers.count(bytes => bytes > 0) <= array_layers
+  could_be_array = own.layers.count(bytes => bytes > 0) <= array_layers
   rise = steady_rise(levels) else if could_be_array { stepwise_rise(levels) } else { none }
 
   var evidence = Evidence {
@@ -402,10 +402,19 @@ fn growth_of(
     (kept, false)
   }
 
-  // A climb is measured over less time, so it only overrules a figure that's far from its own.
+  // A climb is measured over less time, so a sound figure that's near its pace is better.
   pace = per_second(climb else return (growth, is_by_level), scale)
-  is_far_off = (growth - pace).abs() > pace / 3.0 or (is_one_off and not is_by_level)
-  if is_far_off { (pace, true) } else { (growth, is_by_level) }
+  is_sound = if is_by_level and rise is some(level) {
+    2.0 * level.slowest >= level.overall
+  } else {
+    not is_one_off
+  }
+
+  if is_sound and (growth - pace).abs() <= pace / 3.0 {
+    (growth, is_by_level)
+  } else {
+    (pace, true)
+  }
 }
 
 fn per_second(per_slice: F64, scale: Scale) -> F64 {
