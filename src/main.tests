@@ -180,6 +180,24 @@ test "memory from the older logs keeps its age and place, and the last log is fo
   })
 }
 
+test "an older log is followed while the later one is empty" {
+  save_three_days()
+  third_day = io.read("a.log")
+  io.save("a.log", "")
+  io.open_to_write("a.log.1").add(third_day[..10])
+  watch("a.log.2 a.log.1 a.log", () => {
+    expect screen().contains("following a.log.1 7.9 MB")
+
+    io.open_to_write("a.log.1").add(third_day[10..])
+    for text in ["following a.log.1 ", "total 9,350,500\n", "\nNo unmatched releases\n"] {
+      expect screen().contains(text)
+    }
+
+    io.append_lines("a.log", "259260 alloc c 1000 audit\n")
+    expect screen().contains("following a.log ") and screen().contains("total 9,351,500\n")
+  })
+}
+
 test "the last log alone has only its own day" {
   save_three_days()
   watch("a.log", () => {
