@@ -153,3 +153,44 @@ test "each line of several logs counts once, even if the disk fails between them
   expect app.replay.skipped == Skipped { count: 1, log_index: 2, line_number: 2, problem: :cut_off }
   expect app.replay.ledger.bytes == 320 and app.replay.ledger.missed_releases == 9998
 }
+
+// The writer adds part of a line, or finishes its line and goes on to the next log. If it's
+// `unannounced`, that log's empty file has been replaced since it was opened.
+type Move = write(u8) | next_log(unannounced: Bool) | look
+type Moves = List<Move> where it.size <= 40
+
+test "each line counts once, whichever of the logs its writer has got to" (moves: Moves) {
+  run_as_written()
+  names: List<Text> = ["3", "2", "1", "0"]
+  for name in names { io.save("./{name}", "") }
+  var source = Source.log(Follower.open(["./3", "./2", "./1", "./0"])), app = App.new(names, 0)
+  source.read_into(edit app)
+
+  // While they're all empty, the header names the last.
+  var writing = 0, latest_written = 3, lines_begun = 0, rest = ""
+  for move in moves + [:look] {
+    match move {
+      :write(count) => {
+        if rest.is_empty() {
+          lines_begun += 1
+          rest = "{lines_begun} alloc {lines_begun} 1 a\n"
+        }
+
+        size = min(1 + count % 20, rest.size)
+        io.open_to_write("./{names[writing]}").add(rest[..size])
+        (rest, latest_written) = (copy rest[size..], writing)
+      }
+      :next_log(unannounced) => if writing < 3 {
+        io.open_to_write("./{names[writing]}").add(rest)
+        (writing, rest) = (writing + 1, "")
+        if unannounced { io.save("./{names[writing]}", "") }
+      }
+      :look => {
+        source.read_into(edit app)
+        expect app.replay.ledger.bytes == lines_begun - if rest.is_empty() { 0 } else { 1 }
+        expect app.replay.skipped is none and app.replay.ledger.missed_releases == 0
+        expect app.reading == :caught_up and app.log_name() == names[latest_written]
+      }
+    }
+  }
+}
