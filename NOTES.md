@@ -41,11 +41,12 @@ None.
 - Right and Left each end the chart of one row alone, and so does a new run that closes a row. If the row that Left comes back to isn't in the table, as can happen since a baseline, the top one is selected.
 - A title that's too long loses its earliest steps first, then its end, and last the middle of its latest step. Without `--stacks`, a long name loses its end.
 - Every log is opened at the start, so one that's renamed or removed before its turn is still read. One that's emptied before its turn has lost its lines. A log that's given twice is read twice.
-- An older log is read to its end once, even if the logs after it are empty. What's added to it after that isn't seen, and nor is a new file of its name.
-- Half a line at the end of an older log, or of a file that's been rotated, is a bad line of that file. It isn't joined to the next.
+- While all the logs are empty, the header names the last, and the first line may come to any of them.
+- An older log that's being followed can be emptied or replaced, as the last can. A new file of its name isn't seen if a later log had something in it before the catching up was over.
+- Half a line at the end of a log that has been left, or of a file that's been rotated, is a bad line of that file. It isn't joined to the next.
 - With several logs, a name that's too long for the header loses its middle. With one, it loses its end.
 - A bad line's log is named as it was given, even if that file has been rotated since.
-- Each log has to be a regular file. If the last is emptied or replaced, the new contents continue the same run, unless they begin a new one. Zero bytes before a line are passed over, since emptying a log can leave them. Only the file that has the log's name is ever opened, so one that comes and goes while an older one is still being read is missed.
+- Each log has to be a regular file. If the followed one is emptied or replaced, the new contents continue the same run, unless they begin a new one. Zero bytes before a line are passed over, since emptying a log can leave them. Only the file that has the log's name is ever opened, so one that comes and goes while an older one is still being read is missed.
 - If a read fails, the header says so, and it's tried again. Later logs wait for it.
 - A span (the whole run, or the time since the baseline) is cut into at most 128 slices. They begin as one second, and double as it grows. A column of the chart shows the end of a slice, and anything higher within it as a shaded peak.
 - If bedrock fills over half of the chart, only its top is drawn, and the upper mark on the axis counts from the lower one.

@@ -32,8 +32,11 @@ pub fn App.new(take log_names: List<Text>, startup: Micros, take stacks: Stacks?
   App { log_names, replay: Replay.new(startup, stacks) }
 }
 
-// The name of the log that's being read or followed.
-pub fn App.log_name(self) -> Str { @log_names[@replay.log_index] }
+// The name of the log that's being read or followed. While they're all empty, it's the last.
+pub fn App.log_name(self) -> Str {
+  are_all_empty = @reading is :caught_up and @replay.is_at_start_of_file()
+  @log_names[if are_all_empty { @log_names.size - 1 } else { @replay.log_index }]
+}
 
 // `play` returns whether it changed anything. Ranking costs far more than a line does, so it should
 // play all the lines that it has.

@@ -87,3 +87,50 @@ test "a rotation at any point of the catching up neither loses a log nor repeats
   io.save("log", "four\n")
   expect follower.drain() == "{rest[steps]}|four\n"
 }
+
+fn following_older_log() -> Follower {
+  run_as_written()
+  io.save("log.1", "one\n")
+  io.save("log", "")
+  var follower = Follower.open(["log.1", "log"])
+  expect follower.drain() == "one\n"
+  follower
+}
+
+test "an older log is read to its end, and left for good, once a later one has something" {
+  var follower = following_older_log()
+  io.append_lines("log.1", "two\n")
+  io.append_lines("log", "three\n")
+  expect follower.drain() == "two\n>three\n"
+
+  io.append_lines("log.1", "unseen\n")
+  io.open_to_write("log").resize(0)
+  expect not follower.drain().contains("unseen")
+}
+
+test "a rotation while an older log is followed neither loses a log nor repeats one" {
+  var follower = following_older_log()
+  middle = each("", "two\n")
+  io.open_to_write("log").add(middle)
+  io.rename("log.1", "log.2")
+  io.rename("log", "log.1")
+  io.save("log", "three\n")
+  expect follower.drain() == ">{middle}|three\n"
+}
+
+test "an older log that's given the last one's name is still read once" {
+  var follower = following_older_log()
+  io.rename("log.1", "log")
+  io.append_lines("log", "two\n")
+  expect follower.drain() == "two\n"
+}
+
+test "a new file of an older log's name is read only if that log was being followed" {
+  var follower = following_older_log()
+  io.save("log.1", "two\n")
+  expect follower.drain() == "|two\n"
+
+  var behind = three_logs()
+  io.save("log.2", "unseen\n")
+  expect behind.drain() == "one\n>two\n>three\n"
+}

@@ -50,6 +50,10 @@ pub fn Replay.new(startup: Micros, take stacks: Stacks? = none) -> Replay {
 
 pub fn Replay.has_stacks(self) -> Bool { @stacks is not none }
 
+pub fn Replay.is_at_start_of_file(self) -> Bool {
+  @line_number == 0 and @unfinished_line.is_empty()
+}
+
 // A line only counts once its newline has come, since the writer may be partway through it.
 pub fn Replay.push(edit self, bytes: [u8]) {
   (finished, some(rest)) = bytes.cut_last('\n') else return @hold(bytes)
