@@ -1,4 +1,5 @@
 // These tests run the real main on a fake terminal. Time is simulated, so waiting takes no time.
+import file_details
 import sockets { FakeSignals }
 import system { FakeDisk, FakeEnv, FakeLog, FakeStdin, FakeStdout }
 import tasks
@@ -278,6 +279,37 @@ test "the first log that can't be used is named" {
 
   Env.arguments = logs.words().map(word => copy word)
   expect main() == 1 and Log.lines.size == 1 and Log.lines[0].contains("\"{first}\": ")
+}
+
+fn save_one_log_under_many_names() {
+  run_as_written()
+  for name in ["one", "twin"] { io.save("./{name}", "1 alloc 0x1 10 p\n") }
+  io.save("two", "")
+  file_details.make_symlink("one", "link")
+  file_details.make_hard_link("one", "hard")
+}
+
+test "a file that's given twice is refused, under the later of its names" {
+  save_one_log_under_many_names()
+  (logs, later) = each(
+    ("one one", "one"),
+    ("one two link", "link"),
+    ("one hard", "hard"),
+    ("two hard link ./one", "link"),
+    ("two ./two gone", "./two"),
+  )
+
+  Env.arguments = logs.words().map(word => copy word)
+  Stdin.after(1s, "q")
+  expect main() == 1
+  expect Log.lines == ["sediment: \"{later}\": it's the same file as an earlier log"]
+}
+
+test "a copy of a log is another file" {
+  save_one_log_under_many_names()
+  watch("one twin", () => {
+    expect screen().contains("total 10\n") and screen().contains("\n1 missed release\n")
+  })
 }
 
 test "the demo takes no logs, however many" {
