@@ -40,7 +40,7 @@ None.
 - Whether a row has callers goes by the whole run. So since a baseline, a row can open to just `(no caller)`.
 - Right and Left each end the chart of one row alone, and so does a new run that closes a row. If the row that Left comes back to isn't in the table, as can happen since a baseline, the top one is selected.
 - A title that's too long loses its earliest steps first, then its end, and last the middle of its latest step. Without `--stacks`, a long name loses its end.
-- Every log is opened at the start, so one that's renamed or removed before its turn is still read. One that's emptied before its turn has lost its lines. A log that's given twice is read twice.
+- Every log is opened at the start, so one that's renamed or removed before its turn is still read. One that's emptied before its turn has lost its lines.
 - While all the logs are empty, the header names the last, and the first line may come to any of them.
 - An older log that's being followed can be emptied or replaced, as the last can. A new file of its name isn't seen if a later log had something in it before the catching up was over.
 - Half a line at the end of a log that has been left, or of a file that's been rotated, is a bad line of that file. It isn't joined to the next.

@@ -1,6 +1,7 @@
 // Reads the logs in turn, up to the latest that has anything in it. Then follows that as it grows,
 // and on into the next file of its name when it's rotated.
 import io
+import system
 
 const chunk_bytes = 1 << 17
 
@@ -20,6 +21,14 @@ fn Log.open(path: Path) -> Log {
   Log { path, file, opened }
 }
 
+pub data GivenTwice { name: Text }
+
+GivenTwice is Shown {
+  fn text(self) -> LogLine {
+    "\"{system.unquoted_line(@name)}\": it's the same file as an earlier log"
+  }
+}
+
 pub type Follower {
   log: Log,
   // The logs that are still to be read, oldest first.
@@ -34,7 +43,16 @@ pub type Follower {
 pub fn Follower.open(paths: [Path]) -> Follower {
   require not paths.is_empty()
 
-  var waiting = paths.map(Log.open)
+  var waiting = List<Log>()
+  for path in paths {
+    later = Log.open(path)
+    if waiting.any(earlier => earlier.opened.is_same_file(later.opened)) {
+      fail GivenTwice { name: later.file.name }
+    }
+
+    waiting.push(later)
+  }
+
   log = waiting.remove(0)
   Follower { log, waiting }
 }
