@@ -199,6 +199,23 @@ test "an older log is followed while the later one is empty" {
   })
 }
 
+test "a fresh copy of the last log is read on from where the old one ended" {
+  save_three_days()
+  watch("a.log.2 a.log.1 a.log", () => {
+    expect screen().contains("total 9,350,500\n")
+
+    io.save("fetched", concat([io.read("a.log"), "259260 alloc c 1000 audit\n"]))
+    io.rename("fetched", "a.log")
+    for text in ["total 9,351,500\n", "\nleak audit ", "\nNo unmatched releases\n"] {
+      expect screen().contains(text)
+    }
+
+    io.save("fetched", "259320 alloc d 1000 audit\n")
+    io.rename("fetched", "a.log")
+    expect screen().contains("total 9,352,500\n")
+  })
+}
+
 test "the last log alone has only its own day" {
   save_three_days()
   watch("a.log", () => {
