@@ -1,5 +1,7 @@
 import io
+import random
 import system { FakeDisk }
+import tasks
 import ./event { second }
 import ./ranking { rank }
 import ./replay { Skipped }
@@ -192,5 +194,59 @@ test "each line counts once, whichever of the logs its writer has got to" (moves
         expect app.reading == :caught_up and app.log_name() == names[latest_written]
       }
     }
+  }
+}
+
+// How a fresh copy arrives. One that's written in place is seen as each of its pieces comes.
+type Fetch = renamed | over_the_old(pieces: Pieces) | after_removing(pieces: Pieces)
+type Pieces = Int where 1 <= it <= 4
+type Fetches = List<Fetch> where it.size <= 5
+
+fn catch_up(edit source: Source, edit app: App) {
+  _ = tasks.sleep(400ms)
+  source.read_into(edit app)
+  expect app.reading == :caught_up
+}
+
+fn fetch_log(fetch: Fetch, contents: [u8], look: fn()) {
+  pieces = match fetch {
+    :renamed => {
+      io.save("log", contents)
+      return
+    }
+    :over_the_old(count) => count
+    :after_removing(count) => {
+      io.remove("log")
+      count
+    }
+  }
+
+  file = io.open_to_write("log")
+  file.resize(0)
+  for nth in 0..pieces {
+    look()
+    file.add(contents[contents.size * nth / pieces..contents.size * (nth + 1) / pieces])
+  }
+}
+
+// Each copy has all of the one before, and may end partway through a line.
+test "each line counts once, however often and in whatever way its log is fetched again" (
+  fetches: Fetches,
+  seed: u32,
+) {
+  run_as_written()
+  var rng = random.new(seed), size = 0
+  whole = List.filled_by(600, nth => "{nth} alloc {nth + 1} 1 {"a".repeat(1000)}\n").join("")
+  names: List<Text> = if rng.chance(0.5) { ["log"] } else { ["log", "later"] }
+  for name in names { io.save("./{name}", "") }
+  paths: List<Path> = names.map(name => "./{name}")
+  var source = Source.log(Follower.open(paths)), app = App.new(names, 0)
+  catch_up(edit source, edit app)
+  for fetch in fetches {
+    size = min(size + rng.below(1 << rng.between(1, 19)), whole.size)
+    fetch_log(fetch, whole.bytes[..size], () => catch_up(edit source, edit app))
+    catch_up(edit source, edit app)
+    expect app.replay.ledger.bytes == whole.bytes[..size].count(byte => byte == '\n')
+    expect app.replay.skipped is none and app.replay.ledger.missed_releases == 0
   }
 }
