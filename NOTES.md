@@ -10,7 +10,7 @@ None.
 4. A release that matches no allocation, unless it's of null, is reported separately, and takes nothing from any layer.
 5. A place is called a leak only if it left a residue from every period, and leaks are listed first.
 6. Marking a baseline loses nothing: the same bytes are still allocated, and the whole run can still be seen.
-7. Each line of the log counts once, however its bytes arrive, and one that can't be read is reported.
+7. Each line of the log counts once, however its bytes arrive, within the limits that README.md gives, and one that can't be read is reported.
 8. A place that keeps memory at regular times, and is still doing so, is never shown as settled or healthy once it has done so three times and the third is old enough to judge, unless rule 17 applies. README.md gives the limits of "regular".
 9. A place that holds memory and has never released any is never healthy, and the screen never says that it gives its memory back.
 10. After `@@start`, nothing of the run before is on the chart, at whatever byte that run's log was cut off.
@@ -46,7 +46,7 @@ None.
 - Half a line at the end of a log that has been left, or of a file that's been rotated, is a bad line of that file. It isn't joined to the next.
 - With several logs, a name that's too long for the header loses its middle. With one, it loses its end.
 - A bad line's log is named as it was given, even if that file has been rotated since.
-- Each log has to be a regular file. If the followed one is emptied or replaced, the new contents continue the same run, unless they begin a new one. Zero bytes before a line are passed over, since emptying a log can leave them. Only the file that has the log's name is ever opened, so one that comes and goes while an older one is still being read is missed.
+- Each log has to be a regular file. If the followed one is emptied or replaced, the new contents continue the same run, unless they begin a new one. Half a line at the end of a log that's emptied is reported once the log has something else in it, since a copy could still finish it. Zero bytes before a line are passed over, since emptying a log can leave them. Only the file that has the log's name is ever opened, so one that comes and goes while an older one is still being read is missed.
 - If a read fails, the header says so, and it's tried again. Later logs wait for it.
 - A span (the whole run, or the time since the baseline) is cut into at most 128 slices. They begin as one second, and double as it grows. A column of the chart shows the end of a slice, and anything higher within it as a shaded peak.
 - If bedrock fills over half of the chart, only its top is drawn, and the upper mark on the axis counts from the lower one.

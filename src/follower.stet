@@ -1,7 +1,9 @@
 // Reads the logs in turn, up to the latest that has anything in it. Then follows that as it grows,
-// and on into the next file of its name when it's rotated.
+// and on into the next file of its name when it's rotated. If that file begins with all that has
+// been read, it's a fresh copy, and is read on from there.
 import io
 import system
+import ./fingerprint { Fingerprint, block_bytes }
 
 const chunk_bytes = 1 << 17
 
@@ -9,7 +11,10 @@ const chunk_bytes = 1 << 17
 // size alone would miss a file that was emptied and has since grown past where it was.
 const overlap_bytes = 256
 
-pub type Next = bytes(List<u8>) | new_file | next_log | caught_up
+// How long a file may stand still, short of what has been read, and yet be a copy on its way.
+const copy_pause = 1s
+
+pub type Next = bytes(List<u8>) | comparing | new_file | next_log | caught_up
 
 // `opened` tells which file it is, whatever becomes of its name.
 type Log { path: Path, file: io.File, opened: io.Stat }
@@ -21,6 +26,13 @@ fn Log.open(path: Path) -> Log {
   Log { path, file, opened }
 }
 
+// Returns fewer bytes only at the end of the file.
+fn Log.read(self, at: Size, size: Size) -> List<u8> {
+  var buffer = List.filled(size, u8(0))
+  buffer.truncate(@file.read_at(at, edit buffer))
+  buffer
+}
+
 pub data GivenTwice { name: Text }
 
 GivenTwice is Shown {
@@ -29,12 +41,20 @@ GivenTwice is Shown {
   }
 }
 
+// How far a file has been found to match what was read before it took the log's place.
+data Comparison {
+  blocks: Size = 0,
+  // Where the file ended when it was last too short, and since when.
+  stalled: (Size, MonotonicTime)? = none,
+}
+
 pub type Follower {
   log: Log,
   // The logs that are still to be read, oldest first.
   waiting: List<Log>,
-  at: Size = 0,
+  seen: Fingerprint = Fingerprint.new(),
   overlap: List<u8> = [],
+  comparison: Comparison? = none,
   has_caught_up: Bool = false,
 }
 
@@ -64,33 +84,67 @@ pub fn Follower.next(edit self) -> Next {
   has_successor = (@waiting.is_empty() or @has_caught_up) and @is_replaced(@log)
   has_later_lines = @waiting.any(later => later.file.size() > 0 or @is_replaced(later))
 
-  var buffer = List.filled(@overlap.size + chunk_bytes, u8(0))
-  buffer.truncate(@log.file.read_at(@at - @overlap.size, edit buffer))
-  fresh = buffer.strip_prefix(@overlap) else return @start_over(:new_file)
-  if fresh.is_empty() {
-    if has_successor {
-      @log = Log.open(@log.path)
-      return @start_over(:new_file)
-    }
+  step = if @comparison is some(so_far) { @compare_on(so_far) } else { @read_on() }
+  if step is some(next) { return next }
 
-    if has_later_lines {
-      @log = @waiting.remove(0)
-      return @start_over(:next_log)
-    }
-
-    @has_caught_up = true
-    return :caught_up
+  if has_successor {
+    @log = Log.open(@log.path)
+    return @begin_comparing()
   }
 
-  @at += fresh.size
+  if has_later_lines {
+    @log = @waiting.remove(0)
+    return @start_over(:next_log)
+  }
+
+  @has_caught_up = true
+  :caught_up
+}
+
+// Returns none at the end of the file.
+fn Follower.read_on(edit self) -> Next? {
+  buffer = @log.read(@seen.size - @overlap.size, @overlap.size + chunk_bytes)
+  fresh = buffer.strip_prefix(@overlap) else return @begin_comparing()
+  if fresh.is_empty() { return none }
+
+  @seen.add(fresh)
   @overlap = copy buffer.last_items(overlap_bytes)
   :bytes(copy fresh)
 }
 
+fn Follower.begin_comparing(edit self) -> Next {
+  @comparison = Comparison {}
+  :comparing
+}
+
+// Returns none while the file is empty, since there's nothing to tell it by.
+fn Follower.compare_on(edit self, so_far: Comparison) -> Next? {
+  at = so_far.blocks * block_bytes
+  block = @log.read(at, block_bytes)
+  match @seen.compare(so_far.blocks, block) {
+    :differs => return @start_over(:new_file)
+    :matches_so_far => @comparison = Comparison { blocks: so_far.blocks + 1 }
+    :has_all => @comparison = none
+    :ends_early => {
+      end = at + block.size
+      if end == 0 { return none }
+
+      now = Clock.monotonic()
+      since = if so_far.stalled is some((size, time)) and size == end { time } else { now }
+      if now - since >= copy_pause { return @start_over(:new_file) }
+      @comparison = Comparison { ..so_far, stalled: (end, since) }
+      return :caught_up
+    }
+  }
+
+  :comparing
+}
+
 // The share of the file that has been read, from 0 to 1.
 pub fn Follower.progress(self) -> F64 {
+  at = if @comparison is some(so_far) { so_far.blocks * block_bytes } else { @seen.size }
   size = @log.file.size()
-  if @at >= size { 1.0 } else { F64(@at) / F64(size) }
+  if at >= size { 1.0 } else { F64(at) / F64(size) }
 }
 
 // A writer goes on with a renamed file for a while, so a new one only counts once it has something
@@ -103,6 +157,6 @@ fn Follower.is_replaced(self, log: Log) -> Bool {
 }
 
 fn Follower.start_over(edit self, take reason: Next) -> Next {
-  (@at, @overlap) = (0, [])
+  (@seen, @overlap, @comparison) = (Fingerprint.new(), [], none)
   reason
 }

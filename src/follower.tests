@@ -1,4 +1,5 @@
 import system { FakeDisk }
+import tasks
 
 with Fs, Disk, FileInfo, FileControl = FakeDisk.new()
 
@@ -8,6 +9,7 @@ fn Follower.drain(edit self) -> Text {
   loop {
     match @next() {
       :bytes(bytes) => seen.add(bytes.utf8_lossy())
+      :comparing => {}
       :new_file => seen.add("|")
       :next_log => seen.add(">")
       :caught_up => return seen
@@ -51,6 +53,61 @@ test "a renamed file is read to its end before its successor" {
   writer.add("two\n")
   io.save("log", "three\n")
   expect follower.drain() == "two\n|three\n"
+}
+
+fn replace_log(contents: [u8]) {
+  if each(true, false) {
+    io.save("log", contents)
+  } else {
+    file = io.open_to_write("log")
+    file.resize(0)
+    file.add(contents)
+  }
+}
+
+test "a replacement that differs in a single byte is read from its start" {
+  old_log = "0123456789".repeat(30_000)
+  var follower = following(old_log), new_log = concat([old_log, "more"])
+  new_log[each(0, 150_000, 299_999)] = 'x'
+  io.save("log", new_log)
+  expect follower.drain() == "|{new_log.utf8_lossy()}"
+}
+
+test "so is one that's only the start of what was read, once it has stood still for a second" {
+  var follower = following("one\ntwo\n")
+  replace_log("one\n")
+  expect follower.drain() == ""
+
+  _ = tasks.sleep(900ms)
+  io.open_to_write("log").add("t")
+  expect follower.drain() == ""
+
+  _ = tasks.sleep(900ms)
+  expect follower.drain() == ""
+
+  _ = tasks.sleep(100ms)
+  expect follower.drain() == "|one\nt"
+}
+
+test "a new run that begins as the old one did is read as soon as it differs" {
+  var follower = following("@@start\n1 alloc 1 5 a\n")
+  replace_log("@@start\n")
+  expect follower.drain() == ""
+
+  io.open_to_write("log").add("2")
+  expect follower.drain() == "|@@start\n2"
+}
+
+test "a log may be empty for any time before its copy comes" {
+  var follower = following("one\n")
+  io.open_to_write("log").resize(0)
+  expect follower.drain() == ""
+
+  _ = tasks.sleep(1h)
+  expect follower.drain() == ""
+
+  replace_log("one\ntwo\n")
+  expect follower.drain() == "two\n"
 }
 
 test "a folder is refused" {
@@ -115,7 +172,7 @@ test "a rotation while an older log is followed neither loses a log nor repeats 
   io.rename("log.1", "log.2")
   io.rename("log", "log.1")
   io.save("log", "three\n")
-  expect follower.drain() == ">{middle}|three\n"
+  expect follower.drain() == if middle.is_empty() { ">three\n" } else { ">{middle}|three\n" }
 }
 
 test "an older log that's given the last one's name is still read once" {

@@ -35,6 +35,7 @@ fn read_log(edit follower: Follower, edit app: App) {
       for _ in 0..chunks_in_a_turn(replay.has_stacks()) {
         match follower.next() {
           :bytes(bytes) => replay.push(bytes)
+          :comparing => continue
           :new_file => replay.change_file()
           :next_log => replay.next_log()
           :caught_up => return has_changed

@@ -250,3 +250,16 @@ test "each line counts once, however often and in whatever way its log is fetche
     expect app.replay.skipped is none and app.replay.ledger.missed_releases == 0
   }
 }
+
+test "each line counts once, even if the disk fails while a fresh copy is compared" {
+  log = "0 alloc 1 1 a\n1 alloc 2 20 a\n".repeat(5000)
+  io.save("log", log)
+  var source = Source.log(Follower.open(["log"])), app = App.new(["log"], 0)
+  source.read_into(edit app)
+
+  io.save("log", "{log}2 alloc 3 300 a\n")
+  simulate(() => source.read_into(edit app))
+  source.read_into(edit app)
+  expect app.reading == :caught_up and app.replay.skipped is none
+  expect app.replay.ledger.bytes == 321 and app.replay.ledger.missed_releases == 9998
+}
