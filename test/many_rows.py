@@ -1,9 +1,12 @@
 #!/usr/bin/env python3
 # Runs the built program, PROGRAM, on three million lines from 50,021 call sites. With a row for
-# each of those, catching up may take at most twice as long as with one row for their wrapper.
+# each of those, however that table is come to, catching up may take at most twice as long as with
+# one row for their wrapper.
 #
 # It goes by the processor's time, which other work on the machine hardly changes.
-from terminal import Program
+import time
+
+from terminal import RIGHT, Program
 
 
 def write_log():
@@ -15,16 +18,34 @@ def write_log():
                 log.write(f"{nth // 8} free {nth + 1 - 1_000_000:x} f\n")
 
 
-def seconds_to_catch_up(*options):
+def watch_for(program, word, seconds):
+    """Waits for a word to be drawn, while the screen may never be still."""
+    output, deadline = b"", time.monotonic() + seconds
+    while word.encode() not in output:
+        assert time.monotonic() < deadline, f"it didn't draw {word} within {seconds} s"
+        output += program.read(0.1)
+
+
+def seconds_to_catch_up(options, first_row, keys=""):
     with Program(*options, "log") as program:
-        assert program.read(60), "it drew nothing"
+        watch_for(program, first_row, 60)
+
+        # Keys have to work meanwhile.
+        program.send(keys + "?")
+        watch_for(program, "tapering", 3)
+        program.send("?")
+
         program.wait_for("following log", "100.0 MB in 1,000,000 blocks", "total 100,000,000")
         usage = program.quit()
         return usage.ru_utime + usage.ru_stime
 
 
 write_log()
-one_row = seconds_to_catch_up("--stacks")
-for options in [[], ["--stacks", "--skip", "malloc"]]:
-    seconds = seconds_to_catch_up(*options)
-    assert seconds <= 2 * one_row, f"{options} took {seconds:.1f} s, and one row {one_row:.1f} s"
+one_row = seconds_to_catch_up(["--stacks"], "malloc")
+for way in [
+    (["--stacks"], "malloc", RIGHT),
+    (["--stacks", "--skip", "malloc"], "site"),
+    ([], "main"),
+]:
+    seconds = seconds_to_catch_up(*way)
+    assert seconds <= 2 * one_row, f"{way} took {seconds:.1f} s, and one row {one_row:.1f} s"
