@@ -47,6 +47,7 @@ None.
 - With several logs, a name that's too long for the header loses its middle. With one, it loses its end.
 - A bad line's log is named as it was given, even if that file has been rotated since.
 - Each log has to be a regular file. If the followed one is emptied or replaced, the new contents continue the same run, unless they begin a new one. Half a line at the end of a log that's emptied is reported once the log has something else in it, since a copy could still finish it. Zero bytes before a line are passed over, since emptying a log can leave them. Only the file that has the log's name is ever opened, so one that comes and goes while an older one is still being read is missed.
+- While the reading is behind, the table may lag. It's ranked at once for a new run, a baseline, a change of span or path, a failed read, and on catching up.
 - If a read fails, the header says so, and it's tried again. Later logs wait for it.
 - A span (the whole run, or the time since the baseline) is cut into at most 128 slices. They begin as one second, and double as it grows. A column of the chart shows the end of a slice, and anything higher within it as a shaded peak.
 - If bedrock fills over half of the chart, only its top is drawn, and the upper mark on the axis counts from the lower one.

@@ -11,6 +11,10 @@ pub type Reading = behind(share_read: F64) | caught_up | failing(reason: Text)
 
 pub type Page = chart | anomalies | help
 
+// While it's behind, it reads for this many times as long as the last ranking took, before the
+// next.
+const reading_for_each_ranking = 10
+
 pub type App {
   // These are as they were given, oldest first.
   pub readonly log_names: List<Text>,
@@ -26,6 +30,11 @@ pub type App {
   // The selection stays on its place as the ranking changes. Until the user moves it, it stays at
   // the top. With stacks, this is the row's path.
   chosen_place: List<u8>? = none,
+  // Where that is among the findings.
+  chosen_row: Size = 0,
+  // Lines have been played since the findings were made.
+  is_stale: Bool = false,
+  ranking_due: MonotonicTime = MonotonicTime.distant_past(),
 }
 
 pub fn App.new(take log_names: List<Text>, startup: Micros, take stacks: Stacks? = none) -> App {
@@ -44,7 +53,21 @@ pub fn App.update(edit self, play: fn(edit Replay) -> Bool) {
   runs = @replay.runs
   if not play(edit @replay) { return }
 
-  if @replay.runs != runs and not @open_path.is_empty() { @go_to([], none) } else { @refresh() }
+  // The findings can lag behind their run, but mustn't outlive it.
+  @is_stale = true
+  if @replay.runs == runs {
+    @rank_if_due()
+  } else if @open_path.is_empty() {
+    @refresh()
+  } else {
+    @go_to([], none)
+  }
+}
+
+// A table of many rows takes longer to rank than a turn's lines do to read, so it may lag until the
+// reading has caught up.
+pub fn App.rank_if_due(edit self) {
+  if @is_stale and (@reading is not :behind(_) or Clock.monotonic() >= @ranking_due) { @refresh() }
 }
 
 pub fn App.mark_baseline(edit self) {
@@ -61,7 +84,19 @@ pub fn App.switch_span(edit self) {
 fn App.refresh(edit self) {
   // A new run has no baseline.
   if @replay.ledger.since_baseline is none { @span = :whole_run }
+
+  began = Clock.monotonic()
   @findings = rank(@replay.ledger, @span, @replay.ledger.tree.follow(@open_path).level)
+  ended = Clock.monotonic()
+  (@is_stale, @ranking_due) = (false, ended + (ended - began) * reading_for_each_ranking)
+
+  chosen = if @chosen_place is some(name) { @place_named(name) } else { none }
+  @chosen_row = @findings.find_where(finding => chosen == finding.place) else 0
+}
+
+fn App.place_named(self, name: [u8]) -> PlaceId? {
+  ledger = @replay.ledger
+  if @replay.has_stacks() { ledger.tree.place_at(name) } else { ledger.places.position(name) }
 }
 
 fn App.place_of(self, finding: Finding) -> [u8] {
@@ -79,20 +114,12 @@ pub fn App.place_name(self, finding: Finding) -> Text {
 
 pub fn App.open_frames(self) -> List<Text> { steps(@open_path).map(place_text) }
 
-pub fn App.selected_row(self) -> Size {
-  name = @chosen_place else return 0
-  ledger = @replay.ledger
-  place = if @replay.has_stacks() {
-    ledger.tree.place_at(name)
-  } else {
-    ledger.places.position(name)
-  }
-
-  @findings.find_where(finding => place == finding.place) else 0
-}
+pub fn App.selected_row(self) -> Size { @chosen_row }
 
 pub fn App.select_row(edit self, row: Size) {
-  if row != @selected_row() { @chosen_place = copy @place_of(@findings[row]) }
+  if row != @chosen_row {
+    (@chosen_place, @chosen_row) = (copy @place_of(@findings[row]), row)
+  }
 }
 
 pub fn App.toggle_one_place(edit self) {
@@ -109,7 +136,10 @@ pub fn App.charted_finding(self) -> read Finding? {
 
 // Returns none if the chart is of the whole program.
 pub fn App.charted_place(self) -> PlaceId? {
-  @charted_finding()?.place else @replay.ledger.tree.place_at(@open_path)
+  finding = @charted_finding() else return @replay.ledger.tree.place_at(@open_path)
+
+  // If the row's stacks have parted since it was ranked, another place now stands for it.
+  @place_named(@place_of(finding))
 }
 
 pub fn App.can_open_row(self) -> Bool {

@@ -150,3 +150,68 @@ test "10,000 stacks of 20 frames take hardly more than a place each" {
   expect app.findings.size == 300
   expect app.findings.sum(finding => finding.evidence.bytes) == 1_000_000
 }
+
+// As if the last ranking had taken very long.
+fn App.play_unranked(edit self, lines: Str) {
+  @ranking_due = MonotonicTime.distant_future()
+  @update((edit replay) => {
+    replay.push(lines)
+    true
+  })
+}
+
+test "the table may lag while the reading is behind, and only then" {
+  var app = App.new(["log"], 0)
+  app.play_unranked("0 alloc 1 5 a\n")
+  app.rank_if_due()
+  expect app.findings.is_empty()
+
+  app.reading = each(Reading.caught_up, :failing("denied"))
+  app.rank_if_due()
+  expect app.findings.map(finding => finding.evidence.bytes) == [5]
+}
+
+type Act = alloc(Frames) | restart | select(u8) | enter | right | left | baseline
+type Acts = List<Act> where it.size <= 40
+
+test "while the table lags, keys go to the right rows, and the chart is of all their memory" (
+  acts: Acts,
+  has_stacks: Bool,
+) {
+  var app = App.new(["log"], 0, if has_stacks { Stacks {} } else { none })
+  for nth, act in acts {
+    match act {
+      :alloc(frames) =>
+        app.play_unranked("{nth} alloc {nth + 1} 1 {frames.map(name => name.name).join(";")}\n")
+      :restart => app.play_unranked("@@start\n")
+      :select(choice) => if not app.findings.is_empty() {
+        row = choice % app.findings.size
+        app.select_row(row)
+        expect app.selected_row() == row
+      }
+      :enter => app.toggle_one_place()
+      :right => app.open_row()
+      :left => app.close_row()
+      :baseline => app.mark_baseline()
+    }
+
+    ledger = app.replay.ledger
+    expect app.findings.all(finding => not app.place_name(finding).is_empty())
+    if app.charted_finding() is some(finding) {
+      charted = app.charted_place() else panic("it's one row")
+      expect ledger.whole_run.places[charted].bytes == ledger.blocks.values().count(block => {
+        name = ledger.places.key_at(block.place)
+        if has_stacks {
+          name.starts_with(app.place_of(finding))
+        } else {
+          name == app.place_of(finding)
+        }
+      })
+    }
+  }
+
+  app.reading = :caught_up
+  app.rank_if_due()
+  ledger = app.replay.ledger
+  expect app.findings == rank(ledger, app.span, ledger.tree.follow(app.open_path).level)
+}

@@ -54,4 +54,5 @@ fn read_log(edit follower: Follower, edit app: App) {
   })
 
   app.reading = reading
+  app.rank_if_due()
 }
