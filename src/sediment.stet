@@ -285,11 +285,7 @@ pub proof fn no_layer_is_negative(
   place: PlaceId,
 ) {
   require sediment.is_made_of(blocks, tree)
-  claim every layer in 0..sediment.layers_of(place).size {
-    sediment.layers_of(place)[layer] >= 0
-  } by {
-    prove sediment.bytes_in(place, layer) == born_in(blocks, tree, sediment.scale, place, layer)
-  }
+  claim every layer in 0..sediment.layers_of(place).size { sediment.layers_of(place)[layer] >= 0 }
 }
 
 proof fn block_is_in_its_layer(
