@@ -105,6 +105,11 @@ test "--stacks lists innermost frames, and each --skip drops some" {
   for frame in ["outer", "my_new", "xmalloc"] { expect not Stdout.out.contains(frame) }
 }
 
+test "a text to skip may begin with a dash" {
+  io.save("log", "1 alloc 0x1 10 main;load;-wrap\n")
+  watch("--stacks --skip=-wr log", () => { expect rows_in(screen()) == ["bedrock load 10 B"] })
+}
+
 test "--skip needs --stacks, and some text" {
   Env.arguments = if each(true, false) {
     ["log", "--skip", "str"]
@@ -269,6 +274,23 @@ test "a bad line in a file that has replaced the last log is counted from that f
     io.rename("log", "older")
     io.save("log", "nonsense\n")
     expect screen_after("u").contains("line 1 of log:")
+  })
+}
+
+test "half a line in a log that's emptied is reported once the log has something else in it" {
+  io.save("log", "1 alloc 0x1 10 p\n2 alloc 0x2 5")
+  watch("log", () => {
+    expect screen().contains("total 10\n")
+
+    io.open_to_write("log").resize(0)
+    _ = tasks.sleep(1s)
+    emptied = screen()
+    expect emptied.contains("total 10\n") and not emptied.contains("bad line")
+
+    io.append_lines("log", "3 alloc 0x3 7 p\n")
+    expect screen().contains("total 17\n") and screen().contains("\n1 bad line\n")
+    expect screen_after("u")
+      .contains("The latest bad line was line 2: its file ended before it did.")
   })
 }
 

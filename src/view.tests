@@ -136,6 +136,18 @@ test "the chart's layers are those of the span that its title names" {
   expect bedrock_in_legend(screen.after("w")) == "5,300"
 }
 
+test "a baseline replaces the one before, and later lines with its time are bedrock too" {
+  var screen = Screen.of("0 start\n100 alloc 0x1 100 p\n")
+  _ = screen.after("b")
+  screen.append("200 alloc 0x2 20 p\n")
+  expect bedrock_in_legend(screen.after("")) == "100" and total_in(screen.after("")) == "120"
+  expect bedrock_in_legend(screen.after("b")) == "120" and total_in(screen.after("")) == "120"
+
+  screen.append("200 alloc 0x3 3 p\n201 alloc 0x4 4 p\n")
+  expect bedrock_in_legend(screen.after("")) == "123" and total_in(screen.after("")) == "127"
+  expect bedrock_in_legend(screen.after("w")) == "0" and total_in(screen.after("")) == "127"
+}
+
 fn bedrock_in_legend(screen: Str) -> Text { line_with(screen, "█ bedrock").cut_last(' ').1 else "" }
 
 test "the chart of one place stays on it when another overtakes it" {
@@ -625,6 +637,74 @@ test "a recursive frame is a step each time, and stacks that end share a row" {
   expect line_with(twice, "bedrock  g") == "bedrock g 40 B -"
   expect line_with(twice, "(no") == "bedrock (no caller) 20 B -"
   expect screen.after("\x1b[B") == screen.after(right)
+}
+
+test "a frame that's really named (no caller) has a row of its own, which can be opened" {
+  var screen = Screen.of_stacks("1 alloc 0x1 10 f\n2 alloc 0x2 20 main;(no caller);f\n")
+  callers = screen.after(right)
+  expect callers.lines()
+      .filter(line => line.contains("(no caller)"))
+      .map(line => line_with(line, ""))
+    == ["bedrock (no caller) 20 B -", "bedrock (no caller) 10 B -"]
+
+  opened = screen.after(right)
+  expect rows_in(opened) == ["bedrock main"] and line_with(opened, "main") == "bedrock main 20 B -"
+
+  on_second = screen.after("{left}\x1b[B")
+  expect ui.highlighted_text(screen.frame()).contains("10 B") and screen.after(right) == on_second
+}
+
+test "Left selects the top row if its own has left the table since a baseline" {
+  var screen = Screen.of_stacks("1 alloc 0x1 90 g\n1 alloc 0x2 50 a;f\n1 alloc 0x3 10 h\n")
+  expect screen.after("\x1b[B{right}").contains(" f, whole run")
+
+  screen.append("40 free 0x2 a\n")
+  expect rows_in(screen.after("b{left}")) == ["bedrock g", "bedrock h"]
+  expect ui.highlighted_text(screen.frame()).words().get(1) == "g"
+  expect screen.after("\r").contains(" g, since the baseline")
+}
+
+// A week of a table whose entries are replaced, and a queue that falls behind after two days.
+fn table_and_queue_log() -> Text {
+  var log = "", released = 0
+  for entry in 0..20_000 { log.add("0 alloc {entry}a 1000 main;table;xmalloc\n") }
+  for minutes in 0..=10_080 {
+    time = 60 * minutes
+    if minutes > 0 {
+      log.add("{time} free {minutes - 1}a main;free\n")
+      log.add("{time} alloc {19_999 + minutes}a 1000 main;table;xmalloc\n")
+    }
+
+    for nth in 0..2 {
+      log.add("{time} alloc {2 * minutes + nth}b 100000 main;queue;xmalloc\n")
+    }
+
+    for _ in 0..if minutes > 2880 and minutes % 2 == 0 { 1 } else { 2 } {
+      log.add("{time} free {released}b main;free\n")
+      released += 1
+    }
+  }
+
+  log
+}
+
+test "a backlog and a replaced table behind one wrapper each get their own verdict and reason" {
+  var screen = Screen.of_stacks(table_and_queue_log())
+  top = screen.after("")
+  expect rows_in(top).size == 1 and line_with(top, "xmalloc").contains(" xmalloc 380.0 MB ")
+
+  callers = screen.after(right)
+  expect rows_in(callers) == ["growing queue", "settled table"]
+  expect line_with(callers, "queue").contains(" 360.0 MB ")
+  expect line_with(callers, "queue").contains(" +3.0 MB/h ")
+  expect line_with(callers, "table").contains(" 20.0 MB ")
+  expect not line_with(callers, "table").contains("/h")
+  expect line_with(callers, "keeps rising").starts_with("What it holds keeps rising")
+  expect screen.after("\x1b[B")
+    .words()
+    .list()
+    .join(" ")
+    .contains("gives back old memory as fast as it keeps new")
 }
 
 test "a baseline leaves the path open, and a new run goes back to the top" {
