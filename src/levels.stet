@@ -5,8 +5,12 @@ import ./verdict { period_count, period_start }
 // How many times its usual level a place has to reach for a burst.
 const spike_factor = 4
 
-// What a level gains for each slice: on the whole, and in the period when it gains least.
-pub data Rise { overall: F64, slowest: F64 }
+// How fast something rises, in bytes for each slice.
+pub data Rise {
+  pace: F64,
+  // Its pace in the period when it rose least. Only a steady rise is measured in each period.
+  slowest: F64? = none,
+}
 
 // The lowest level of each period, or nothing if there are too few levels.
 fn period_lows(levels: [Int]) -> List<Int> {
@@ -26,7 +30,7 @@ pub fn steady_rise(levels: [Int]) -> Rise? {
   if least <= 0 { return none }
 
   Rise {
-    overall: F64(last - first) / F64(period_start(levels.size, period_count - 1)),
+    pace: F64(last - first) / F64(period_start(levels.size, period_count - 1)),
     slowest: F64(least) * F64(period_count) / F64(levels.size),
   }
 }
@@ -47,12 +51,12 @@ pub fn stepwise_rise(levels: [Int]) -> Rise? {
     if levels[slices[nth - 1]..].any(level => level < marks[nth - 1] / 2) { return none }
   }
 
-  Rise { overall: F64(marks[2] - marks[0]) / F64(levels.size - 1), slowest: 0.0 }
+  Rise { pace: F64(marks[2] - marks[0]) / F64(levels.size - 1) }
 }
 
-// What the level has gained for each slice of the latest quarter. Returns none unless it has risen
-// all through that, and what's `held` now is over half as much again as usual.
-pub fn recent_climb(levels: [Int], held: Int) -> F64? {
+// Returns none unless the level has risen all through the latest quarter, and what's `held` now is
+// over half as much again as usual.
+pub fn recent_climb(levels: [Int], held: Int) -> Rise? {
   size = levels.size / 4
   if size < period_count { return none }
 
@@ -67,7 +71,7 @@ pub fn recent_climb(levels: [Int], held: Int) -> F64? {
 
   usual = median(levels)
   if held <= usual + usual / 2 { return none }
-  F64(marks[3] - marks[0]) / F64(period_start(size, period_count - 2))
+  Rise { pace: F64(marks[3] - marks[0]) / F64(period_start(size, period_count - 2)) }
 }
 
 fn steps_of(marks: [Int]) -> List<Int> {
@@ -170,5 +174,5 @@ fn creeps_up(totals: [Int]) -> Bool {
 fn rises_evenly(totals: [Int]) -> Bool {
   claim if is_constant(totals) { not result }
 
-  steady_rise(totals) is some(rise) and 3.0 * rise.slowest >= 2.0 * rise.overall
+  steady_rise(totals) is some(Rise { pace, slowest: some(slowest) }) and 3.0 * slowest >= 2.0 * pace
 }

@@ -145,7 +145,7 @@ fn climbing_by(steps: [Int]) -> List<Int> {
 
 test "a climb ends at over one and a half times the usual level" {
   expect recent_climb(climbing_by([125; 4]), 1500) is none
-  expect recent_climb(climbing_by([128; 4]), 1512) == 32.0
+  expect recent_climb(climbing_by([128; 4]), 1512) == Rise { pace: 32.0 }
 
   // It has been drained within the current slice.
   expect recent_climb(climbing_by([128; 4]), 0) is none
@@ -318,7 +318,7 @@ test "a block that's held twice as it's swapped isn't gaining, though its peaks 
   habit = Habit { count: 1, loaded: 400, first: 1300, spacing: 1, batch: 1, takes_first: true }
   program.play_to(1350, (edit now) => entries.follow(edit now, habit))
   finding = program.finding("table")
-  expect finding.evidence.is_rising
+  expect finding.evidence.rise is not none
   expect_not_gaining(finding)
 }
 
@@ -331,7 +331,9 @@ test "a table whose entries vary in size isn't gaining, even if its level has ri
       program.play_to(hours * hour, (edit now) => entries.serve(edit now, 5000))
       finding = program.finding("table")
       expect_not_gaining(finding)
-      if finding.evidence.is_rising and not finding.evidence.is_leaving_residue() { rises += 1 }
+      if finding.evidence.rise is not none and not finding.evidence.is_leaving_residue() {
+        rises += 1
+      }
     }
   }
 
@@ -398,5 +400,5 @@ test "a backlog's growth isn't averaged over the time before it began" {
   })
 
   finding = program.finding("queue")
-  expect finding.evidence.is_rising and 2.9e6 < 3600.0 * finding.growth < 3.1e6
+  expect finding.evidence.rise is not none and 2.9e6 < 3600.0 * finding.growth < 3.1e6
 }

@@ -2,10 +2,10 @@
 part ranking_terms
 
 import ./call_tree { CallTree, Level }
-import ./event { second }
+import ./growth { growth_of }
 import ./ledger { Ledger, Span }
 import ./levels {
-  Rise, has_spiked, has_stood_still, is_constant, offsets_its_residue, only_drifts, recent_climb,
+  has_spiked, has_stood_still, is_constant, offsets_its_residue, only_drifts, recent_climb,
   steady_rise, stepwise_rise,
 }
 import ./overdue { overdue_age_of }
@@ -16,7 +16,7 @@ import ./sediment {
   place_adds_up, sums_a_slice,
 }
 import ./strata { Strata, bedrock }
-import ./verdict { Evidence, Period, Verdict, period_count, period_start, residue_per_slice }
+import ./verdict { Evidence, Period, Verdict, period_count, period_start }
 
 // How many slices in a row have to leave a residue to show that something new has begun.
 const fresh_slices = 4
@@ -214,14 +214,14 @@ fn examine(ledger: Ledger, span: Span, place: PlaceId) -> Finding {
     } else {
       rhythm.find(born_in_slices(own, first, current + 1), overdue_end - first, scale.slice_length)
     },
-    is_rising: rise is not none,
-    has_climbed: climb is not none,
+    rise,
+    climb,
     has_spiked: has_spiked(levels),
   }
 
   proof no_layer_is_negative(sediment, ledger.blocks.values(), ledger.tree, place)
   is_leaving_residue = evidence.is_leaving_residue()
-  if is_leaving_residue or evidence.is_rising or evidence.has_climbed {
+  if is_leaving_residue or evidence.has_risen() {
     evidence.totals = own.totals(current)[first..]
     evidence.stays_level = if is_leaving_residue {
       offsets_its_residue(evidence.totals, born_in_slices(own, first, overdue_end))
@@ -241,9 +241,17 @@ fn examine(ledger: Ledger, span: Span, place: PlaceId) -> Finding {
   }
 
   proof if verdict is :leak { leak_has_blocks(ledger, span, place, evidence.periods) }
-  (growth, is_by_level) = growth_of(evidence, verdict, rise, climb, scale)
+  growth = growth_of(evidence, verdict, scale)
   peak = peaks.max() else panic("there's always a current slice")
-  Finding { place, verdict, evidence, overdue_age, peak, growth, is_by_level }
+  Finding {
+    place,
+    verdict,
+    evidence,
+    overdue_age,
+    peak,
+    growth: growth.pace,
+    is_by_level: growth.is_by_level,
+  }
 }
 
 // Waiting this long keeps a startup that takes twice the time allowed out of the latest period.
@@ -272,54 +280,4 @@ fn residue_by_period(own: Strata, first: Size, end: Int) -> List<Period> {
     to = first + period_start(end - first, nth + 1)
     Period { first: from, end: to, residue: born_in_slices(own, from, to).sum() }
   })
-}
-
-// Also returns whether it's the rising level that gives it.
-fn growth_of(
-  evidence: Evidence,
-  verdict: Verdict,
-  rise: Rise?,
-  climb: F64?,
-  scale: Scale,
-) -> (F64, Bool) {
-  if verdict is not :leak | :growing | :warming { return (0.0, false) }
-
-  kept = if verdict is :growing and evidence.rhythm is some(regular) {
-    regular.growth()
-  } else if evidence.periods.is_empty() {
-    0.0
-  } else {
-    per_second(residue_per_slice(evidence.periods.last_items(2)), scale)
-  }
-
-  if verdict is not :growing { return (kept, false) }
-
-  // The residue may be just an array's own block, or some scraps beside a backlog.
-  is_one_off = evidence.rhythm is none
-    and not evidence.has_fresh_residue
-    and evidence.periods_with_residue() <= 1
-  (growth, is_by_level) = if rise is some(level)
-      and (is_one_off or kept == 0.0 or per_second(level.slowest, scale) > 2.0 * kept) {
-    (per_second(level.overall, scale), true)
-  } else {
-    (kept, false)
-  }
-
-  // A climb is measured over less time, so a sound figure that's near its pace is better.
-  pace = per_second(climb else return (growth, is_by_level), scale)
-  is_sound = if is_by_level and rise is some(level) {
-    2.0 * level.slowest >= level.overall
-  } else {
-    not is_one_off
-  }
-
-  if is_sound and (growth - pace).abs() <= pace / 3.0 {
-    (growth, is_by_level)
-  } else {
-    (pace, true)
-  }
-}
-
-fn per_second(per_slice: F64, scale: Scale) -> F64 {
-  per_slice * F64(second) / F64(scale.slice_length)
 }

@@ -1,5 +1,5 @@
 import random
-import ./event { ByteCount, Micros, place_text }
+import ./event { ByteCount, Micros, place_text, second }
 
 // A program that's played into a ledger a second at a time.
 type Run {

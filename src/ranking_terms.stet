@@ -30,7 +30,7 @@ spec fn total_has_stood_still(ledger: Ledger, span: Span, finding: Finding) -> B
 spec fn gains_only_by_its_peaks(finding: Finding) -> Bool {
   finding.verdict is not :leak | :warming
     and if finding.verdict is :growing {
-      finding.evidence.is_rising or finding.evidence.has_climbed
+      finding.evidence.rise is not none or finding.evidence.climb is not none
     }
 }
 

@@ -1,4 +1,5 @@
 // Tells a leak from a warming pool or a passing burst, by the shape of what a place leaves behind.
+import ./levels { Rise }
 import ./rhythm { Rhythm }
 
 // These are in the order of the ranking.
@@ -28,9 +29,9 @@ pub data Evidence {
   // still.
   rhythm: Rhythm? = none,
   // What it holds keeps rising, as a backlog or a growing array does without leaving a residue.
-  is_rising: Bool = false,
+  rise: Rise? = none,
   // What it holds has risen all through the latest quarter of the time, to well above the usual.
-  has_climbed: Bool = false,
+  climb: Rise? = none,
   // What it held at the end of each slice since the bedrock. It's empty unless the place shows one
   // of those signs of gaining.
   totals: List<Int> = [],
@@ -49,11 +50,11 @@ pub fn Evidence.verdict(self) -> Verdict {
       and not is_tapering(@periods))
   claim (result is :bedrock) == @is_dormant
   claim if not @is_leaving_residue() {
-    result is not :leak | :warming and if result is :growing { @is_rising or @has_climbed }
+    result is not :leak | :warming and if result is :growing { @has_risen() }
   }
 
   claim if @stays_level { result is not :leak | :growing | :warming }
-  claim if (@rhythm is not none or @has_climbed) and not @stays_level {
+  claim if (@rhythm is not none or @climb is not none) and not @stays_level {
     result is :leak | :growing | :warming | :bedrock
   }
 
@@ -67,7 +68,7 @@ pub fn Evidence.verdict(self) -> Verdict {
   if @is_dormant { return :bedrock }
   if not @stays_level {
     if @residue_trend() is some(trend) { return trend }
-    if @rhythm is not none or @is_rising or @has_climbed { return :growing }
+    if @rhythm is not none or @has_risen() { return :growing }
   }
 
   if @has_spiked { return :burst }
@@ -83,6 +84,8 @@ pub fn Evidence.is_leaving_residue(self) -> Bool {
   @residue_trend() is not none or @rhythm is not none
 }
 
+pub fn Evidence.has_risen(self) -> Bool { @rise is not none or @climb is not none }
+
 // Returns none unless the place is still leaving a residue.
 fn Evidence.residue_trend(self) -> Verdict? {
   if not @periods.last_items(2).any(period => period.residue > 0) { return none }
@@ -91,7 +94,7 @@ fn Evidence.residue_trend(self) -> Verdict? {
   }
 
   // If the level rises in periods that left no residue, then it's not a pool that's doing it.
-  if is_tapering(@periods) and not @is_rising { return :warming }
+  if is_tapering(@periods) and @rise is none { return :warming }
 
   // A single burst can straddle two periods, but not three.
   began_lately = @has_fresh_residue or @periods.last_items(3).all(period => period.residue > 0)

@@ -66,5 +66,5 @@ test "a spike across two periods is a burst" {
 test "with no residue, a place is healthy, unless it's too soon to say or its level keeps rising" {
   expect Evidence { ..leaving([0; 8]), bytes: 500 }.verdict() == :healthy
   expect Evidence { bytes: 500 }.verdict() == :learning
-  expect Evidence { bytes: 500, is_rising: true }.verdict() == :growing
+  expect Evidence { bytes: 500, rise: Rise { pace: 1.0 } }.verdict() == :growing
 }
