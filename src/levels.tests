@@ -308,7 +308,7 @@ test "however a place replaces its memory, a steady leak of any size there is st
 
   // Until there's residue to judge, the peaks of a swap can hide a leak that's far smaller.
   finding = program.finding("table")
-  expect not finding.evidence.stays_level
+  expect not finding.evidence.is_gain_offset
   if habit.takes_first and finding.verdict is :learning { return }
   expect finding.verdict is :leak | :growing | :warming and finding.growth > 0.0
 }
@@ -318,7 +318,7 @@ test "a block that's held twice as it's swapped isn't gaining, though its peaks 
   habit = Habit { count: 1, loaded: 400, first: 1300, spacing: 1, batch: 1, takes_first: true }
   program.play_to(1350, (edit now) => entries.follow(edit now, habit))
   finding = program.finding("table")
-  expect finding.evidence.rise is not none
+  expect finding.evidence.signs.rise is not none
   expect_not_gaining(finding)
 }
 
@@ -331,7 +331,8 @@ test "a table whose entries vary in size isn't gaining, even if its level has ri
       program.play_to(hours * hour, (edit now) => entries.serve(edit now, 5000))
       finding = program.finding("table")
       expect_not_gaining(finding)
-      if finding.evidence.rise is not none and not finding.evidence.is_leaving_residue() {
+      if finding.evidence.signs.rise is not none
+          and not finding.evidence.signs.is_leaving_residue() {
         rises += 1
       }
     }
@@ -400,5 +401,5 @@ test "a backlog's growth isn't averaged over the time before it began" {
   })
 
   finding = program.finding("queue")
-  expect finding.evidence.rise is not none and 2.9e6 < 3600.0 * finding.growth < 3.1e6
+  expect finding.evidence.signs.rise is not none and 2.9e6 < 3600.0 * finding.growth < 3.1e6
 }

@@ -51,7 +51,7 @@ fn cell(app: App, finding: Finding, column: Size) {
     0 => ui.label(finding.verdict.name, style: style)
     1 => show_name(app.place_name(finding), app.replay.has_stacks())
     2 => ui.label(units.size(finding.evidence.bytes), align: :right)
-    3 => ui.label(residue_bars(finding.evidence.periods), style: style)
+    3 => ui.label(residue_bars(finding.evidence.signs.periods), style: style)
     4 => ui.label(
       if finding.growth > 0.0 { units.hourly_growth(finding.growth) } else { "" },
       align: :right,
@@ -81,20 +81,20 @@ fn usual_life(app: App, finding: Finding) -> Text {
 
 fn explanation(finding: Finding) -> Text {
   evidence = finding.evidence
-  residue = units.size(evidence.residue())
-  periods = "{evidence.periods_with_residue()} of {period_count} periods"
+  residue = units.size(evidence.signs.residue())
+  periods = "{evidence.signs.periods_with_residue()} of {period_count} periods"
   reason = match finding.verdict {
     :leak => "It still holds memory from every period, {residue} in all."
     :growing if finding.is_by_level =>
       "What it holds keeps rising, like a backlog or an array that's reallocated."
-    :growing if evidence.rhythm is some(rhythm) => "It keeps memory again and again, about {units.size(rhythm.size)} every {units.rough_span(rhythm.spacing)}."
+    :growing if evidence.signs.rhythm is some(rhythm) => "It keeps memory again and again, about {units.size(rhythm.size)} every {units.rough_span(rhythm.spacing)}."
     :growing => "It's still gaining, and holds {residue} from {periods}. A new baseline will tell sooner whether that's a leak."
     :warming =>
       "It holds {residue} from {periods}, but keeps less and less, like a pool that's filling."
     :burst => "It rose far above its usual level lately, but not steadily. Its highest so far is {units.size(finding.peak)}."
-    :settled if evidence.stays_level and not evidence.keeps_everything =>
+    :settled if evidence.is_gain_offset and not evidence.keeps_everything =>
       "It holds {residue} from {periods}, but gives back old memory as fast as it keeps new."
-    :settled if evidence.residue() == 0 =>
+    :settled if evidence.signs.residue() == 0 =>
       "It has released none of its {units.size(evidence.bytes)}, but isn't adding to that steadily."
     :settled => "It holds {residue} from {periods}, but isn't adding to that steadily."
     :learning => return "Too little of its memory is old enough to judge yet."

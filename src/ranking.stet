@@ -15,8 +15,8 @@ import ./sediment {
   Block, PlaceId, Scale, Sediment, born_in, held_by, layers_add_up, no_layer_is_negative,
   place_adds_up, sums_a_slice,
 }
-import ./strata { Strata, bedrock }
-import ./verdict { Evidence, Period, Verdict, period_count, period_start }
+import ./strata { SliceIndex, Strata, bedrock }
+import ./verdict { Evidence, Period, Signs, Verdict, period_count, period_start }
 
 // How many slices in a row have to leave a residue to show that something new has begun.
 const fresh_slices = 4
@@ -85,7 +85,7 @@ pub fn rank(ledger: Ledger, span: Span, level: Level = :inside(none)) -> List<Fi
   // Whatever residue it leaves, a place whose total never changes isn't shown as gaining. Only
   // peaks that keep rising within the slices could make it so.
   claim every finding in result {
-    if is_constant(finding.evidence.totals) { gains_only_by_its_peaks(finding) }
+    if is_constant(totals_of(ledger, span, finding.place)) { gains_only_by_its_peaks(finding) }
   }
 
   // The periods that a place is judged by cover all the time that's old enough.
@@ -172,7 +172,7 @@ fn examine(ledger: Ledger, span: Span, place: PlaceId) -> Finding {
     result.verdict is :leak | :warming or total_has_stood_still(ledger, span, result)
   }
 
-  claim if is_constant(result.evidence.totals) { gains_only_by_its_peaks(result) }
+  claim if is_constant(totals_of(ledger, span, place)) { gains_only_by_its_peaks(result) }
   claim if result.verdict is :healthy { is_empty_or_has_released(ledger, place) }
   claim if result.verdict is :healthy { has_little_residue(ledger, span, result) }
   claim if result.verdict is :leak { keeps_taking(ledger, place) }
@@ -189,50 +189,32 @@ fn examine(ledger: Ledger, span: Span, place: PlaceId) -> Finding {
   known = ledger.places.value_at(place)
 
   overdue_age = overdue_age_of(ledger, span, place)
-  first = scale.slice_at(scale.bedrock_until)
-  overdue_end = overdue_slices(ledger, scale, overdue_age)
-  periods = residue_by_period(own, first, overdue_end)
+  slices = Slices {
+    first: scale.slice_at(scale.bedrock_until),
+    overdue_end: overdue_slices(ledger, scale, overdue_age),
+    current: scale.slice_at(ledger.now),
+  }
 
-  current = scale.slice_at(ledger.now)
-  peaks = own.peaks(current)
-  levels = if can_judge(ledger, ledger.now) { peaks[first..] } else { [] }
-  climb = recent_climb(levels, own.bytes)
-  could_be_array = own.layers.count(bytes => bytes > 0) <= array_layers
-  rise = steady_rise(levels) else if could_be_array { stepwise_rise(levels) } else { none }
-
-  var evidence = Evidence {
+  all_peaks = own.peaks(slices.current)
+  levels = if can_judge(ledger, ledger.now) { all_peaks[slices.first..] } else { [] }
+  signs = signs_of(own, slices, levels, scale)
+  evidence = Evidence {
     bytes: own.bytes,
     bedrock: own.layers[bedrock],
     is_dormant: own.bytes > 0 and known.last_birth <= scale.bedrock_until,
     keeps_everything: own.bytes > 0 and not known.lifetimes.has_released(),
-    periods,
-    has_fresh_residue: not periods.is_empty()
-      and born_in_slices(own, overdue_end - fresh_slices, overdue_end).all(bytes => bytes > 0),
-    // A place with a residue from every period is a leak or warming, so it needs no search.
-    rhythm: if periods.is_empty() or periods.all(period => period.residue > 0) {
-      none
-    } else {
-      rhythm.find(born_in_slices(own, first, current + 1), overdue_end - first, scale.slice_length)
-    },
-    rise,
-    climb,
+    signs,
+    is_gain_offset: is_gain_offset(signs, own, slices, levels),
     has_spiked: has_spiked(levels),
   }
 
-  proof no_layer_is_negative(sediment, ledger.blocks.values(), ledger.tree, place)
-  is_leaving_residue = evidence.is_leaving_residue()
-  if is_leaving_residue or evidence.has_risen() {
-    evidence.totals = own.totals(current)[first..]
-    evidence.stays_level = if is_leaving_residue {
-      offsets_its_residue(evidence.totals, born_in_slices(own, first, overdue_end))
-    } else {
-      only_drifts(evidence.totals, levels, born_in_slices(own, first, current + 1))
-    }
-  }
-
   verdict = evidence.verdict()
+  growth = growth_of(signs, verdict, scale)
+  peak = all_peaks.max() else panic("there's always a current slice")
+
+  proof no_layer_is_negative(sediment, ledger.blocks.values(), ledger.tree, place)
   proof place_adds_up(sediment, ledger.blocks.values(), ledger.tree, place)
-  prove every period in evidence.periods {
+  prove every period in signs.periods {
     if left_residue(ledger.blocks.values(), ledger.tree, scale, place, period) {
       period.residue > 0
     }
@@ -240,9 +222,7 @@ fn examine(ledger: Ledger, span: Span, place: PlaceId) -> Finding {
     residue_is_blocks(ledger.blocks.values(), ledger.tree, sediment, place, period)
   }
 
-  proof if verdict is :leak { leak_has_blocks(ledger, span, place, evidence.periods) }
-  growth = growth_of(evidence, verdict, scale)
-  peak = peaks.max() else panic("there's always a current slice")
+  proof if verdict is :leak { leak_has_blocks(ledger, span, place, signs.periods) }
   Finding {
     place,
     verdict,
@@ -251,6 +231,44 @@ fn examine(ledger: Ledger, span: Span, place: PlaceId) -> Finding {
     peak,
     growth: growth.pace,
     is_by_level: growth.is_by_level,
+  }
+}
+
+// The slices that a place is judged by go from the `first` since the bedrock to the `current` one.
+// What it still holds from those before `overdue_end` is residue.
+data Slices { first: Size, overdue_end: Int, current: Int }
+
+fn signs_of(own: Strata, slices: Slices, levels: [Int], scale: Scale) -> Signs {
+  Slices { first, overdue_end, current } = slices
+  periods = residue_by_period(own, first, overdue_end)
+  could_be_array = own.layers.count(bytes => bytes > 0) <= array_layers
+  Signs {
+    periods,
+    has_fresh_residue: not periods.is_empty()
+      and born_in_slices(own, overdue_end - fresh_slices, overdue_end).all(bytes => bytes > 0),
+    // A place with a residue from every period is a leak or warming, or else its gain is offset. A
+    // rhythm would change none of those, so it needs no search.
+    rhythm: if periods.is_empty() or periods.all(period => period.residue > 0) {
+      none
+    } else {
+      rhythm.find(born_in_slices(own, first, current + 1), overdue_end - first, scale.slice_length)
+    },
+    rise: steady_rise(levels) else if could_be_array { stepwise_rise(levels) } else { none },
+    climb: recent_climb(levels, own.bytes),
+  }
+}
+
+// A place with no sign of gaining has nothing to offset, so its past totals aren't worked out.
+fn is_gain_offset(signs: Signs, own: Strata, slices: Slices, levels: [Int]) -> Bool {
+  is_leaving_residue = signs.is_leaving_residue()
+  if not is_leaving_residue and not signs.has_risen() { return false }
+
+  Slices { first, overdue_end, current } = slices
+  totals = own.totals(current)
+  if is_leaving_residue {
+    offsets_its_residue(totals[first..], born_in_slices(own, first, overdue_end))
+  } else {
+    only_drifts(totals[first..], levels, born_in_slices(own, first, current + 1))
   }
 }
 

@@ -379,7 +379,7 @@ test "a pool that filled at an even pace stops passing for a leak soon after it'
 test "gaps of 20 and 28 hours are about even, and 12 and 24 aren't" {
   expect [[2, 22, 50], [2, 30, 50], [14, 26, 50], [14, 38, 50]].map(hours => {
     blocks = hours.map(at => Taken { at: at * hour, size: 1000 })
-    job_finding(blocks, 72 * hour).evidence.rhythm is not none
+    job_finding(blocks, 72 * hour).evidence.signs.rhythm is not none
   }) == [true, true, false, false]
 }
 
@@ -432,7 +432,7 @@ test "nothing that's taken all at once and kept turns a cache's entries into res
   table_blocks = lump(edit rng, minute + rng.below(end / 4), none)
   finding = job_finding(steady_blocks(_ => life) + table_blocks, end)
   expect finding.verdict is :settled | :healthy
-  expect finding.evidence.residue() == table_blocks.sum(block => block.size)
+  expect finding.evidence.signs.residue() == table_blocks.sum(block => block.size)
 }
 
 test "blocks whose releases were missed don't delay the judging of a leak" {
@@ -472,7 +472,7 @@ test "whatever was kept before a baseline, what's released after it isn't residu
   after =
     List.filled_by(400, nth => Taken { at: baseline + (nth + 1) * life / 20, size: 1000, life })
   finding = job_finding(before + after, baseline + rng.between(3 * life, 20 * life), baseline)
-  expect finding.verdict == :healthy and finding.evidence.residue() == 0
+  expect finding.verdict == :healthy and finding.evidence.signs.residue() == 0
 }
 
 test "a leak that was fixed at a baseline isn't called one again by its oldest new blocks" (

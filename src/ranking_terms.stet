@@ -12,7 +12,7 @@ spec fn keeps_taking(ledger: Ledger, place: PlaceId) -> Bool {
 }
 
 spec fn keeps_at_regular_times(ledger: Ledger, span: Span, finding: Finding) -> Bool {
-  [oldest, .., latest] = finding.evidence.periods else return false
+  [oldest, .., latest] = finding.evidence.signs.periods else return false
   sediment = ledger.sediment(span)
   current = (ledger.now - sediment.scale.origin) / sediment.scale.slice_length
   layers = sediment.layers_of(finding.place)
@@ -20,17 +20,29 @@ spec fn keeps_at_regular_times(ledger: Ledger, span: Span, finding: Finding) -> 
     and rhythm.is_regular(layers[oldest.first + 1..latest.end + 1], current - oldest.first)
 }
 
+// What the place held at the end of each slice since the bedrock.
+spec fn totals_of(ledger: Ledger, span: Span, place: PlaceId) -> [Int] {
+  Sediment { scale, places, .. } = ledger.sediment(span)
+  own = places.get(place) else return []
+  current = SliceIndex.of(scale.slice_at(ledger.now)) else return []
+  totals = own.totals(current)
+  totals[min(scale.slice_at(scale.bedrock_until), totals.size)..]
+}
+
 spec fn total_has_stood_still(ledger: Ledger, span: Span, finding: Finding) -> Bool {
-  [oldest, .., latest] = finding.evidence.periods else return false
+  [oldest, .., latest] = finding.evidence.signs.periods else return false
   layers = ledger.sediment(span).layers_of(finding.place)
   0 <= oldest.first <= latest.end < layers.size
-    and has_stood_still(finding.evidence.totals, layers[oldest.first + 1..latest.end + 1])
+    and has_stood_still(
+      totals_of(ledger, span, finding.place),
+      layers[oldest.first + 1..latest.end + 1],
+    )
 }
 
 spec fn gains_only_by_its_peaks(finding: Finding) -> Bool {
   finding.verdict is not :leak | :warming
     and if finding.verdict is :growing {
-      finding.evidence.rise is not none or finding.evidence.climb is not none
+      finding.evidence.signs.rise is not none or finding.evidence.signs.climb is not none
     }
 }
 
@@ -50,14 +62,14 @@ spec fn has_little_residue(ledger: Ledger, span: Span, finding: Finding) -> Bool
   (blocks, scale, place) = (ledger.blocks.values(), ledger.sediment(span).scale, finding.place)
   above_bedrock =
     held_by(blocks, ledger.tree, place) - born_in(blocks, ledger.tree, scale, place, 0)
-  10 * finding.evidence.periods.sum(period => period.residue) <= above_bedrock
+  10 * finding.evidence.signs.periods.sum(period => period.residue) <= above_bedrock
 }
 
 // There are eight periods of about the same length, back to back from the end of the bedrock up to
 // the memory that isn't overdue yet. There are none only while it's too soon to judge.
 spec fn has_fair_periods(ledger: Ledger, span: Span, finding: Finding) -> Bool {
   scale = ledger.sediment(span).scale
-  periods = finding.evidence.periods
+  periods = finding.evidence.signs.periods
   until = ledger.now - finding.overdue_age
   first = (scale.bedrock_until - scale.origin) / scale.slice_length
   end = (until - scale.origin) / scale.slice_length
@@ -74,7 +86,7 @@ spec fn are_eighths(periods: [Period], first: Int, end: Int) -> Bool {
 }
 
 spec fn left_residue_from_every_period(ledger: Ledger, span: Span, finding: Finding) -> Bool {
-  finding.evidence.periods.size == 8 and every period in finding.evidence.periods {
+  finding.evidence.signs.periods.size == 8 and every period in finding.evidence.signs.periods {
     left_residue(
       ledger.blocks.values(),
       ledger.tree,

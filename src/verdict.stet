@@ -13,14 +13,8 @@ pub fn period_start(size: Int, nth: Int) -> Int { size * nth / period_count }
 // The slices from `first` up to `end`. Its residue is the overdue memory that was born in them.
 pub data Period { first: Int, end: Int, residue: Int }
 
-pub data Evidence {
-  // What the place holds now, and how much of that is bedrock.
-  bytes: Int,
-  bedrock: Int = 0,
-  // It holds memory, and has allocated none since the bedrock was laid.
-  is_dormant: Bool = false,
-  // It holds memory, and has never released any.
-  keeps_everything: Bool = false,
+// What suggests that a place is gaining memory.
+pub data Signs {
   // The time that's old enough to judge, oldest first. It's empty while there's too little of that.
   periods: List<Period> = [],
   // Each of the last few slices of that time left a residue.
@@ -32,62 +26,70 @@ pub data Evidence {
   rise: Rise? = none,
   // What it holds has risen all through the latest quarter of the time, to well above the usual.
   climb: Rise? = none,
-  // What it held at the end of each slice since the bedrock. It's empty unless the place shows one
-  // of those signs of gaining.
-  totals: List<Int> = [],
-  // For all those signs, it gives back old memory as fast as it keeps new.
-  stays_level: Bool = false,
+} where periods.size == 0 or periods.size == period_count
+
+pub data Evidence {
+  // What the place holds now, and how much of that is bedrock.
+  bytes: Int,
+  bedrock: Int = 0,
+  // It holds memory, and has allocated none since the bedrock was laid.
+  is_dormant: Bool = false,
+  // It holds memory, and has never released any.
+  keeps_everything: Bool = false,
+  signs: Signs = Signs {},
+  // The signs say that it's gaining, and yet it gives back old memory as fast as it keeps new.
+  is_gain_offset: Bool = false,
   // Lately it has held several times what it usually does.
   has_spiked: Bool = false,
-} where periods.size == 0 or periods.size == period_count
+}
 
 pub fn Evidence.verdict(self) -> Verdict {
   claim (result is :leak)
     == (not @is_dormant
-      and not @stays_level
-      and @periods.size == period_count
-      and @periods.all(period => period.residue > 0)
-      and not is_tapering(@periods))
+      and not @is_gain_offset
+      and @signs.periods.size == period_count
+      and @signs.periods.all(period => period.residue > 0)
+      and not is_tapering(@signs.periods))
   claim (result is :bedrock) == @is_dormant
-  claim if not @is_leaving_residue() {
-    result is not :leak | :warming and if result is :growing { @has_risen() }
+  claim if not @signs.is_leaving_residue() {
+    result is not :leak | :warming and if result is :growing { @signs.has_risen() }
   }
 
-  claim if @stays_level { result is not :leak | :growing | :warming }
-  claim if (@rhythm is not none or @climb is not none) and not @stays_level {
+  claim if @is_gain_offset { result is not :leak | :growing | :warming }
+  claim if (@signs.rhythm is not none or @signs.climb is not none) and not @is_gain_offset {
     result is :leak | :growing | :warming | :bedrock
   }
 
   claim if not @is_dormant
-      and not @stays_level
-      and @periods.size == period_count
-      and @periods.all(period => period.residue > 0) {
+      and not @is_gain_offset
+      and @signs.periods.size == period_count
+      and @signs.periods.all(period => period.residue > 0) {
     result is :leak | :warming
   }
 
   if @is_dormant { return :bedrock }
-  if not @stays_level {
-    if @residue_trend() is some(trend) { return trend }
-    if @rhythm is not none or @has_risen() { return :growing }
+  if not @is_gain_offset {
+    if @signs.residue_trend() is some(trend) { return trend }
+    if @signs.rhythm is not none or @signs.has_risen() { return :growing }
   }
 
   if @has_spiked { return :burst }
-  if @periods.is_empty() and @bytes > 0 { return :learning }
-  if @keeps_everything or @residue() > (@bytes - @bedrock).floor_div(10) {
+  if @signs.periods.is_empty() and @bytes > 0 { return :learning }
+  if @keeps_everything or @signs.residue() > (@bytes - @bedrock).floor_div(10) {
     :settled
   } else {
     :healthy
   }
 }
 
-pub fn Evidence.is_leaving_residue(self) -> Bool {
+pub fn Signs.is_leaving_residue(self) -> Bool {
   @residue_trend() is not none or @rhythm is not none
 }
 
-pub fn Evidence.has_risen(self) -> Bool { @rise is not none or @climb is not none }
+pub fn Signs.has_risen(self) -> Bool { @rise is not none or @climb is not none }
 
 // Returns none unless the place is still leaving a residue.
-fn Evidence.residue_trend(self) -> Verdict? {
+fn Signs.residue_trend(self) -> Verdict? {
   if not @periods.last_items(2).any(period => period.residue > 0) { return none }
   if @periods.all(period => period.residue > 0) {
     return if is_tapering(@periods) { :warming } else { :leak }
@@ -101,9 +103,9 @@ fn Evidence.residue_trend(self) -> Verdict? {
   if began_lately or @periods_with_residue() > period_count / 2 { :growing } else { none }
 }
 
-pub fn Evidence.residue(self) -> Int { @periods.sum(period => period.residue) }
+pub fn Signs.residue(self) -> Int { @periods.sum(period => period.residue) }
 
-pub fn Evidence.periods_with_residue(self) -> Int { @periods.count(period => period.residue > 0) }
+pub fn Signs.periods_with_residue(self) -> Int { @periods.count(period => period.residue > 0) }
 
 // Whether each quarter of the time left less than the one before, and by a clear margin. A steady
 // leak on top of a pool levels off, and so fails the last test once the pool is full.

@@ -1,8 +1,6 @@
-fn leaving(residues: [Int]) -> Evidence {
-  Evidence {
-    bytes: residues.sum(),
-    periods: List.filled_by(8, at => Period { first: at, end: at + 1, residue: residues[at] }),
-  }
+fn leaving(residues: [Int], has_fresh_residue: Bool = false) -> Evidence {
+  periods = List.filled_by(8, at => Period { first: at, end: at + 1, residue: residues[at] })
+  Evidence { bytes: residues.sum(), signs: Signs { periods, has_fresh_residue } }
 }
 
 test "a residue from every period is a leak, however small or uneven" {
@@ -45,14 +43,13 @@ test "a longer period isn't taken for a faster leak" {
     residue: ends[at + 1] - ends[at],
   })
 
-  expect Evidence { bytes: 20, periods }.verdict() == :leak
+  expect Evidence { bytes: 20, signs: Signs { periods } }.verdict() == :leak
 }
 
 test "a leak that began late or skips periods is growing" {
   expect leaving([0, 0, 0, 0, 0, 5, 5, 5]).verdict() == :growing
   expect leaving([5, 0, 5, 5, 0, 5, 5, 0]).verdict() == :growing
-  expect Evidence { ..leaving([0, 0, 0, 0, 0, 0, 0, 5]), has_fresh_residue: true }.verdict()
-    == :growing
+  expect leaving([0, 0, 0, 0, 0, 0, 0, 5], has_fresh_residue: true).verdict() == :growing
 }
 
 test "a leak that has stopped is settled" {
@@ -66,5 +63,5 @@ test "a spike across two periods is a burst" {
 test "with no residue, a place is healthy, unless it's too soon to say or its level keeps rising" {
   expect Evidence { ..leaving([0; 8]), bytes: 500 }.verdict() == :healthy
   expect Evidence { bytes: 500 }.verdict() == :learning
-  expect Evidence { bytes: 500, rise: Rise { pace: 1.0 } }.verdict() == :growing
+  expect Evidence { bytes: 500, signs: Signs { rise: Rise { pace: 1.0 } } }.verdict() == :growing
 }
