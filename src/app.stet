@@ -86,7 +86,7 @@ fn App.refresh(edit self) {
   if @replay.ledger.since_baseline is none { @span = :whole_run }
 
   began = Clock.monotonic()
-  @findings = rank(@replay.ledger, @span, @replay.ledger.tree.follow(@open_path).level)
+  @findings = rank(@replay.ledger, @span, @replay.ledger.tree.follow(@open_path).listing)
   ended = Clock.monotonic()
   (@is_stale, @ranking_due) = (false, ended + (ended - began) * reading_for_each_ranking)
 

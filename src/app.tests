@@ -213,5 +213,5 @@ test "while the table lags, keys go to the right rows, and the chart is of all t
   app.reading = :caught_up
   app.rank_if_due()
   ledger = app.replay.ledger
-  expect app.findings == rank(ledger, app.span, ledger.tree.follow(app.open_path).level)
+  expect app.findings == rank(ledger, app.span, ledger.tree.follow(app.open_path).listing)
 }

@@ -43,10 +43,10 @@ pub spec fn CallTree.contains(self, outer: PlaceId, inner: PlaceId) -> Bool {
 
 // The rows of one table. They're the places directly inside a group, or inside none at the top,
 // unless the open row has only one caller.
-pub type Level = inside(PlaceId?) | only(PlaceId)
+pub type Listing = inside(PlaceId?) | only(PlaceId)
 
 // The place that stands for the open row. It's none at the top.
-pub fn Level.whole(self) -> PlaceId? {
+pub fn Listing.whole(self) -> PlaceId? {
   match self {
     :inside(group) => group
     :only(place) => place
@@ -54,18 +54,18 @@ pub fn Level.whole(self) -> PlaceId? {
 }
 
 // Where a path leaves the known ones: after how many of its bytes, and among which rows.
-pub data Fork { size: Size, level: Level }
+pub data Fork { size: Size, listing: Listing }
 
 pub fn CallTree.follow(self, path: [u8]) -> Fork {
   var size: Size = 0, group: PlaceId? = none
   while size < path.size and @branches.get(branch(group, path, size)) is some(place) {
     own = @nodes[place].path
     size += shared_steps(own[size..], path[size..]).size
-    if size < own.size { return Fork { size, level: :only(place) } }
+    if size < own.size { return Fork { size, listing: :only(place) } }
     group = place
   }
 
-  Fork { size, level: :inside(group) }
+  Fork { size, listing: :inside(group) }
 }
 
 // The way that a path goes on from a group, whose own path is its first `size` bytes.
@@ -76,7 +76,7 @@ fn branch(group: PlaceId?, path: [u8], size: Size) -> (PlaceId?, List<u8>) {
 // The place that stands for the row with this path, if there is such a row.
 pub fn CallTree.place_at(self, path: [u8]) -> PlaceId? {
   fork = @follow(path)
-  if fork.size == path.size { fork.level.whole() } else { none }
+  if fork.size == path.size { fork.listing.whole() } else { none }
 }
 
 // Whether any of this row's stacks has a further frame.
@@ -85,18 +85,18 @@ pub fn CallTree.has_callers(self, path: [u8]) -> Bool {
   node.is_group or node.path.size > path.size + 1
 }
 
-// The row of this level that stands for the place, if any does.
-pub fn CallTree.row_of(self, place: PlaceId, level: Level) -> PlaceId? {
-  claim if result is some(row) { @is_row(row, level) }
-  claim if @is_row(place, level) { result == place }
+// The row of this listing that stands for the place, if any does.
+pub fn CallTree.row_of(self, place: PlaceId, listing: Listing) -> PlaceId? {
+  claim if result is some(row) { @is_row(row, listing) }
+  claim if @is_row(place, listing) { result == place }
 
   var row = place
-  while not @is_row(row, level) { row = try @group_of(row) }
+  while not @is_row(row, listing) { row = try @group_of(row) }
   row
 }
 
-pub fn CallTree.is_row(self, place: PlaceId, level: Level) -> Bool {
-  match level {
+pub fn CallTree.is_row(self, place: PlaceId, listing: Listing) -> Bool {
+  match listing {
     :inside(group) => @group_of(place) == group
     :only(one) => place == one
   }
@@ -212,30 +212,31 @@ pub proof fn passes_one(tree: CallTree, start: PlaceId, at: PlaceId) {
 }
 
 // The open row, or the whole program at the top, has this place among its stacks.
-pub spec fn CallTree.is_under(self, place: PlaceId, level: Level) -> Bool {
-  match level {
+pub spec fn CallTree.is_under(self, place: PlaceId, listing: Listing) -> Bool {
+  match listing {
     :inside(some(group)) => place != group and @contains(group, place)
     :inside(none) => true
     :only(one) => @contains(one, place)
   }
 }
 
-pub spec fn CallTree.row_for(self, place: PlaceId, level: Level) -> PlaceId? {
+pub spec fn CallTree.row_for(self, place: PlaceId, listing: Listing) -> PlaceId? {
   decreases @depth(place)
 
-  if @is_row(place, level) { return place }
+  if @is_row(place, listing) { return place }
   group = @group_of(place) else return none
-  @row_for(group, level)
+  @row_for(group, listing)
 }
 
-// A place that's under a level is in exactly one of its rows, and any other place is in none.
-pub proof fn is_in_one_row(tree: CallTree, place: PlaceId, level: Level) {
-  claim (tree.row_for(place, level) is not none) == tree.is_under(place, level)
+// A place that's under a listing is in exactly one of its rows, and any other place is in none.
+pub proof fn is_in_one_row(tree: CallTree, place: PlaceId, listing: Listing) {
+  claim (tree.row_for(place, listing) is not none) == tree.is_under(place, listing)
   claim every row: PlaceId {
-    (tree.is_row(row, level) and tree.contains(row, place)) == (tree.row_for(place, level) == row)
+    (tree.is_row(row, listing) and tree.contains(row, place))
+      == (tree.row_for(place, listing) == row)
   }
 
   decreases tree.depth(place)
 
-  if tree.group_of(place) is some(group) { is_in_one_row(tree, group, level) }
+  if tree.group_of(place) is some(group) { is_in_one_row(tree, group, listing) }
 }

@@ -9,20 +9,20 @@ fn sample() -> CallTree {
 }
 
 test "a row with one caller shares its place, and a row where stacks part is a group" {
-  expect ["", "f;", "f;b;", "f;b;a;", "g;"].map(path => sample().follow(path).level)
+  expect ["", "f;", "f;b;", "f;b;a;", "g;"].map(path => sample().follow(path).listing)
     == [:inside(none), :only(1), :inside(1), :only(0), :only(3)]
 }
 
 test "a new stack parts from the others after a whole frame" {
-  expect sample().follow("ff;;") == Fork { size: 0, level: :inside(none) }
-  expect sample().follow("f;bb;;") == Fork { size: 2, level: :only(1) }
-  expect sample().follow("f;b;;") == Fork { size: 4, level: :inside(1) }
-  expect sample().follow("f;b;a;main;;") == Fork { size: 6, level: :only(0) }
+  expect sample().follow("ff;;") == Fork { size: 0, listing: :inside(none) }
+  expect sample().follow("f;bb;;") == Fork { size: 2, listing: :only(1) }
+  expect sample().follow("f;b;;") == Fork { size: 4, listing: :inside(1) }
+  expect sample().follow("f;b;a;main;;") == Fork { size: 6, listing: :only(0) }
 }
 
 test "a stack is in one row of each table on its path, and in no other" {
-  levels: List<Level> = [:inside(none), :only(1), :inside(1), :only(0), :only(2), :only(3)]
-  expect levels.map(level => sample().row_of(0, level)) == [1, 1, 0, 0, none, none]
+  listings: List<Listing> = [:inside(none), :only(1), :inside(1), :only(0), :only(2), :only(3)]
+  expect listings.map(listing => sample().row_of(0, listing)) == [1, 1, 0, 0, none, none]
 }
 
 test "a row has callers until its stacks run out of frames" {

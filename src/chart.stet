@@ -57,7 +57,7 @@ pub fn Chart.draw(self, edit frame: Frame) {
       edit plot,
       column,
       range.tops(@bands().totals(past[last]), height),
-      range.level(peak, height),
+      range.height_of(peak, height),
     )
 
     // The time axis has the color of what was born at each time.
@@ -115,13 +115,13 @@ fn round_up(bytes: Int) -> Int {
 }
 
 // How high these bytes reach in a plot of this many rows, in eighths of a row.
-fn Range.level(self, bytes: Int, rows: Int) -> Int {
+fn Range.height_of(self, bytes: Int, rows: Int) -> Int {
   (F64(bytes - @low) / F64(@high - @low) * F64(8 * rows)).ceil().to_int_clamped(0, 8 * rows)
 }
 
-// The level of each band's top. Rounding the running total keeps the errors from adding up.
+// The height of each band's top. Rounding the running total keeps the errors from adding up.
 fn Range.tops(self, totals: [Int], rows: Int) -> List<Int> {
-  List.filled_by(totals.size, band => @level(totals[..band + 1].sum(), rows))
+  List.filled_by(totals.size, band => @height_of(totals[..band + 1].sum(), rows))
 }
 
 fn Chart.draw_column(self, edit plot: Frame, column: Int, tops: [Int], peak: Int) {
@@ -159,7 +159,7 @@ fn draw_baseline(edit plot: Frame, column: Int) {
   )
 }
 
-fn band_at(tops: [Int], level: Int) -> Size { tops.partition_point(top => top <= level) }
+fn band_at(tops: [Int], height: Int) -> Size { tops.partition_point(top => top <= height) }
 
 // Where the bedrock is cut off, the upper marks count from the bottom one.
 fn Range.draw_axis(self, edit frame: Frame, height: Int) {

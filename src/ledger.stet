@@ -258,8 +258,8 @@ pub fn Ledger.add_stack(edit self, path: [u8]) {
 
   if @places.has(path) { return }
 
-  Fork { size, level } = @tree.follow(path)
-  group = match level {
+  Fork { size, listing } = @tree.follow(path)
+  group = match listing {
     :inside(known) => known
     :only(member) => @add_group(path[..size], member)
   }

@@ -192,7 +192,7 @@ test "each slice's peak is the most that was ever held in it, however often slic
   steps: List<Step>,
 ) {
   // The time of each step, and the bytes that were held after it.
-  var ledger = Ledger.new(0), levels: List<(Int, Int)> = [(0, 0)]
+  var ledger = Ledger.new(0), moments: List<(Int, Int)> = [(0, 0)]
   for step in steps {
     match step {
       :allocate(address, size, _) => ledger.allocate(Address(address), size, "a")
@@ -201,16 +201,16 @@ test "each slice's peak is the most that was ever held in it, however often slic
       :baseline => ledger.mark_baseline()
     }
 
-    levels.push((ledger.now, ledger.bytes))
+    moments.push((ledger.now, ledger.bytes))
   }
 
   length = ledger.whole_run.scale.slice_length
   current = ledger.now / length
   expected = List.filled_by(current + 1, slice => {
-    at_start = levels.last_where(level => level.0 < slice * length)?.1 else 0
+    at_start = moments.last_where(moment => moment.0 < slice * length)?.1 else 0
     max(
       at_start,
-      levels.filter(level => level.0 / length == slice).map(level => level.1).max() else 0,
+      moments.filter(moment => moment.0 / length == slice).map(moment => moment.1).max() else 0,
     )
   })
 

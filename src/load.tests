@@ -8,7 +8,7 @@ import ./ranking { Finding, rank }
 const minutes_in_day = 24 * 60
 
 // `midnight` is the load then, as a share of that at noon. At -1, half of each day is idle. About
-// once an hour, the load jumps to a new level, which is off by up to `noise` of itself.
+// once an hour, the load jumps, and is then off by up to `noise` of itself.
 table Load      | midnight: F64 | noise: F64 {
   noisy         | 1.0           | 0.9
   day_and_night | 0.1           | 0.0
@@ -27,7 +27,7 @@ type Service {
   ledger: Ledger = Ledger.new(30 * second),
   // How many requests came in each minute so far.
   requests: List<Int> = [],
-  level: F64 = 1.0,
+  surge: F64 = 1.0,
   pool_size: Int = 0,
   next_address: u64 = 0,
   due: Map<Int, List<u64>> = Map(),
@@ -73,9 +73,9 @@ fn Service.serve(edit self) {
 
 // At noon, four requests come in a minute on average.
 fn Service.draw_requests(edit self) -> Int {
-  if @rng.chance(1.0 / 60.0) { @level = 1.0 + @load.noise * (2.0 * @rng.float() - 1.0) }
+  if @rng.chance(1.0 / 60.0) { @surge = 1.0 + @load.noise * (2.0 * @rng.float() - 1.0) }
   sun = (1.0 - (math.tau * F64(@minute_of_day()) / F64(minutes_in_day)).cos()) / 2.0
-  load = max(@load.midnight + (1.0 - @load.midnight) * sun, 0.0) * @level
+  load = max(@load.midnight + (1.0 - @load.midnight) * sun, 0.0) * @surge
   List.filled_by(16, _ => @rng.chance(load / 4.0)).count(has_come => has_come)
 }
 

@@ -1,7 +1,7 @@
 // Gathers the evidence on each place, and puts the likeliest leaks first.
 part ranking_terms
 
-import ./call_tree { CallTree, Level }
+import ./call_tree { CallTree, Listing }
 import ./growth { growth_of }
 import ./ledger { Ledger, Span }
 import ./levels {
@@ -36,13 +36,13 @@ pub data Finding {
   is_by_level: Bool,
 }
 
-pub fn rank(ledger: Ledger, span: Span, level: Level = :inside(none)) -> List<Finding> {
-  require if level is :inside(some(group)) { ledger.tree.is_group(group) }
+pub fn rank(ledger: Ledger, span: Span, listing: Listing = :inside(none)) -> List<Finding> {
+  require if listing is :inside(some(group)) { ledger.tree.is_group(group) }
 
   // The top rows sum to exactly the bytes still allocated, and a row's callers to exactly that row,
   // layer by layer.
   claim result.sum(finding => finding.evidence.bytes)
-    == if level.whole() is some(open) {
+    == if listing.whole() is some(open) {
       held_by(ledger.blocks.values(), ledger.tree, open)
     } else {
       ledger.bytes
@@ -50,12 +50,12 @@ pub fn rank(ledger: Ledger, span: Span, level: Level = :inside(none)) -> List<Fi
 
   claim every layer: Int {
     result.sum(finding => ledger.sediment(span).bytes_in(finding.place, layer))
-      == ledger.sediment(span).bytes_in(level.whole(), layer)
+      == ledger.sediment(span).bytes_in(listing.whole(), layer)
   }
 
-  // Each row of the level that holds memory is listed, once, with exactly the bytes that it holds.
+  // Each row that holds memory is listed, once, with exactly the bytes that it holds.
   claim every place: PlaceId {
-    if ledger.tree.is_row(place, level)
+    if ledger.tree.is_row(place, listing)
         and held_by(ledger.blocks.values(), ledger.tree, place) > 0 {
       result.count(finding => finding.place == place) == 1
     }
@@ -124,7 +124,7 @@ pub fn rank(ledger: Ledger, span: Span, level: Level = :inside(none)) -> List<Fi
   }
 
   var findings = List<Finding>()
-  rows = rows_of(ledger, span, level)
+  rows = rows_of(ledger, span, listing)
   for done, row in rows {
     invariant every place: PlaceId {
       findings.count(finding => finding.place == place) == rows[..done].count(each => each == place)
@@ -144,21 +144,21 @@ pub fn rank(ledger: Ledger, span: Span, level: Level = :inside(none)) -> List<Fi
   // Ties go by the peak and not by what's held now, so that rows don't swap at every frame.
   findings.sort_by(finding => (-finding.growth, -finding.peak))
   findings.sort_by(finding => Int(finding.verdict))
-  proof rows_add_up(ledger, span, level, findings)
+  proof rows_add_up(ledger, span, listing, findings)
   findings
 }
 
 // They come in the order of their first stacks, since a group can be much newer than its memory,
 // and this order settles the last ties.
-fn rows_of(ledger: Ledger, span: Span, level: Level) -> List<PlaceId> {
-  claim every row in result { ledger.tree.is_row(row, level) }
+fn rows_of(ledger: Ledger, span: Span, listing: Listing) -> List<PlaceId> {
+  claim every row in result { ledger.tree.is_row(row, listing) }
   claim every place, _ in ledger.sediment(span).places {
-    if ledger.tree.is_row(place, level) { result.count(row => row == place) == 1 }
+    if ledger.tree.is_row(place, listing) { result.count(row => row == place) == 1 }
   }
 
   var rows = Set<PlaceId>()
   for place, _ in ledger.sediment(span).places {
-    if ledger.tree.row_of(place, level) is some(row) { rows.add(row) }
+    if ledger.tree.row_of(place, listing) is some(row) { rows.add(row) }
   }
 
   rows.keys()
