@@ -7,8 +7,8 @@ import ./verdict { Signs, Verdict, residue_per_slice }
 pub data Growth {
   // In bytes a second.
   pace: F64,
-  // It's the pace at which the place's level rises, and not that of its residue.
-  is_by_level: Bool = false,
+  // It's the pace at which the place's peaks rise, and not that of its residue.
+  is_by_peaks: Bool = false,
   // It isn't if it comes from a one-off, or is the average of a rise that was far from even.
   is_sound: Bool = true,
 }
@@ -47,7 +47,7 @@ fn by_rise(signs: Signs, scale: Scale, kept: Growth) -> Growth? {
 
   Growth {
     pace: per_second(rise.pace, scale),
-    is_by_level: true,
+    is_by_peaks: true,
     is_sound: rise.slowest is some(slowest) and 2.0 * slowest >= rise.pace,
   }
 }
@@ -57,7 +57,7 @@ fn by_rise(signs: Signs, scale: Scale, kept: Growth) -> Growth? {
 fn by_climb(signs: Signs, scale: Scale, overall: Growth) -> Growth? {
   pace = per_second((try signs.climb).pace, scale)
   if overall.is_sound and (overall.pace - pace).abs() <= pace / 3.0 { return none }
-  Growth { pace, is_by_level: true }
+  Growth { pace, is_by_peaks: true }
 }
 
 fn per_second(per_slice: F64, scale: Scale) -> F64 {

@@ -2,7 +2,7 @@
 import ./ledger { Ledger, Span }
 import ./lifetimes { held_for_each_released }
 import ./sediment { PlaceId, Sediment }
-import ./strata { Strata, layer_born_in }
+import ./strata { Strata, layer_born_in, lump_cap }
 
 pub fn overdue_age_of(ledger: Ledger, span: Span, place: PlaceId) -> Int {
   claim ledger.has_released(place) or result == 0
@@ -80,8 +80,8 @@ fn age_in_slices(own: Strata, current: Size) -> Int? {
   overdue
 }
 
-// No slice counts for more than the third fullest, since a lump can straddle two.
+// The share of each slice's bytes that counts, once lumps are capped.
 fn weights_of(sizes: [Int]) -> List<F64>? {
-  [.., cap, _, _] = sizes.filter(size => size > 0).sorted() else return none
+  cap = try lump_cap(sizes)
   sizes.map(size => F64(cap) / F64(max(size, cap)))
 }

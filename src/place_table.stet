@@ -85,7 +85,7 @@ fn explanation(finding: Finding) -> Text {
   periods = "{evidence.signs.periods_with_residue()} of {period_count} periods"
   reason = match finding.verdict {
     :leak => "It still holds memory from every period, {residue} in all."
-    :growing if finding.is_by_level =>
+    :growing if finding.is_by_peaks =>
       "What it holds keeps rising, like a backlog or an array that's reallocated."
     :growing if evidence.signs.rhythm is some(rhythm) => "It keeps memory again and again, about {units.size(rhythm.size)} every {units.rough_span(rhythm.spacing)}."
     :growing => "It's still gaining, and holds {residue} from {periods}. A new baseline will tell sooner whether that's a leak."

@@ -4,11 +4,8 @@ part ranking_terms
 import ./call_tree { CallTree, Listing }
 import ./growth { growth_of }
 import ./ledger { Ledger, Span }
-import ./levels {
-  has_spiked, has_stood_still, is_constant, offsets_its_residue, only_drifts, recent_climb,
-  steady_rise, stepwise_rise,
-}
 import ./overdue { overdue_age_of }
+import ./peaks { has_spiked, recent_climb, steady_rise, stepwise_rise }
 import ./rhythm
 import ./row_sums { rows_add_up }
 import ./sediment {
@@ -16,6 +13,7 @@ import ./sediment {
   place_adds_up, sums_a_slice,
 }
 import ./strata { SliceIndex, Strata, bedrock }
+import ./totals { has_stood_still, is_constant, is_flat_despite_peaks, is_flat_despite_residue }
 import ./verdict { Evidence, Period, Signs, Verdict, period_count, period_start }
 
 // How many slices in a row have to leave a residue to show that something new has begun.
@@ -32,8 +30,8 @@ pub data Finding {
   peak: Int,
   // In bytes a second. It's 0 unless the verdict says that the place is gaining memory.
   growth: F64,
-  // The growth is the pace at which its level rises, and not that of its residue.
-  is_by_level: Bool,
+  // The growth is the pace at which its peaks rise, and not that of its residue.
+  is_by_peaks: Bool,
 }
 
 pub fn rank(ledger: Ledger, span: Span, listing: Listing = :inside(none)) -> List<Finding> {
@@ -196,16 +194,16 @@ fn examine(ledger: Ledger, span: Span, place: PlaceId) -> Finding {
   }
 
   all_peaks = own.peaks(slices.current)
-  levels = if can_judge(ledger, ledger.now) { all_peaks[slices.first..] } else { [] }
-  signs = signs_of(own, slices, levels, scale)
+  peaks = if can_judge(ledger, ledger.now) { all_peaks[slices.first..] } else { [] }
+  signs = signs_of(own, slices, peaks, scale)
   evidence = Evidence {
     bytes: own.bytes,
     bedrock: own.layers[bedrock],
     is_dormant: own.bytes > 0 and known.last_birth <= scale.bedrock_until,
     keeps_everything: own.bytes > 0 and not known.lifetimes.has_released(),
     signs,
-    is_gain_offset: is_gain_offset(signs, own, slices, levels),
-    has_spiked: has_spiked(levels),
+    is_gain_offset: is_gain_offset(signs, own, slices, peaks),
+    has_spiked: has_spiked(peaks),
   }
 
   verdict = evidence.verdict()
@@ -230,7 +228,7 @@ fn examine(ledger: Ledger, span: Span, place: PlaceId) -> Finding {
     overdue_age,
     peak,
     growth: growth.pace,
-    is_by_level: growth.is_by_level,
+    is_by_peaks: growth.is_by_peaks,
   }
 }
 
@@ -238,7 +236,7 @@ fn examine(ledger: Ledger, span: Span, place: PlaceId) -> Finding {
 // What it still holds from those before `overdue_end` is residue.
 data Slices { first: Size, overdue_end: Int, current: Int }
 
-fn signs_of(own: Strata, slices: Slices, levels: [Int], scale: Scale) -> Signs {
+fn signs_of(own: Strata, slices: Slices, peaks: [Int], scale: Scale) -> Signs {
   Slices { first, overdue_end, current } = slices
   periods = residue_by_period(own, first, overdue_end)
   could_be_array = own.layers.count(bytes => bytes > 0) <= array_layers
@@ -253,22 +251,22 @@ fn signs_of(own: Strata, slices: Slices, levels: [Int], scale: Scale) -> Signs {
     } else {
       rhythm.find(born_in_slices(own, first, current + 1), overdue_end - first, scale.slice_length)
     },
-    rise: steady_rise(levels) else if could_be_array { stepwise_rise(levels) } else { none },
-    climb: recent_climb(levels, own.bytes),
+    rise: steady_rise(peaks) else if could_be_array { stepwise_rise(peaks) } else { none },
+    climb: recent_climb(peaks, own.bytes),
   }
 }
 
 // A place with no sign of gaining has nothing to offset, so its past totals aren't worked out.
-fn is_gain_offset(signs: Signs, own: Strata, slices: Slices, levels: [Int]) -> Bool {
+fn is_gain_offset(signs: Signs, own: Strata, slices: Slices, peaks: [Int]) -> Bool {
   is_leaving_residue = signs.is_leaving_residue()
   if not is_leaving_residue and not signs.has_risen() { return false }
 
   Slices { first, overdue_end, current } = slices
   totals = own.totals(current)
   if is_leaving_residue {
-    offsets_its_residue(totals[first..], born_in_slices(own, first, overdue_end))
+    is_flat_despite_residue(totals[first..], born_in_slices(own, first, overdue_end))
   } else {
-    only_drifts(totals[first..], levels, born_in_slices(own, first, current + 1))
+    is_flat_despite_peaks(totals[first..], peaks, born_in_slices(own, first, current + 1))
   }
 }
 

@@ -514,5 +514,5 @@ test "a slow backlog doesn't set the growth of a fast leak that has just begun" 
   backlog = steady_blocks(at => at / 10)
   leak = steady_blocks(_ => none).filter(block => block.at > 78 * hour)
   finding = job_finding(backlog + leak.map(block => Taken { ..block, size: 1 << 20 }), 96 * hour)
-  expect finding.verdict == :growing and finding.growth > 100.0 and not finding.is_by_level
+  expect finding.verdict == :growing and finding.growth > 100.0 and not finding.is_by_peaks
 }

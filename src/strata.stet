@@ -109,6 +109,17 @@ pub fn Strata.each_erosion(self, visit: fn(Int, Int, Int)) {
 
 pub fn layer_born_in(slice: SliceIndex) -> Layer { slice + 1 }
 
+// A *lump* is memory that was taken all at once, as a table is. So that one can't outweigh all else
+// that its place does, no slice's size counts for more than this. It's that of the third fullest,
+// since a lump can straddle two. Returns none if fewer than three have anything, since all that
+// they have could then be a lump.
+pub fn lump_cap(sizes: [Int]) -> Int? {
+  claim if result is some(cap) { cap > 0 }
+
+  [.., cap, _, _] = sizes.filter(size => size > 0).sorted() else return none
+  cap
+}
+
 // What it takes to work back from the present layers to earlier ones.
 type History {
   // How much each layer changed in each slice. A slice's own layer is left out, since it began the

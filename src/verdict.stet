@@ -1,5 +1,5 @@
 // Tells a leak from a warming pool or a passing burst, by the shape of what a place leaves behind.
-import ./levels { Rise }
+import ./peaks { Rise }
 import ./rhythm { Rhythm }
 
 // These are in the order of the ranking.
@@ -95,7 +95,7 @@ fn Signs.residue_trend(self) -> Verdict? {
     return if is_tapering(@periods) { :warming } else { :leak }
   }
 
-  // If the level rises in periods that left no residue, then it's not a pool that's doing it.
+  // If the peaks rise in periods that left no residue, then it's not a pool that's doing it.
   if is_tapering(@periods) and @rise is none { return :warming }
 
   // A single burst can straddle two periods, but not three.

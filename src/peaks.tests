@@ -4,6 +4,7 @@ import random
 import ./event { place_text, second }
 import ./ledger { Ledger }
 import ./ranking { Finding, rank }
+import ./totals { is_flat_despite_residue }
 
 const hour = 60
 const day = 24 * hour
@@ -133,7 +134,7 @@ test "any level that has climbed for the latest quarter, to well above its media
 
   if 10 * levels[shown] > 16 * levels.sorted()[shown / 2] {
     finding = program.finding("place")
-    expect finding.verdict == :growing and finding.is_by_level
+    expect finding.verdict == :growing and finding.is_by_peaks
     expect 0.8 * F64(pace) < 60.0 * finding.growth < 1.2 * F64(pace)
   }
 }
@@ -384,11 +385,11 @@ test "a total is level to within a tenth of the residue since, in seven slices o
   sign = each(1, -1)
   excess = each(0, 1)
   totals = List.filled(15, 50_000) + [50_000 + sign * (1500 + excess)]
-  expect offsets_its_residue(totals, residue) == (excess == 0)
+  expect is_flat_despite_residue(totals, residue) == (excess == 0)
 
   expect [2, 3].map(strays => {
     bursts = List.filled_by(16, slice => if 10 <= slice < 10 + strays { 90_000 } else { 50_000 })
-    offsets_its_residue(bursts, residue)
+    is_flat_despite_residue(bursts, residue)
   }) == [true, false]
 }
 
