@@ -1,22 +1,34 @@
-// Remembers enough of the bytes that have been read to tell whether a file begins with them.
+// Remembers enough of the bytes that have been read to tell whether a file still begins with them.
+//
+// There's a quick check and a full one. Each read goes back over the `tail`, and while that's still
+// there, the file is taken to be unchanged. If it's gone, or the log is now another file, the file
+// is compared from its start with the `hashes`. A hash can't judge part of a block, so
+// `first_block` lets a file that has only just been begun be told at once from a copy that's on its
+// way.
 import xxh
 
 // Bytes are hashed in blocks, so that a file that differs is told at once, however long the log.
 pub const block_bytes = 1 << 17
 
+// The size alone would miss a file that was emptied and has since grown past where it was.
+const tail_bytes = 256
+
 pub type Fingerprint {
   pub readonly size: Size = 0,
+  // The last of the bytes, and the first block of them, as they were.
+  pub readonly tail: List<u8> = [],
+  first_block: List<u8> = [],
   // The hash of each whole block, and that of the bytes after those.
   hashes: List<u64> = [],
   rest: xxh.Xxh64 = xxh.Xxh64.new(),
-  // This is kept as it was, since a file that has only just been begun has no whole block.
-  first_block: List<u8> = [],
 }
 
 pub fn Fingerprint.new() -> Fingerprint { Fingerprint {} }
 
 pub fn Fingerprint.add(edit self, bytes: [u8]) {
   @first_block.extend(bytes.first_items(block_bytes - @first_block.size))
+  @tail.extend(bytes.last_items(tail_bytes))
+  @tail = copy @tail.last_items(tail_bytes)
 
   var left = bytes
   while not left.is_empty() {

@@ -22,7 +22,7 @@ test "a file has all that was read just if it begins with it, however that arriv
   cut = min(draw_size(edit rng), seen.size)
   fingerprint.add(seen[..cut])
   fingerprint.add(seen[cut..])
-  expect fingerprint.size == seen.size
+  expect fingerprint.size == seen.size and fingerprint.tail == seen.last_items(256)
 
   var file = copy log[..draw_size(edit rng)]
   if edit file.get(draw_size(edit rng)) is some(byte) { byte = 'x' }

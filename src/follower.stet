@@ -7,10 +7,6 @@ import ./fingerprint { Fingerprint, block_bytes }
 
 const chunk_bytes = 1 << 17
 
-// How many of the bytes that were last read are read again, to see that they're still there. The
-// size alone would miss a file that was emptied and has since grown past where it was.
-const overlap_bytes = 256
-
 // How long a file may stand still, short of what has been read, and yet be a copy on its way.
 const copy_pause = 1s
 
@@ -53,7 +49,6 @@ pub type Follower {
   // The logs that are still to be read, oldest first.
   waiting: List<Log>,
   seen: Fingerprint = Fingerprint.new(),
-  overlap: List<u8> = [],
   comparison: Comparison? = none,
   has_caught_up: Bool = false,
 }
@@ -103,12 +98,11 @@ pub fn Follower.next(edit self) -> Next {
 
 // Returns none at the end of the file.
 fn Follower.read_on(edit self) -> Next? {
-  buffer = @log.read(@seen.size - @overlap.size, @overlap.size + chunk_bytes)
-  fresh = buffer.strip_prefix(@overlap) else return @begin_comparing()
+  buffer = @log.read(@seen.size - @seen.tail.size, @seen.tail.size + chunk_bytes)
+  fresh = buffer.strip_prefix(@seen.tail) else return @begin_comparing()
   if fresh.is_empty() { return none }
 
   @seen.add(fresh)
-  @overlap = copy buffer.last_items(overlap_bytes)
   :bytes(copy fresh)
 }
 
@@ -157,6 +151,6 @@ fn Follower.is_replaced(self, log: Log) -> Bool {
 }
 
 fn Follower.start_over(edit self, take reason: Next) -> Next {
-  (@seen, @overlap, @comparison) = (Fingerprint.new(), [], none)
+  (@seen, @comparison) = (Fingerprint.new(), none)
   reason
 }
