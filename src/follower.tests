@@ -1,3 +1,4 @@
+import io
 import system { FakeDisk }
 import tasks
 
@@ -190,4 +191,15 @@ test "a new file of an older log's name is read only if that log was being follo
   var behind = three_logs()
   io.save("log.2", "unseen\n")
   expect behind.drain() == "one\n>two\n>three\n"
+}
+
+test "a log that may be a copy on its way isn't left for a later one, but an empty log is" {
+  var follower = following_older_log()
+  start = each("on", "")
+  io.open_to_write("log.1").resize(start.size)
+  io.append_lines("log", "two\n")
+  expect follower.drain() == if start.is_empty() { ">two\n" } else { "" }
+
+  _ = tasks.sleep(1s)
+  expect follower.drain() == if start.is_empty() { "" } else { "|on>two\n" }
 }
