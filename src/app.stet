@@ -9,6 +9,9 @@ import ./stacks { Stacks, one_step_back, one_step_on, steps }
 // How the reading of the log is going.
 pub type Reading = behind(share_read: F64) | caught_up | failing(reason: Text)
 
+// What came of one turn at reading the log.
+pub data Turn { has_changed: Bool, reading: Reading }
+
 pub type Page = chart | anomalies | help
 
 // While it's behind, it reads for this many times as long as the last ranking took, before the
@@ -26,7 +29,7 @@ pub type App {
   pub readonly charts_one_place: Bool = false,
   pub page: Page = :chart,
   pub unmatched_row: Size = 0,
-  pub reading: Reading = :behind(0.0),
+  pub readonly reading: Reading = :behind(0.0),
   // The selection stays on its place as the ranking changes. Until the user moves it, it stays at
   // the top. With stacks, this is the row's path.
   chosen_place: List<u8>? = none,
@@ -43,31 +46,32 @@ pub fn App.new(take log_names: List<Text>, startup: Micros, take stacks: Stacks?
 
 // The name of the log that's being read or followed. While they're all empty, it's the last.
 pub fn App.log_name(self) -> Str {
-  are_all_empty = @reading is :caught_up and @replay.is_at_start_of_file()
-  @log_names[if are_all_empty { @log_names.size - 1 } else { @replay.log_index }]
+  @log_names[if @are_all_logs_empty() { @log_names.size - 1 } else { @replay.log_index }]
 }
 
-// `play` returns whether it changed anything. Ranking costs far more than a line does, so it should
-// play all the lines that it has.
-pub fn App.update(edit self, play: fn(edit Replay) -> Bool) {
+// A file is only left for a later one once there's something to read there or beyond. So a reading
+// that has caught up, with nothing read of its file, has found nothing in any of them.
+fn App.are_all_logs_empty(self) -> Bool { @reading is :caught_up and @replay.is_at_start_of_file() }
+
+// Ranking costs far more than a line does, so `play` should play all the lines that it has.
+pub fn App.update(edit self, play: fn(edit Replay) -> Turn) {
   runs = @replay.runs
-  if not play(edit @replay) { return }
+  turn = play(edit @replay)
+  (@reading, @is_stale) = (turn.reading, @is_stale or turn.has_changed)
 
   // The findings can lag behind their run, but mustn't outlive it.
-  @is_stale = true
-  if @replay.runs == runs {
-    @rank_if_due()
-  } else if @open_path.is_empty() {
-    @refresh()
-  } else {
+  is_new_run = @replay.runs != runs
+  if is_new_run and not @open_path.is_empty() {
     @go_to([], none)
+  } else if is_new_run or @is_ranking_due() {
+    @refresh()
   }
 }
 
 // A table of many rows takes longer to rank than a turn's lines do to read, so it may lag until the
 // reading has caught up.
-pub fn App.rank_if_due(edit self) {
-  if @is_stale and (@reading is not :behind(_) or Clock.monotonic() >= @ranking_due) { @refresh() }
+fn App.is_ranking_due(self) -> Bool {
+  @is_stale and (@reading is not :behind(_) or Clock.monotonic() >= @ranking_due)
 }
 
 pub fn App.mark_baseline(edit self) {

@@ -156,18 +156,20 @@ fn App.play_unranked(edit self, lines: Str) {
   @ranking_due = MonotonicTime.distant_future()
   @update((edit replay) => {
     replay.push(lines)
-    true
+    Turn { has_changed: true, reading: :behind(0.0) }
   })
 }
+
+// A turn that finds nothing new.
+fn App.report(edit self, reading: Reading) { @update(_ => Turn { has_changed: false, reading }) }
 
 test "the table may lag while the reading is behind, and only then" {
   var app = App.new(["log"], 0)
   app.play_unranked("0 alloc 1 5 a\n")
-  app.rank_if_due()
+  app.report(:behind(0.5))
   expect app.findings.is_empty()
 
-  app.reading = each(Reading.caught_up, :failing("denied"))
-  app.rank_if_due()
+  app.report(each(Reading.caught_up, :failing("denied")))
   expect app.findings.map(finding => finding.evidence.bytes) == [5]
 }
 
@@ -210,8 +212,7 @@ test "while the table lags, keys go to the right rows, and the chart is of all t
     }
   }
 
-  app.reading = :caught_up
-  app.rank_if_due()
+  app.report(:caught_up)
   ledger = app.replay.ledger
   expect app.findings == rank(ledger, app.span, ledger.tree.follow(app.open_path).listing)
 }

@@ -1,4 +1,4 @@
-import ./app { App }
+import ./app { App, Turn }
 import ./event { place_text, second }
 import ./ranking { rank }
 import ./replay { Replay }
@@ -48,7 +48,7 @@ test "with stacks, the demo's only leak is its wrapper, and then one of that wra
   for seconds in [300] + List.filled(50, 19) {
     app.update((edit replay) => {
       replay.push(service.run(seconds))
-      true
+      Turn { has_changed: true, reading: :caught_up }
     })
 
     expect leaks(app) == ["util.c:8 xmalloc"]

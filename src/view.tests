@@ -1,3 +1,4 @@
+import ./app { Reading, Turn }
 import ./event { second }
 import ./ranking { rank }
 import ./stacks { Stacks }
@@ -22,7 +23,6 @@ type Screen {
 
 fn Screen.of(log: Str) -> Screen {
   var screen = Screen {}
-  screen.app.reading = :caught_up
   screen.append(log)
   screen
 }
@@ -30,8 +30,13 @@ fn Screen.of(log: Str) -> Screen {
 fn Screen.append(edit self, log: [u8]) {
   @app.update((edit replay) => {
     replay.push(log)
-    true
+    Turn { has_changed: true, reading: :caught_up }
   })
+}
+
+// A turn that finds nothing new.
+fn Screen.report(edit self, reading: Reading) {
+  @app.update(_ => Turn { has_changed: false, reading })
 }
 
 fn Screen.frame(edit self) -> tui.Frame {
@@ -68,16 +73,16 @@ test "the selection stays on its place when another overtakes it" {
 
 test "the header says when the log is behind or can't be read" {
   var screen = Screen.of("")
-  screen.app.reading = :behind(0.256)
+  screen.report(:behind(0.256))
   expect screen.after("").contains("has read 25% of log")
-  screen.app.reading = :failing("log: denied")
+  screen.report(:failing("log: denied"))
   expect screen.after("").contains("can't read log: denied")
 }
 
 fn Screen.next_log(edit self) {
   @app.update((edit replay) => {
     replay.next_log()
-    true
+    Turn { has_changed: true, reading: :caught_up }
   })
 }
 
@@ -88,11 +93,11 @@ test "with several logs, the header names the one that's being read, and a bad l
   screen.append("1 alloc 1 5 a\n")
   screen.next_log()
   screen.append("2 alloc 2 5 a\nnonsense\n")
-  screen.app.reading = :behind(0.5)
+  screen.report(:behind(0.5))
   expect screen.after("").contains("has read 50% of old/a.log.1 ")
 
   screen.next_log()
-  screen.app.reading = :caught_up
+  screen.report(:caught_up)
   page = screen.after("u")
   expect page.contains("following a.log ") and page.contains("was line 2 of old/a.log.1: it")
 }
@@ -523,7 +528,6 @@ const left = "\x1b[D"
 fn Screen.of_stacks(log: Str, skips: [Str] = []) -> Screen {
   stacks = Stacks { skips: skips.map(skip => copy skip.bytes) }
   var screen = Screen { app: App.new(["log"], 30 * second, stacks) }
-  screen.app.reading = :caught_up
   screen.append(log)
   screen
 }
