@@ -30,11 +30,11 @@ pub type App {
   pub page: Page = :chart,
   pub unmatched_row: Size = 0,
   pub readonly reading: Reading = :behind(0.0),
-  // The selection stays on its place as the ranking changes. Until the user moves it, it stays at
-  // the top. With stacks, this is the row's path.
-  chosen_place: List<u8>? = none,
-  // Where that is among the findings.
-  chosen_row: Size = 0,
+  // Where the selection is among the findings.
+  pub readonly selected_row: Size = 0,
+  // The selection stays with this row as the ranking changes. Until the user moves it, it has no
+  // key, and stays at the top.
+  selected_key: List<u8>? = none,
   // Lines have been played since the findings were made.
   is_stale: Bool = false,
   ranking_due: MonotonicTime = MonotonicTime.distant_past(),
@@ -94,35 +94,37 @@ fn App.refresh(edit self) {
   ended = Clock.monotonic()
   (@is_stale, @ranking_due) = (false, ended + (ended - began) * reading_for_each_ranking)
 
-  chosen = if @chosen_place is some(name) { @place_named(name) } else { none }
-  @chosen_row = @findings.find_where(finding => chosen == finding.place) else 0
+  selected = if @selected_key is some(key) { @place_for(key) } else { none }
+  @selected_row = @findings.find_where(finding => selected == finding.place) else 0
 }
 
-fn App.place_named(self, name: [u8]) -> PlaceId? {
-  ledger = @replay.ledger
-  if @replay.has_stacks() { ledger.tree.place_at(name) } else { ledger.places.position(name) }
-}
-
-fn App.place_of(self, finding: Finding) -> [u8] {
+// A row's *key* is its plain name, or with stacks its path. Unlike the place that stands for the
+// row, that doesn't change as its stacks part.
+fn App.row_key(self, finding: Finding) -> [u8] {
   name = @replay.ledger.places.key_at(finding.place)
   if @replay.has_stacks() { one_step_on(name, @open_path.size) } else { name }
 }
 
-pub fn App.place_name(self, finding: Finding) -> Text {
-  name = @place_of(finding)
-  if not @replay.has_stacks() { return place_text(name) }
+// The place that now stands for the row with this key.
+fn App.place_for(self, key: [u8]) -> PlaceId? {
+  ledger = @replay.ledger
+  if @replay.has_stacks() { ledger.tree.place_at(key) } else { ledger.places.position(key) }
+}
 
-  [frame] = steps(name[@open_path.size..]) else panic("a row is one step on")
+// What the screen calls a row. Two rows can have the same label.
+pub fn App.row_label(self, finding: Finding) -> Text {
+  key = @row_key(finding)
+  if not @replay.has_stacks() { return place_text(key) }
+
+  [frame] = steps(key[@open_path.size..]) else panic("a row is one step on")
   if frame.is_empty() { "(no caller)" } else { place_text(frame) }
 }
 
 pub fn App.open_frames(self) -> List<Text> { steps(@open_path).map(place_text) }
 
-pub fn App.selected_row(self) -> Size { @chosen_row }
-
 pub fn App.select_row(edit self, row: Size) {
-  if row != @chosen_row {
-    (@chosen_place, @chosen_row) = (copy @place_of(@findings[row]), row)
+  if row != @selected_row {
+    (@selected_key, @selected_row) = (copy @row_key(@findings[row]), row)
   }
 }
 
@@ -130,12 +132,12 @@ pub fn App.toggle_one_place(edit self) {
   @charts_one_place = not @charts_one_place
 
   // The chart shouldn't jump to another place when the top of the ranking changes.
-  if @findings.get(@selected_row()) is some(finding) { @chosen_place = copy @place_of(finding) }
+  if @findings.get(@selected_row) is some(finding) { @selected_key = copy @row_key(finding) }
 }
 
 // Returns none if the chart is of the whole table.
 pub fn App.charted_finding(self) -> read Finding? {
-  if @charts_one_place { @findings.get(@selected_row()) } else { none }
+  if @charts_one_place { @findings.get(@selected_row) } else { none }
 }
 
 // Returns none if the chart is of the whole program.
@@ -143,25 +145,25 @@ pub fn App.charted_place(self) -> PlaceId? {
   finding = @charted_finding() else return @replay.ledger.tree.place_at(@open_path)
 
   // If the row's stacks have parted since it was ranked, another place now stands for it.
-  @place_named(@place_of(finding))
+  @place_for(@row_key(finding))
 }
 
 pub fn App.can_open_row(self) -> Bool {
   @replay.has_stacks()
-    and @findings.get(@selected_row()) is some(finding)
-    and @replay.ledger.tree.has_callers(@place_of(finding))
+    and @findings.get(@selected_row) is some(finding)
+    and @replay.ledger.tree.has_callers(@row_key(finding))
 }
 
 // Lists the callers of the selected row, if it has any.
 pub fn App.open_row(edit self) {
-  if @can_open_row() { @go_to(copy @place_of(@findings[@selected_row()]), none) }
+  if @can_open_row() { @go_to(copy @row_key(@findings[@selected_row]), none) }
 }
 
 pub fn App.close_row(edit self) {
   if not @open_path.is_empty() { @go_to(copy one_step_back(@open_path), copy @open_path) }
 }
 
-fn App.go_to(edit self, take path: List<u8>, take chosen: List<u8>?) {
-  (@open_path, @chosen_place, @charts_one_place) = (path, chosen, false)
+fn App.go_to(edit self, take path: List<u8>, take selected: List<u8>?) {
+  (@open_path, @selected_key, @charts_one_place) = (path, selected, false)
   @refresh()
 }

@@ -37,7 +37,7 @@ fn App.rows(self) -> List<(Text, Finding, Strata, Int?)> {
   ledger = @replay.ledger
   @findings.map(
     finding => (
-      @place_name(finding),
+      @row_label(finding),
       Finding { ..finding, place: 0 },
       ledger.sediment(@span).places[finding.place],
       ledger.places.value_at(finding.place).lifetimes.usual(),
@@ -67,10 +67,10 @@ fn App.expect_plain_rows(edit self, deeds: [Deed], open: [Text]) {
     expect @can_open_row() == has_callers
     if has_callers {
       @open_row()
-      expect @selected_row() == 0
+      expect @selected_row == 0
       @expect_plain_rows(deeds, path)
       @close_row()
-      expect @selected_row() == at
+      expect @selected_row == at
     }
   }
 }
@@ -143,7 +143,7 @@ test "10,000 stacks of 20 frames take hardly more than a place each" {
   }
 
   app.refresh()
-  expect app.findings.map(finding => app.place_name(finding)) == ["malloc"]
+  expect app.findings.map(finding => app.row_label(finding)) == ["malloc"]
   expect app.replay.ledger.places.size < 11_000
 
   app.open_row()
@@ -189,7 +189,7 @@ test "while the table lags, keys go to the right rows, and the chart is of all t
       :select(choice) => if not app.findings.is_empty() {
         row = choice % app.findings.size
         app.select_row(row)
-        expect app.selected_row() == row
+        expect app.selected_row == row
       }
       :enter => app.toggle_one_place()
       :right => app.open_row()
@@ -198,15 +198,15 @@ test "while the table lags, keys go to the right rows, and the chart is of all t
     }
 
     ledger = app.replay.ledger
-    expect app.findings.all(finding => not app.place_name(finding).is_empty())
+    expect app.findings.all(finding => not app.row_label(finding).is_empty())
     if app.charted_finding() is some(finding) {
       charted = app.charted_place() else panic("it's one row")
       expect ledger.whole_run.places[charted].bytes == ledger.blocks.values().count(block => {
         name = ledger.places.key_at(block.place)
         if has_stacks {
-          name.starts_with(app.place_of(finding))
+          name.starts_with(app.row_key(finding))
         } else {
-          name == app.place_of(finding)
+          name == app.row_key(finding)
         }
       })
     }

@@ -40,7 +40,7 @@ test "after its first five minutes, the demo's leak is always first, and the onl
 }
 
 fn leaks(app: App) -> List<Text> {
-  app.findings.filter(finding => finding.verdict is :leak).map(finding => app.place_name(finding))
+  app.findings.filter(finding => finding.verdict is :leak).map(finding => app.row_label(finding))
 }
 
 test "with stacks, the demo's only leak is its wrapper, and then one of that wrapper's callers" {

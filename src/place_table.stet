@@ -32,7 +32,7 @@ pub fn show(edit app: App, max_rows: Size) {
     "places",
     columns,
     app.findings.size,
-    app.selected_row(),
+    app.selected_row,
     height: height,
     (at, column) => cell(app, app.findings[at], column),
   )
@@ -49,7 +49,7 @@ fn cell(app: App, finding: Finding, column: Size) {
   style = verdict_style(finding.verdict)
   match column {
     0 => ui.label(finding.verdict.name, style: style)
-    1 => show_name(app.place_name(finding), app.replay.has_stacks())
+    1 => show_name(app.row_label(finding), app.replay.has_stacks())
     2 => ui.label(units.size(finding.evidence.bytes), align: :right)
     3 => ui.label(residue_bars(finding.evidence.signs.periods), style: style)
     4 => ui.label(

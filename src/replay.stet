@@ -234,7 +234,7 @@ spec fn has_played(before: Replay, after: Replay, played: Event) -> Bool {
       and ledger.blocks.get(address) is some(block)
       and block.size == size
       and block.born == ledger.now
-      and before.place_named(place, ledger) == block.place
+      and before.filed_under(place, ledger) == block.place
       and identical(ledger.unmatched, was.unmatched)
     :free(address, place) => is_timed
       and has_same_other_blocks(was, ledger, address)
@@ -244,7 +244,8 @@ spec fn has_played(before: Replay, after: Replay, played: Event) -> Bool {
   }
 }
 
-spec fn Replay.place_named(self, place: [u8], ledger: Ledger) -> Size? {
+// The ledger's place for an allocation whose line gives this PLACE.
+spec fn Replay.filed_under(self, place: [u8], ledger: Ledger) -> Size? {
   stacks = @stacks else return ledger.places.position(place)
   ledger.places.position(stacks.path_of(place))
 }

@@ -118,7 +118,7 @@ test "a row has its whole history when it's opened, though its log has gone" {
 
   app.open_row()
   audit = app.findings[0]
-  expect app.place_name(audit) == "audit" and audit.verdict == :leak
+  expect app.row_label(audit) == "audit" and audit.verdict == :leak
   expect audit.evidence.bytes == 4_320_000 and (audit.growth * 36.0).round() == 600.0
   expect app.findings.sum(finding => finding.evidence.bytes) == 9_320_008
 }

@@ -147,7 +147,7 @@ fn draw_chart(app: App, edit frame: Frame) {
 fn chart_subject(app: App) -> (List<Text>, Text) {
   open = app.open_frames()
   one = app.charted_finding() else return (open, if open.is_empty() { "All places" } else { "" })
-  name = app.place_name(one)
+  name = app.row_label(one)
   if not open.is_empty() { return (open, "{called_by}{name} alone") }
   if app.replay.has_stacks() { ([name], "") } else { ([], name) }
 }

@@ -160,7 +160,7 @@ test "the chart of one place stays on it when another overtakes it" {
   expect screen.after("\r").contains("remember_user, whole run")
   for time in 301..600 { screen.append("{time} alloc {time}00 10 newcomer\n") }
   text = screen.after("")
-  expect screen.app.place_name(screen.app.findings[0]) == "newcomer"
+  expect screen.app.row_label(screen.app.findings[0]) == "newcomer"
   expect text.contains("remember_user, whole run")
 }
 
@@ -518,7 +518,7 @@ test "a line counts whatever bytes its place has, and different places stay apar
 
   for row in 0..names.size {
     screen.app.select_row(row)
-    expect screen.app.selected_row() == row
+    expect screen.app.selected_row == row
   }
 }
 
