@@ -7,6 +7,9 @@
 import ./stacks { has_frame }
 
 pub const second = 1_000_000
+pub const minute = 60 * second
+pub const hour = 60 * minute
+pub const day = 24 * hour
 
 // A time or an age in microseconds. The limit is some 30,000 years.
 pub type Micros = Int where 0 <= it <= 1_000_000_000_000_000_000

@@ -1,11 +1,9 @@
 // Verdicts on runs of a week, under a load that's noisy, or follows the day and the night.
 import math
 import random
-import ./event { place_text, second }
-import ./ledger { Ledger }
-import ./ranking { Finding, rank }
-
-const minutes_in_day = 24 * 60
+import ./event { day, hour, minute }
+import ./programs { Program }
+import ./ranking { Finding }
 
 // `midnight` is the load then, as a share of that at noon. At -1, half of each day is idle. About
 // once an hour, the load jumps, and is then off by up to `noise` of itself.
@@ -19,54 +17,45 @@ table Load      | midnight: F64 | noise: F64 {
 const leaks = ["registry", "handler"]
 const givers = ["request", "session", "cache", "daily"]
 
-// A service that's played into a ledger a minute at a time.
+// A program whose requests come at random, under a load.
 type Service {
   load: Load,
   rng: random.Rng,
-  first_minute: Int,
-  ledger: Ledger = Ledger.new(30 * second),
+  // The time of day at which it started.
+  started_at: Int,
+  program: Program = Program.new(),
   // How many requests came in each minute so far.
   requests: List<Int> = [],
   surge: F64 = 1.0,
   pool_size: Int = 0,
-  next_address: u64 = 0,
-  due: Map<Int, List<u64>> = Map(),
 }
 
-// It starts at any time of day.
 fn Service.new(load: Load, seed: u32) -> Service {
   var rng = random.new(seed)
-  first_minute = rng.below(minutes_in_day)
-  var service = Service { load, rng, first_minute }
-  service.allocate("table", 1 << 30, none)
+  started_at = rng.below(day / minute) * minute
+  var service = Service { load, rng, started_at }
+  service.program.keep("table", 1 << 30)
   service
 }
 
-fn Service.minutes(self) -> Int { @requests.size }
-
-fn Service.minute_of_day(self) -> Int { (@first_minute + @minutes()) % minutes_in_day }
-
-// It's never released if `life` is none.
-fn Service.allocate(edit self, place: Str, size: Int, life: Int?) {
-  @next_address += 1
-  @ledger.allocate(@next_address, size, place)
-  if life is some(minutes) {
-    @due.get_or_insert(@minutes() + minutes, []).push(@next_address)
-  }
-}
+fn Service.time_of_day(self) -> Int { (@started_at + @program.time) % day }
 
 fn Service.serve(edit self) {
-  @allocate("registry", 64, none)
-  @allocate("handler", 16_000, if @rng.chance(0.1) { none } else { 20 })
+  @program.keep("registry", 64)
+  if @rng.chance(0.1) {
+    @program.keep("handler", 16_000)
+  } else {
+    @program.borrow("handler", 16_000, 20 * minute)
+  }
 
-  @allocate("request", @rng.between(1000, 60_000), @rng.between(1, 3))
+  @program.borrow("request", @rng.between(1000, 60_000), @rng.between(1, 3) * minute)
   stay = (-30.0 * (1.0 - @rng.float()).ln()).to_int() else panic("it's finite")
-  @allocate("session", 16_000, 1 + stay)
-  @allocate("cache", @rng.between(1000, 60_000), 6 * 60)
-  @allocate("daily", 1000, minutes_in_day - @minute_of_day())
+  @program.borrow("session", 16_000, (1 + stay) * minute)
+  @program.borrow("cache", @rng.between(1000, 60_000), 6 * hour)
+  @program.borrow("daily", 1000, day - @time_of_day())
 
   if @rng.chance(F64(50 - @pool_size) / 400.0) {
-    @allocate("pool", 64_000, none)
+    @program.keep("pool", 64_000)
     @pool_size += 1
   }
 }
@@ -74,34 +63,30 @@ fn Service.serve(edit self) {
 // At noon, four requests come in a minute on average.
 fn Service.draw_requests(edit self) -> Int {
   if @rng.chance(1.0 / 60.0) { @surge = 1.0 + @load.noise * (2.0 * @rng.float() - 1.0) }
-  sun = (1.0 - (math.tau * F64(@minute_of_day()) / F64(minutes_in_day)).cos()) / 2.0
+  sun = (1.0 - (math.tau * F64(@time_of_day()) / F64(day)).cos()) / 2.0
   load = max(@load.midnight + (1.0 - @load.midnight) * sun, 0.0) * @surge
   List.filled_by(16, _ => @rng.chance(load / 4.0)).count(has_come => has_come)
 }
 
-fn Service.run_hours(edit self, hours: Int) {
-  for _ in 0..60 * hours {
+fn Service.run_for(edit self, length: Int) {
+  for _ in 0..length / minute {
     count = @draw_requests()
     @requests.push(count)
-    @ledger.advance(@minutes() * 60 * second)
-    for address in @due.swap_remove(@minutes()) else [] { @ledger.release(address, "release") }
+    @program.go_to(@program.time + minute)
     for _ in 0..count { @serve() }
   }
 }
 
 fn Service.findings(self) -> Map<Text, Finding> {
-  Map.of(
-    rank(@ledger, :since_baseline),
-    each => (place_text(@ledger.places.key_at(each.place)), each),
-  )
+  Map.of(@program.findings(), each => (@program.name_of(each), each))
 }
 
 // Passes the findings at each hour of days four to seven.
 fn watch_week(load: Load, seed: u32, look: fn(Service, Map<Text, Finding>)) {
   var service = Service.new(load, seed)
-  service.run_hours(3 * 24)
-  for _ in 0..4 * 24 {
-    service.run_hours(1)
+  service.run_for(3 * day)
+  while service.program.time < 7 * day {
+    service.run_for(hour)
     look(service, service.findings())
   }
 }
@@ -137,7 +122,7 @@ test "under a load that never stops, leaks are called leaks in over nineteen hou
 
 test "a leak's growth is what it has kept in the latest quarter of the run, to within a fifth" {
   watch_week(each(Load.noisy, :day_and_night, :both), u32(each(0..4)), (service, findings) => {
-    lately = service.requests.last_items(service.minutes() / 4)
+    lately = service.requests.last_items(service.requests.size / 4)
     pace = 64.0 * F64(lately.sum()) / F64(60 * lately.size)
     expect 0.8 * pace < findings["registry"].growth < 1.2 * pace
   })
@@ -145,9 +130,9 @@ test "a leak's growth is what it has kept in the latest quarter of the run, to w
 
 test "a baseline on the fourth day shows the leaks within a day, and not the full pool" {
   var service = Service.new(each(Load.noisy, :day_and_night, :both), u32(each(0..4)))
-  service.run_hours(3 * 24)
-  service.ledger.mark_baseline()
-  service.run_hours(24)
+  service.run_for(3 * day)
+  service.program.ledger.mark_baseline()
+  service.run_for(day)
 
   findings = service.findings()
   for place in leaks { expect findings[place].verdict is :leak | :warming }

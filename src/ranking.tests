@@ -1,46 +1,15 @@
 import random
-import ./event { ByteCount, Micros, place_text, second }
-
-// A program that's played into a ledger a second at a time.
-type Run {
-  ledger: Ledger = Ledger.new(60 * second),
-  seconds: Int = 0,
-  next_address: u64 = 0,
-  due: Map<Int, List<u64>> = Map(),
-}
-
-fn Run.keep(edit self, place: Str, size: Int) {
-  @next_address += 1
-  @ledger.allocate(@next_address, size, place)
-}
-
-fn Run.borrow(edit self, place: Str, size: Int, life: Int) {
-  @keep(place, size)
-  @due.get_or_insert(@seconds + life, []).push(@next_address)
-}
-
-fn Run.play_until(edit self, end: Int, each_second: fn(edit Run)) {
-  while @seconds < end {
-    each_second(edit self)
-    @seconds += 1
-    @ledger.advance(@seconds * second)
-    for address in @due.swap_remove(@seconds) else [] { @ledger.release(address, "release") }
-  }
-}
-
-fn Run.verdicts(self, span: Span = :whole_run) -> List<(Text, Verdict)> {
-  rank(@ledger, span)
-    .map(finding => (place_text(@ledger.places.key_at(finding.place)), finding.verdict))
-}
+import ./event { ByteCount, Micros, hour, minute, place_text, second }
+import ./programs { Program, Taken, job_finding }
 
 test "a small leak outranks a large pool, burst and startup table" {
-  var run = Run {}
-  run.play_until(1200, (edit now) => {
-    if now.seconds < 50 { now.keep("table", 1 << 30) }
-    now.borrow("requests", 1 << 20, 3)
-    now.keep("pool", (1 << 20) >> (now.seconds / 150))
-    if 1180 <= now.seconds < 1190 { now.borrow("burst", 1 << 25, 60) }
-    if now.seconds % 100 == 0 { now.keep("leak", 16) }
+  var run = Program.new(second, startup: minute)
+  run.play_until(1200 * second, (edit now) => {
+    if now.seconds() < 50 { now.keep("table", 1 << 30) }
+    now.borrow("requests", 1 << 20, 3 * second)
+    now.keep("pool", (1 << 20) >> (now.seconds() / 150))
+    if 1180 <= now.seconds() < 1190 { now.borrow("burst", 1 << 25, 60 * second) }
+    if now.seconds() % 100 == 0 { now.keep("leak", 16) }
   })
 
   expect run.verdicts() == [
@@ -53,9 +22,9 @@ test "a small leak outranks a large pool, burst and startup table" {
 }
 
 test "a leak is found among its place's own healthy traffic, with its rate" {
-  var run = Run {}
-  run.play_until(600, (edit now) => {
-    now.borrow("handler", 1 << 20, 5)
+  var run = Program.new(second, startup: minute)
+  run.play_until(600 * second, (edit now) => {
+    now.borrow("handler", 1 << 20, 5 * second)
     now.keep("handler", 10)
   })
 
@@ -64,8 +33,8 @@ test "a leak is found among its place's own healthy traffic, with its rate" {
 }
 
 test "the faster of two leaks is first" {
-  var run = Run {}
-  run.play_until(300, (edit now) => {
+  var run = Program.new(second, startup: minute)
+  run.play_until(300 * second, (edit now) => {
     now.keep("slow", 1)
     now.keep("fast", 2)
   })
@@ -75,9 +44,9 @@ test "the faster of two leaks is first" {
 
 test "a startup is never a leak, even one that overruns by its own length" {
   length = each(1, 60, 119, 120)
-  var run = Run {}
-  run.play_until(600, (edit now) => {
-    if now.seconds < length { now.keep("init", 4096) }
+  var run = Program.new(second, startup: minute)
+  run.play_until(600 * second, (edit now) => {
+    if now.seconds() < length { now.keep("init", 4096) }
     expect now.verdicts()[0].1 != :leak
   })
 
@@ -85,51 +54,51 @@ test "a startup is never a leak, even one that overruns by its own length" {
 }
 
 test "a cache is cleared of suspicion once its life is learned, even after a new baseline" {
-  var run = Run {}
-  run.play_until(3000, (edit now) => {
-    now.borrow("cache", 100, 300)
-    now.borrow("cache", 1 << 20, 1)
-    if now.seconds > 450 and now.seconds % 10 == 0 {
+  var run = Program.new(second, startup: minute)
+  run.play_until(3000 * second, (edit now) => {
+    now.borrow("cache", 100, 300 * second)
+    now.borrow("cache", 1 << 20, second)
+    if now.seconds() > 450 and now.seconds() % 10 == 0 {
       expect now.verdicts(:since_baseline)[0].1 is :learning | :healthy
     }
 
-    if now.seconds == 2000 { now.ledger.mark_baseline() }
+    if now.seconds() == 2000 { now.ledger.mark_baseline() }
   })
 
   expect run.verdicts() == [("cache", :healthy)]
 }
 
 test "a cache that evicts at random isn't a leak, though some of its oldest entries survive" {
-  var run = Run {}, rng = random.new(1)
-  run.play_until(6000, (edit now) => {
+  var run = Program.new(second, startup: minute), rng = random.new(1)
+  run.play_until(6000 * second, (edit now) => {
     for _ in 0..10 {
       life = (-600.0 * (1.0 - rng.float()).ln()).ceil().to_int() else panic("it's finite")
-      now.borrow("cache", 100, life)
+      now.borrow("cache", 100, life * second)
     }
 
-    if now.seconds > 750 and now.seconds % 10 == 0 { expect now.verdicts()[0].1 != :leak }
+    if now.seconds() > 750 and now.seconds() % 10 == 0 { expect now.verdicts()[0].1 != :leak }
   })
 }
 
 test "a batch that's built up and then dropped isn't a leak once it has been seen to go" {
-  var run = Run {}
-  run.play_until(3000, (edit now) => {
-    now.borrow("batch", 100, 500 - now.seconds % 500)
-    if now.seconds > 500 and now.seconds % 10 == 0 { expect now.verdicts()[0].1 != :leak }
+  var run = Program.new(second, startup: minute)
+  run.play_until(3000 * second, (edit now) => {
+    now.borrow("batch", 100, (500 - now.seconds() % 500) * second)
+    if now.seconds() > 500 and now.seconds() % 10 == 0 { expect now.verdicts()[0].1 != :leak }
   })
 }
 
 test "a backlog is growing, though each of its blocks is released in the end" {
-  var run = Run {}
-  run.play_until(1000, (edit now) => now.borrow("queue", 100, 1 + now.seconds))
+  var run = Program.new(second, startup: minute)
+  run.play_until(1000 * second, (edit now) => now.borrow("queue", 100, second + now.time))
   expect run.verdicts() == [("queue", :growing)]
 }
 
 test "a backlog's growth is the pace at which its level rises" {
-  var run = Run {}
+  var run = Program.new(second, startup: minute)
 
   // It takes 100 bytes a second, and gives back half as much.
-  run.play_until(1000, (edit now) => now.borrow("queue", 100, 1 + now.seconds))
+  run.play_until(1000 * second, (edit now) => now.borrow("queue", 100, second + now.time))
   expect 48.0 < rank(run.ledger, :whole_run)[0].growth < 52.0
 }
 
@@ -160,16 +129,17 @@ test "a place that holds nothing is healthy, and not bedrock, learning or settle
 }
 
 test "an array that doubles as it grows is growing, though it's only ever one block" {
-  var run = Run {}, capacity = 1
-  run.keep("array", capacity)
-  run.play_until(5000, (edit now) => {
-    if now.seconds > capacity {
+  var run = Program.new(second, startup: minute), capacity = 1
+  var array = run.allocate("array", capacity)
+  run.play_until(5000 * second, (edit now) => {
+    if now.seconds() > capacity {
       capacity *= 2
-      now.keep("array", capacity)
-      now.ledger.release(now.next_address - 1, "array")
+      larger = now.allocate("array", capacity)
+      now.release(array)
+      array = larger
     }
 
-    if now.seconds > 1000 and now.seconds % 100 == 0 { expect now.verdicts()[0].1 == :growing }
+    if now.seconds() > 1000 and now.seconds() % 100 == 0 { expect now.verdicts()[0].1 == :growing }
   })
 }
 
@@ -204,23 +174,23 @@ test "traffic that's gone every night isn't taken for a growing array" {
 }
 
 test "a baseline shows that one leak was fixed and another has begun" {
-  var run = Run {}
-  run.play_until(3000, (edit now) => now.keep("fixed", 100))
+  var run = Program.new(second, startup: minute)
+  run.play_until(3000 * second, (edit now) => now.keep("fixed", 100))
   run.ledger.mark_baseline()
-  run.play_until(3030, (edit now) => now.keep("new", 1))
+  run.play_until(3030 * second, (edit now) => now.keep("new", 1))
   expect run.verdicts(:since_baseline) == [("new", :leak), ("fixed", :bedrock)]
   expect run.verdicts(:whole_run)[0] == ("fixed", :leak)
 }
 
 test "a leak that begins late in a long run is growing" {
-  var run = Run {}
-  run.play_until(2000, (edit now) => if now.seconds > 1880 { now.keep("late", 100) })
+  var run = Program.new(second, startup: minute)
+  run.play_until(2000 * second, (edit now) => if now.seconds() > 1880 { now.keep("late", 100) })
   expect run.verdicts() == [("late", :growing)]
 }
 
 test "something taken once, long after startup, ends up settled" {
-  var run = Run {}
-  run.play_until(1000, (edit now) => if now.seconds == 600 { now.keep("lazy", 1 << 20) })
+  var run = Program.new(second, startup: minute)
+  run.play_until(1000 * second, (edit now) => if now.seconds() == 600 { now.keep("lazy", 1 << 20) })
   expect run.verdicts() == [("lazy", :settled)]
 }
 
@@ -273,37 +243,6 @@ test "a place that holds memory and has never released any is never healthy" (de
     }
   }
 }
-
-// Something that the place "job" allocates. It's never released if `life` is none.
-data Taken { at: Int, size: Int, life: Int? = none }
-
-type Change = allocate(u64, Int) | release(u64) | baseline
-
-// Ranks the job at the time `end`, since the baseline if there is one.
-fn job_finding(blocks: [Taken], end: Int, baseline: Int? = none) -> Finding {
-  var changes = List<(Int, Change)>()
-  if baseline is some(at) { changes.push((at, :baseline)) }
-  for address, block in blocks {
-    changes.push((block.at, :allocate(u64(address), block.size)))
-    if block.life is some(life) { changes.push((block.at + life, :release(u64(address)))) }
-  }
-
-  var ledger = Ledger.new(30 * second)
-  for (at, change) in changes.filter(each => each.0 <= end).sorted_by(each => each.0) {
-    ledger.advance(at)
-    match change {
-      :allocate(address, size) => ledger.allocate(address, size, "job")
-      :release(address) => ledger.release(address, "job")
-      :baseline => ledger.mark_baseline()
-    }
-  }
-
-  ledger.advance(end)
-  rank(ledger, :since_baseline)[0]
-}
-
-const minute = 60 * second
-const hour = 60 * minute
 
 // Draws a job's spacing, size and first time, and what else its place has done.
 test "a place that keeps memory at regular times is gaining, at the pace that it keeps it" (

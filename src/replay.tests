@@ -1,3 +1,5 @@
+import ./programs { exact_stamp }
+
 fn played(log: Str) -> Replay {
   var replay = Replay.new(0)
   replay.push(log)
@@ -342,8 +344,6 @@ test "a wrong time moves the clock by a week at most, or else not at all, and it
 fn without_leaps(lines: [Line]) -> Text {
   log_of(lines.filter(line => line is not :ahead(_, _, _)))
 }
-
-fn exact_stamp(time: Int) -> Text { "{time / second}.{(time % second).zero_pad(6)}" }
 
 test "a stack allocates along its path, and its innermost frame that's left makes a release" {
   var replay = Replay.new(0, Stacks { skips: [copy "my_".bytes] })

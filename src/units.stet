@@ -1,10 +1,6 @@
 // Sizes, rates and times, short enough for a table's cell.
 import printf
-import ./event { second }
-
-const minute = 60 * second
-const hour = 60 * minute
-const day = 24 * hour
+import ./event { day, hour, minute, second }
 
 pub fn size(bytes: Int) -> Text { printf.format_size(bytes, :decimal) }
 

@@ -1,5 +1,6 @@
 import ./app { Reading, Turn }
-import ./event { second }
+import ./event { hour, minute, second }
+import ./programs { Taken, job_log }
 import ./ranking { rank }
 import ./stacks { Stacks }
 import ./verdict { Verdict }
@@ -263,34 +264,14 @@ test "any keys work at any size, as the log goes on" (moves: List<Move>) {
     == screen.app.replay.ledger.bytes
 }
 
-const hour = 3600
-
-// Something that job.c:9 allocates. Times are in seconds, and it's never released if `life` is
-// none.
-data Taken { at: Int, size: Int, life: Int? = none }
-
 // A block at 2 o'clock on each of the first few nights.
 fn nights(count: Int, size: Int = 60_000_000, life: Int? = none) -> List<Taken> {
   List.filled_by(count, night => Taken { at: (2 + 24 * night) * hour, size, life })
 }
 
-const startup_table = Taken { at: 1, size: 100_000_000 }
+const startup_table = Taken { at: second, size: 100_000_000 }
 
-fn job_screen(blocks: [Taken], hours: Int) -> Screen {
-  var lines = List<(Int, Text)>()
-  for nth, block in blocks {
-    address = nth + 1
-    lines.push((block.at, "alloc {address.hex(8)} {block.size} job.c:9"))
-    if block.life is some(life) {
-      lines.push((block.at + life, "free {address.hex(8)} job.c:9"))
-    }
-  }
-
-  lines.retain(line => line.0 <= hours * hour)
-  lines.sort_by(line => line.0)
-  log = lines.map(line => "{line.0} {line.1}\n").join("")
-  Screen.of("0 start\n{log}{hours * hour} alloc ffffffff 0 clock\n")
-}
+fn job_screen(blocks: [Taken], hours: Int) -> Screen { Screen.of(job_log(blocks, hours * hour)) }
 
 fn job_verdict(blocks: [Taken], hours: Int) -> Text {
   var screen = job_screen(blocks, hours)
@@ -312,7 +293,7 @@ test "a nightly leak is gaining at every hour, wherever its nights fall among th
 }
 
 test "a nightly leak isn't hidden by its place's traffic or startup table" {
-  traffic = List.filled_by(96 * 60, minute => Taken { at: 60 * minute, size: 1000, life: 1 })
+  traffic = List.filled_by(96 * 60, nth => Taken { at: nth * minute, size: 1000, life: second })
   expect job_verdict(nights(4) + traffic, 96) == "growing"
   expect job_verdict(nights(4, 1_000_000) + [startup_table], 96) == "growing"
 }
@@ -363,21 +344,30 @@ test "a pool, a backlog and a leak that began late are each given their own reas
 }
 
 test "a table that's replaced by a nightly job is settled, and the screen says why" {
-  old_parts =
-    List.filled_by(4, night => Taken { at: 1, size: 60_000_000, life: (2 + 24 * night) * hour - 1 })
+  old_parts = List.filled_by(4, night => Taken {
+    at: second,
+    size: 60_000_000,
+    life: (2 + 24 * night) * hour - second,
+  })
+
   blocks = old_parts + nights(4)
   expect job_verdict(blocks, 96) == "settled"
   expect job_words(blocks, 96).contains("but gives back old memory as fast as it keeps new.")
 }
 
 test "the reason gives the age at which memory is residue, once that has been learned" {
-  expect job_words(hourly(1, 96, _ => 1000, _ => 600), 96)
+  expect job_words(hourly(1, 96, _ => 1000, _ => 10 * minute), 96)
     .contains("It gives its memory back. Its memory counts as residue after 10m")
   expect not job_words(nights(4), 96).contains("counts as residue")
 }
 
 test "a backlog's growth and reason aren't those of a few bytes that its place has kept" {
-  backlog = List.filled_by(96 * 6, nth => Taken { at: nth * 600, size: 11_000_000, life: nth * 60 })
+  backlog = List.filled_by(96 * 6, nth => Taken {
+    at: nth * 10 * minute,
+    size: 11_000_000,
+    life: nth * minute,
+  })
+
   kept = each<List<Int>>([80], [70, 80], [26, 50, 74]).map(at => Taken { at: at * hour, size: 8 })
   words = job_words(backlog + kept, 96)
   expect words.contains("+6.0 MB/h") and words.contains("What it holds keeps rising")
@@ -385,7 +375,7 @@ test "a backlog's growth and reason aren't those of a few bytes that its place h
 
 test "a service that's killed mid-line every hour holds only its last run's memory" {
   runs = List.filled_by(24, run => {
-    time = run * hour
+    time = run * 3600
     "@@start\n{time + 1} alloc {run}a 50000000 config.c:31\n{time + 3599} alloc {run}b 64 sess"
   })
 
@@ -410,8 +400,8 @@ test "after a start mark the clock begins at the first event, and a place may en
 // 1,000 bytes a minute, for these minutes of a run.
 fn steady_leak(first: Int, last: Int, leap: Int = 0) -> Text {
   var log = ""
-  for minute in first..=last {
-    log.add("{60 * minute + leap} alloc {minute}0 1000 session.c:77\n")
+  for nth in first..=last {
+    log.add("{60 * nth + leap} alloc {nth}0 1000 session.c:77\n")
   }
 
   log
