@@ -1,5 +1,7 @@
 // Made-up programs, for tests to play into a ledger. Times and lives are in microseconds.
-import ./event { Address, minute, place_text, second }
+import math
+import random
+import ./event { Address, day, minute, place_text, second }
 import ./ledger { Ledger, Span }
 import ./ranking { Finding, rank }
 import ./verdict { Verdict }
@@ -14,6 +16,8 @@ pub type Program {
   last_address: Address = 0,
   // What's still to happen at each time, in order.
   planned: Map<Int, List<Change>> = Map(),
+  // The blocks that are waiting for their turn to be released, oldest first.
+  queue: Deque<Address> = Deque(),
 }
 
 pub fn Program.new(step: Int = minute, startup: Int = 30 * second) -> Program {
@@ -43,6 +47,24 @@ pub fn Program.keep(edit self, place: Str, size: Int) { _ = @allocate(place, siz
 pub fn Program.borrow(edit self, place: Str, size: Int, life: Int) {
   address = @allocate(place, size)
   @plan(@time + life, :release(address))
+}
+
+pub fn Program.enqueue(edit self, place: Str, size: Int) {
+  @queue.push_back(@allocate(place, size))
+}
+
+pub fn Program.release_oldest(edit self) {
+  if @queue.pop_front() is some(address) { @release(address) }
+}
+
+// A minute of traffic that follows the time of day. Each block lives ten and a half minutes.
+pub fn Program.serve_traffic(edit self, place: Str) {
+  size = 100_000.0 + 90_000.0 * (math.tau * F64(@time) / F64(day)).sin()
+  @enqueue(place, size.round().to_int() else panic("it's finite"))
+  if @time >= 10 * minute {
+    @ledger.advance(@time + 30 * second)
+    @release_oldest()
+  }
 }
 
 fn Program.plan(edit self, time: Int, take change: Change) {
@@ -90,6 +112,11 @@ pub fn Program.finding(self, place: Str) -> Finding {
 
 pub fn Program.verdicts(self, span: Span = :whole_run) -> List<(Text, Verdict)> {
   rank(@ledger, span).map(finding => (@name_of(finding), finding.verdict))
+}
+
+// A whole number of minutes, from `low` to `high`.
+pub fn draw_time(edit rng: random.Rng, low: Int, high: Int) -> Int {
+  rng.between(low / minute, high / minute) * minute
 }
 
 // Something that a job allocates. It's never released if `life` is none.
