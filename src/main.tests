@@ -5,7 +5,7 @@ import system { FakeDisk, FakeEnv, FakeLog, FakeStdin, FakeStdout }
 import tasks
 import unix { FakeTerminal }
 import extra/tui
-import ./verdict { Verdict }
+import ./screens { right, rows_in, words_of }
 
 with Env = FakeEnv { vars: Map(), arguments: ["log"] },
   Fs, Disk, FileInfo, FileControl = disk_with_log(),
@@ -137,19 +137,12 @@ fn screen() -> Text {
   _ = tasks.sleep(1s)
   var pane = tui.Pane.new(80, 24, 0)
   _ = pane.push(Stdout.out)
-  pane.frame(0).text().lines().map(line => "{line.words().list().join(" ")}\n").join("")
+  pane.frame(0).text().lines().map(line => "{words_of(line)}\n").join("")
 }
 
 fn screen_after(keys: Str) -> Text {
   Stdin.after(0s, keys)
   screen()
-}
-
-// The verdict, name and size of each row.
-fn rows_in(shown: Str) -> List<Text> {
-  shown.lines()
-    .filter(line => Verdict.from_name(line.cut(' ').0) is not none)
-    .map(line => line.words().list().first_items(4).join(" "))
 }
 
 // Three days of a service, a day to a file. `audit` leaks, and a session lasts just over an hour.
@@ -299,7 +292,7 @@ test "stacks from several logs share a row" {
   io.save("two", "2 alloc 0x2 20 b;f\n")
   watch("--stacks one two", () => {
     expect rows_in(screen()) == ["bedrock f 30 B"]
-    expect rows_in(screen_after("\x1b[C")) == ["bedrock b 20 B", "bedrock a 10 B"]
+    expect rows_in(screen_after(right)) == ["bedrock b 20 B", "bedrock a 10 B"]
   })
 }
 

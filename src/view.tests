@@ -2,57 +2,14 @@ import ./app { Reading, Turn }
 import ./event { hour, minute, second }
 import ./programs { Taken, job_log }
 import ./ranking { rank }
-import ./stacks { Stacks }
-import ./verdict { Verdict }
-
-// Five minutes of a program with a startup table, healthy requests and a small leak.
-fn sample_log() -> Text {
-  var log = "0 alloc 1 5000 load_table\n"
-  for time in 1..=300 {
-    if time > 1 { log.add("{time} free 2 finish_request\n") }
-    log.add("{time} alloc 2 1000 begin_request\n{time} alloc {time}00 10 remember_user\n")
-  }
-
-  log
-}
-
-// The view, with no terminal.
-type Screen {
-  app: App = App.new(["log"], 30 * second),
-  session: ui.Session = ui.Session.new((80, 24)),
-}
-
-fn Screen.of(log: Str) -> Screen {
-  var screen = Screen {}
-  screen.append(log)
-  screen
-}
-
-fn Screen.append(edit self, log: [u8]) {
-  @app.update((edit replay) => {
-    replay.push(log)
-    Turn { has_changed: true, reading: :caught_up }
-  })
+import ./screens {
+  Screen, bedrock_in_legend, down, end_key, left, line_with, right, rows_in, sample_log,
+  service_log, total_in, words_of,
 }
 
 // A turn that finds nothing new.
 fn Screen.report(edit self, reading: Reading) {
   @app.update(_ => Turn { has_changed: false, reading })
-}
-
-fn Screen.frame(edit self) -> tui.Frame {
-  @session.render((edit provider) => with ui.View = edit provider { show(edit @app) })
-}
-
-fn Screen.after(edit self, keys: Str) -> Text {
-  @session.send_keys(keys)
-  @frame().text()
-}
-
-// The words of the first line that has this text.
-fn line_with(screen: Str, text: Str) -> Text {
-  line = screen.lines().first_where(each => each.contains(text)) else return ""
-  line.words().list().join(" ")
 }
 
 test "the leak is at the top, with the reason" {
@@ -61,15 +18,15 @@ test "the leak is at the top, with the reason" {
   expect line_with(text, "sediment") == "sediment following log 9.0 kB in 302 blocks after 5m"
   expect line_with(text, "remember_user") == "leak remember_user 3.0 kB ▆▇▇▇▇▇▇▇ +36.0 kB/h -"
   expect line_with(text, "load_table") == "bedrock load_table 5.0 kB ········ -"
-  expect ui.highlighted_text(screen.frame()).contains("remember_user")
+  expect screen.highlighted().contains("remember_user")
   expect text.contains("It still holds memory from every period")
 }
 
 test "the selection stays on its place when another overtakes it" {
   var screen = Screen.of(sample_log())
-  expect screen.after("\x1b[B").contains("It gives its memory back")
+  expect screen.after(down).contains("It gives its memory back")
   screen.append("300 alloc 3 99999 newcomer\n")
-  expect ui.highlighted_text(screen.frame()).contains("begin_request")
+  expect screen.highlighted().contains("begin_request")
 }
 
 test "the header says when the log is behind or can't be read" {
@@ -124,7 +81,7 @@ test "b marks a baseline, and w goes between it and the whole run" {
   marked = screen.after("b")
   expect marked.contains("All places, since the baseline")
   expect line_with(marked, "remember_user") == "bedrock remember_user 3.0 kB -"
-  expect line_with(marked, " total ").ends_with("total 9,000")
+  expect total_in(marked) == "9,000"
 
   for time in 300..310 { screen.append("{time}.5 alloc {time}01 1 new_leak\n") }
   expect line_with(screen.after(""), "new_leak").starts_with("leak new_leak 10 B")
@@ -154,8 +111,6 @@ test "a baseline replaces the one before, and later lines with its time are bedr
   expect bedrock_in_legend(screen.after("w")) == "0" and total_in(screen.after("")) == "127"
 }
 
-fn bedrock_in_legend(screen: Str) -> Text { line_with(screen, "█ bedrock").cut_last(' ').1 else "" }
-
 test "the chart of one place stays on it when another overtakes it" {
   var screen = Screen.of(sample_log())
   expect screen.after("\r").contains("remember_user, whole run")
@@ -169,14 +124,14 @@ test "Enter charts the selected place alone" {
   var screen = Screen.of(sample_log())
   alone = screen.after("\r")
   expect alone.contains("remember_user, whole run")
-  expect line_with(alone, " total ").ends_with("total 3,000")
-  expect screen.after("\x1b[B").contains("begin_request, whole run")
-  expect line_with(screen.after("\r"), " total ").ends_with("total 9,000")
+  expect total_in(alone) == "3,000"
+  expect screen.after(down).contains("begin_request, whole run")
+  expect total_in(screen.after("\r")) == "9,000"
 }
 
 test "a new run drops the baseline and a selection that's gone" {
   var screen = Screen.of(sample_log())
-  _ = screen.after("b\x1b[B\r")
+  _ = screen.after("b{down}\r")
   screen.append("0 start\n")
   expect screen.after("").contains("All places, whole run")
 }
@@ -188,10 +143,10 @@ test "unmatched releases are reported apart from the ranking" {
   screen.append("300 free beef rare\n300 free dead often\n301 free cafe often\n305 alloc 9 0 a\n")
   chart = screen.after("")
   expect chart.contains("3 unmatched releases") and not chart.contains("often")
-  expect line_with(chart, " total ").ends_with("total 9,000")
+  expect total_in(chart) == "9,000"
 
   page = screen.after("u")
-  expect ui.highlighted_text(screen.frame()).words().list() == ["2", "often", "0xcafe", "4s"]
+  expect screen.highlighted().words().list() == ["2", "often", "0xcafe", "4s"]
   expect line_with(page, "rare") == "1 rare 0xbeef 5s"
   expect screen.after("u").contains("All places")
 }
@@ -204,13 +159,9 @@ test "missed releases, bad lines and late lines are reported" {
 
 test "every kind of trouble at once fits on the screen" {
   var screen = Screen.of("9 alloc 1 5 a\n{"1 alloc 1 5 a\n9999999 free 2 b\nbad\n".repeat(1000)}")
-  expect screen.after("")
-    .words()
-    .list()
-    .join(" ")
-    .contains(
-      "1,000 unmatched releases, 1,000 missed releases, 1,000 bad lines, 1,000 late lines, 1,000 early lines"
-    )
+  expect words_of(screen.after("")).contains(
+    "1,000 unmatched releases, 1,000 missed releases, 1,000 bad lines, 1,000 late lines, 1,000 early lines"
+  )
 
   page = screen.after("u")
   for text in ["0x2", "A missed release", "latest bad line", "A late line", "really jumped."] {
@@ -236,32 +187,6 @@ test "every key is listed on a screen of 80 columns" {
   var screen = Screen.of(sample_log())
   expect line_with(screen.after("bw"), "quit")
     == "b baseline w since baseline enter one place u unmatched ? help q quit"
-}
-
-type Move = key(u8) | resize(u8, u8) | allocate(u8, u16) | release(u8) | wait(u16) | restart
-
-test "any keys work at any size, as the log goes on" (moves: List<Move>) {
-  var screen = Screen {}, time = 0
-  for move in moves.first_items(40) {
-    _ = screen.frame()
-    match move {
-      :key(choice) => {
-        events = screen.session.active_events()
-        if not events.is_empty() { screen.session.send_event(events[choice % events.size]) }
-      }
-      :resize(columns, rows) => screen.session.resize((columns, rows % 50))
-      :allocate(address, size) => screen.append("{time} alloc {address} {size} p{address % 5}\n")
-      :release(address) => screen.append("{time} free {address} p{address % 5}\n")
-      :wait(seconds) => time += seconds
-      :restart => screen.append("{time} start\n")
-    }
-
-    expect screen.app.findings == rank(screen.app.replay.ledger, screen.app.span)
-  }
-
-  _ = screen.frame()
-  expect screen.app.findings.sum(finding => finding.evidence.bytes)
-    == screen.app.replay.ledger.bytes
 }
 
 // A block at 2 o'clock on each of the first few nights.
@@ -324,7 +249,7 @@ test "a place that has released nothing is settled even before what it added is 
 // All that the screen says, with its lines joined.
 fn job_words(blocks: [Taken], hours: Int) -> Text {
   var screen = job_screen(blocks, hours)
-  screen.after("").words().list().join(" ")
+  words_of(screen.after(""))
 }
 
 // A block in each of these hours.
@@ -381,7 +306,7 @@ test "a service that's killed mid-line every hour holds only its last run's memo
 
   var screen = Screen.of("{runs.join("")}\n")
   text = screen.after("")
-  expect line_with(text, " total ").ends_with("total 50,000,064")
+  expect total_in(text) == "50,000,064"
   expect line_with(text, "config.c:31").starts_with("bedrock")
   expect line_with(text, "bad line") == "23 bad lines"
 }
@@ -413,7 +338,7 @@ test "one line that's stamped far ahead doesn't hide a leak" {
   )
   text = screen.after("")
   expect line_with(text, "sediment").ends_with("after 3d")
-  expect line_with(text, " total ").ends_with("total 4,320,008")
+  expect total_in(text) == "4,320,008"
   expect line_with(text, "session.c:77") == "leak session.c:77 4.3 MB ▇▇▇▇▇▇▇▇ +60.0 kB/h -"
   expect line_with(text, "early line") == "1 early line"
   expect screen.after("u").contains("An early line is")
@@ -424,7 +349,7 @@ test "a leap of the clock is believed at its second line" {
     Screen.of("0 start\n{steady_leak(1, 2160)}{steady_leak(2161, 4320, leap: 2_592_000)}")
   text = screen.after("")
   expect line_with(text, "sediment").ends_with("after 33d")
-  expect line_with(text, " total ").ends_with("total 4,320,000")
+  expect total_in(text) == "4,320,000"
   expect line_with(text, "early line") == "1 early line"
 }
 
@@ -460,7 +385,7 @@ test "lines from a place that isn't UTF-8 count, so they make no false leak" {
   screen.append(concat(["3601 alloc a 10 ", acute, "3601 alloc b 20 ", grave]))
   text = screen.after("")
   expect line_with(text, "req.c:3").starts_with("healthy req.c:3 0 B")
-  expect line_with(text, " total ").ends_with("total 30") and not text.contains("bad line")
+  expect total_in(text) == "30" and not text.contains("bad line")
   expect line_with(text, `caf\xE9.c:8`).contains(" 10 B")
   expect line_with(text, `caf\xE8.c:8`).contains(" 20 B")
 
@@ -512,77 +437,49 @@ test "a line counts whatever bytes its place has, and different places stay apar
   }
 }
 
-const right = "\x1b[C"
-const left = "\x1b[D"
-
-fn Screen.of_stacks(log: Str, skips: [Str] = []) -> Screen {
-  stacks = Stacks { skips: skips.map(skip => copy skip.bytes) }
-  var screen = Screen { app: App.new(["log"], 30 * second, stacks) }
-  screen.append(log)
-  screen
-}
-
-// Three days of a service that leaks behind strdup.
-fn service_log() -> Text {
-  var log = "0 start\n1 alloc 1 5000000 main;load;strdup\n2 alloc 2 700 main;init\n"
-  for time in 60..=259_200 by 60 {
-    log.add("{time} alloc {time}a 1000 main;serve;audit;strdup\n")
-    log.add("{time} alloc {time}b 500 main;serve;parse;strdup\n{time + 1} free {time}b main;free\n")
-  }
-
-  log
-}
-
-// The verdict and the name of each row, for names of one word.
-fn rows_in(screen: Str) -> List<Text> {
-  screen.lines()
-    .map(line => line.words().list().first_items(2).join(" "))
-    .filter(row => Verdict.from_name(row.cut(' ').0) is not none)
-}
-
-fn total_in(screen: Str) -> Text { line_with(screen, " total ").cut_last(' ').1 else "" }
-
 test "a leak is followed from its wrapper out to main, and back" {
   var screen = Screen.of_stacks(service_log())
   top = screen.after("")
-  expect rows_in(top) == ["leak strdup", "bedrock init"] and total_in(top) == "9,320,700"
-  expect line_with(top, "leak ").starts_with("leak strdup 9.3 MB") and top.contains("+60.0 kB/h")
+  expect rows_in(top) == ["leak strdup 9.3 MB", "bedrock init 700 B"]
+    and total_in(top) == "9,320,700"
+  expect top.contains("+60.0 kB/h")
 
   callers = screen.after(right)
-  expect rows_in(callers) == ["leak audit", "healthy parse", "bedrock load"]
+  expect rows_in(callers) == ["leak audit 4.3 MB", "healthy parse 0 B", "bedrock load 5.0 MB"]
   expect line_with(callers, "audit") == "leak audit 4.3 MB ▇▇▇▇▇▇▇▇ +60.0 kB/h -"
   expect total_in(callers) == "9,320,000" and bedrock_in_legend(callers) == "5,000,000"
   expect callers.contains("9.3 MB in 4,322 blocks")
 
   expect total_in(screen.after("\r")) == "4,320,000"
   expect total_in(screen.after("\r")) == "9,320,000"
-  expect rows_in(screen.after(right)) == ["leak serve"]
+  expect rows_in(screen.after(right)) == ["leak serve 4.3 MB"]
   outermost = screen.after(right)
-  expect rows_in(outermost) == ["leak main"] and screen.after(right) == outermost
+  expect rows_in(outermost) == ["leak main 4.3 MB"] and screen.after(right) == outermost
 
   expect screen.after(left.repeat(3)) == top
-  expect ui.highlighted_text(screen.frame()).contains("strdup")
+  expect screen.highlighted().contains("strdup")
   expect screen.after(left) == top
 }
 
 test "skipped frames give way to their callers" {
   var screen = Screen.of_stacks(service_log(), ["str", "main", "init"])
   top = screen.after("")
-  expect rows_in(top) == ["leak audit", "healthy parse", "bedrock load", "bedrock init"]
+  expect rows_in(top)
+    == ["leak audit 4.3 MB", "healthy parse 0 B", "bedrock load 5.0 MB", "bedrock init 700 B"]
   expect total_in(top) == "9,320,700"
 
-  on_load = screen.after("\x1b[B\x1b[B")
-  expect ui.highlighted_text(screen.frame()).contains("load") and screen.after(right) == on_load
+  on_load = screen.after(down.repeat(2))
+  expect screen.highlighted().contains("load") and screen.after(right) == on_load
 }
 
 test "without --stacks, a stack is a plain name" {
   var screen = Screen.of(service_log())
   top = screen.after("")
   expect rows_in(top) == [
-    "leak main;serve;audit;strdup",
-    "healthy main;serve;parse;strdup",
-    "bedrock main;load;strdup",
-    "bedrock main;init",
+    "leak main;serve;audit;strdup 4.3 MB",
+    "healthy main;serve;parse;strdup 0 B",
+    "bedrock main;load;strdup 5.0 MB",
+    "bedrock main;init 700 B",
   ]
   expect screen.after(right) == top and screen.after(left) == top
 }
@@ -591,18 +488,19 @@ test "a leak that's reached by 72 paths is one leak, though none of them is" {
   lines =
     List.filled_by(4320, nth => "{60 * (nth + 1)} alloc {nth}a 1000 main;job{nth / 60 + 1};audit\n")
   var screen = Screen.of_stacks("0 start\n{lines.join("")}")
-  expect rows_in(screen.after("")) == ["leak audit"] and screen.after("").contains("+60.0 kB/h")
+  expect rows_in(screen.after("")) == ["leak audit 4.3 MB"]
+    and screen.after("").contains("+60.0 kB/h")
 
   _ = screen.after(right)
   expect screen.app.findings.size == 72
   expect screen.app.findings.all(each => each.evidence.bytes == 60_000 and each.verdict != :leak)
 
   // Left finds its row again, however far down the table that is.
-  _ = screen.after("\x1b[F")
-  last = ui.highlighted_text(screen.frame())
+  _ = screen.after(end_key)
+  last = screen.highlighted()
   expect rows_in(screen.after(right)).size == 1
   _ = screen.after(left)
-  expect last.contains("job") and ui.highlighted_text(screen.frame()) == last
+  expect last.contains("job") and screen.highlighted() == last
 }
 
 test "a row's peak isn't the sum of its callers' peaks" {
@@ -610,8 +508,8 @@ test "a row's peak isn't the sum of its callers' peaks" {
     "0 start\n100 alloc 0x1 1000000 a;f\n100.2 free 0x1 a\n100.4 alloc 0x1 1000000 b;f\n100.6 free 0x1 b\n"
   )
   text = screen.after("")
-  expect rows_in(text) == ["burst f"]
-  expect text.words().list().join(" ").contains("Its highest so far is 1.0 MB.")
+  expect rows_in(text) == ["burst f 0 B"]
+  expect words_of(text).contains("Its highest so far is 1.0 MB.")
 }
 
 test "a recursive frame is a step each time, and stacks that end share a row" {
@@ -630,31 +528,28 @@ test "a recursive frame is a step each time, and stacks that end share a row" {
   twice = screen.after(right)
   expect line_with(twice, "bedrock  g") == "bedrock g 40 B -"
   expect line_with(twice, "(no") == "bedrock (no caller) 20 B -"
-  expect screen.after("\x1b[B") == screen.after(right)
+  expect screen.after(down) == screen.after(right)
 }
 
 test "a frame that's really named (no caller) has a row of its own, which can be opened" {
   var screen = Screen.of_stacks("1 alloc 0x1 10 f\n2 alloc 0x2 20 main;(no caller);f\n")
   callers = screen.after(right)
-  expect callers.lines()
-      .filter(line => line.contains("(no caller)"))
-      .map(line => line_with(line, ""))
-    == ["bedrock (no caller) 20 B -", "bedrock (no caller) 10 B -"]
+  expect rows_in(callers) == ["bedrock (no caller) 20 B", "bedrock (no caller) 10 B"]
 
   opened = screen.after(right)
-  expect rows_in(opened) == ["bedrock main"] and line_with(opened, "main") == "bedrock main 20 B -"
+  expect rows_in(opened) == ["bedrock main 20 B"]
 
-  on_second = screen.after("{left}\x1b[B")
-  expect ui.highlighted_text(screen.frame()).contains("10 B") and screen.after(right) == on_second
+  on_second = screen.after("{left}{down}")
+  expect screen.highlighted().contains("10 B") and screen.after(right) == on_second
 }
 
 test "Left selects the top row if its own has left the table since a baseline" {
   var screen = Screen.of_stacks("1 alloc 0x1 90 g\n1 alloc 0x2 50 a;f\n1 alloc 0x3 10 h\n")
-  expect screen.after("\x1b[B{right}").contains(" f, whole run")
+  expect screen.after("{down}{right}").contains(" f, whole run")
 
   screen.append("40 free 0x2 a\n")
-  expect rows_in(screen.after("b{left}")) == ["bedrock g", "bedrock h"]
-  expect ui.highlighted_text(screen.frame()).words().get(1) == "g"
+  expect rows_in(screen.after("b{left}")) == ["bedrock g 90 B", "bedrock h 10 B"]
+  expect screen.highlighted().words().get(1) == "g"
   expect screen.after("\r").contains(" g, since the baseline")
 }
 
@@ -688,17 +583,11 @@ test "a backlog and a replaced table behind one wrapper each get their own verdi
   expect rows_in(top).size == 1 and line_with(top, "xmalloc").contains(" xmalloc 380.0 MB ")
 
   callers = screen.after(right)
-  expect rows_in(callers) == ["growing queue", "settled table"]
-  expect line_with(callers, "queue").contains(" 360.0 MB ")
+  expect rows_in(callers) == ["growing queue 360.0 MB", "settled table 20.0 MB"]
   expect line_with(callers, "queue").contains(" +3.0 MB/h ")
-  expect line_with(callers, "table").contains(" 20.0 MB ")
   expect not line_with(callers, "table").contains("/h")
   expect line_with(callers, "keeps rising").starts_with("What it holds keeps rising")
-  expect screen.after("\x1b[B")
-    .words()
-    .list()
-    .join(" ")
-    .contains("gives back old memory as fast as it keeps new")
+  expect words_of(screen.after(down)).contains("gives back old memory as fast as it keeps new")
 }
 
 test "a baseline leaves the path open, and a new run goes back to the top" {
@@ -711,19 +600,19 @@ test "a baseline leaves the path open, and a new run goes back to the top" {
   }
 
   grown = screen.after("")
-  expect rows_in(grown) == ["leak parse", "bedrock load", "bedrock audit"]
+  expect rows_in(grown) == ["leak parse 30.0 kB", "bedrock load 5.0 MB", "bedrock audit 4.3 MB"]
   expect total_in(grown) == "9,350,000"
-  expect rows_in(screen.after("w"))[0] == "leak audit"
+  expect rows_in(screen.after("w"))[0] == "leak audit 4.3 MB"
 
   screen.append("@@start\n5 alloc 0x1 9 main;x\n")
-  expect rows_in(screen.after("")) == ["bedrock x"] and screen.after("").contains("All places")
+  expect rows_in(screen.after("")) == ["bedrock x 9 B"] and screen.after("").contains("All places")
 }
 
 test "a new run goes back to the top, even if it has the same stacks" {
   var screen = Screen.of_stacks("1 alloc 1 5 a;f\n")
   _ = screen.after("{right}\r")
   screen.append("{each("@@start", "0 start")}\n1 alloc 1 5 a;f\n")
-  expect rows_in(screen.after("")) == ["bedrock f"] and screen.after("").contains("All places")
+  expect rows_in(screen.after("")) == ["bedrock f 5 B"] and screen.after("").contains("All places")
 }
 
 test "an open row that holds nothing at the baseline has an empty table, until it allocates" {
@@ -731,48 +620,16 @@ test "an open row that holds nothing at the baseline has an empty table, until i
   empty = screen.after("{right}b")
   expect rows_in(empty).is_empty() and total_in(empty) == "0"
   expect screen.after(right) == empty and total_in(screen.after("\r")) == "0"
-  expect rows_in(screen.after("w")) == ["healthy a"]
+  expect rows_in(screen.after("w")) == ["healthy a 0 B"]
 
   screen.append("41 alloc 1 3 b;f\n")
-  expect rows_in(screen.after("w")) == ["learning b"] and total_in(screen.after("")) == "3"
+  expect rows_in(screen.after("w")) == ["learning b 3 B"] and total_in(screen.after("")) == "3"
 }
 
 test "Right and Left chart the whole table that they come to" {
   var screen = Screen.of_stacks("1 alloc 1 100 a;f\n1 alloc 2 20 b;f\n1 alloc 3 3 g\n")
   expect total_in(screen.after("\r{right}")) == "120"
   expect total_in(screen.after("\r{left}")) == "123"
-}
-
-test "with stacks, any keys work at any size, and the rows sum to the row that's open" (
-  moves: List<Move>,
-) {
-  stacks = ["f", "a;f", "main;a;f", "main;b;f", "f;f;f", "{"long_name".repeat(9)};g"]
-  var screen = Screen.of_stacks(""), time = 0
-  for move in moves.first_items(40) {
-    _ = screen.frame()
-    match move {
-      :key(choice) => {
-        events = screen.session.active_events()
-        if not events.is_empty() { screen.session.send_event(events[choice % events.size]) }
-      }
-      :resize(columns, rows) => screen.session.resize((columns, rows % 50))
-      :allocate(address, size) =>
-        screen.append("{time} alloc {address} {size} {stacks[size % stacks.size]}\n")
-      :release(address) => screen.append("{time} free {address} main;free\n")
-      :wait(seconds) => time += seconds
-      :restart => screen.append("{time} start\n")
-    }
-
-    ledger = screen.app.replay.ledger
-    expect screen.app.findings.sum(finding => finding.evidence.bytes)
-      == ledger.blocks.values().sum(block => {
-        if ledger.places.key_at(block.place).starts_with(screen.app.open_path) {
-          block.size
-        } else {
-          0
-        }
-      })
-  }
 }
 
 test "the title gives the path that's open, and any caller that's charted alone" {
@@ -789,7 +646,7 @@ test "a long path shows its latest step, and a long frame its line number" {
   var screen = Screen.of_stacks(log)
   text = screen.after(right.repeat(4))
   expect text.lines()[1].contains("Service::handle") and text.lines()[1].contains("service.cc:106")
-  row = ui.highlighted_text(screen.frame())
+  row = screen.highlighted()
   expect row.contains("Service::") and row.contains("…") and row.contains(".cc:105")
   expect line_with(screen.after("u"), "0x2").ends_with("x.c:55 0x2 0s")
 
@@ -810,13 +667,73 @@ test "Right and Left are listed while they do something, and no other key is cro
 
 test "? teaches stacks, and can be scrolled to the verdicts" {
   var screen = Screen.of_stacks("")
-  page = screen.after("?").words().list().join(" ")
+  page = words_of(screen.after("?"))
   for text in ["Right opens", "Left", "Enter", "(no caller)", "--skip"] {
     expect page.contains(text)
   }
 
-  expect screen.after("\x1b[F").contains("took all that it holds")
+  expect screen.after(end_key).contains("took all that it holds")
 
   var plain = Screen.of("")
   expect plain.after("?").contains("--stacks")
+}
+
+type Move = key(u8) | resize(u8, u8) | allocate(u8, u16) | release(u8) | wait(u16) | restart
+
+// `place_for` gives a line's PLACE from its address and its size, which is none for a release.
+fn Screen.play(edit self, moves: [Move], place_for: fn(u8, u16?) -> Text, check: fn(App)) {
+  var time = 0
+  for move in moves.first_items(40) {
+    _ = @frame()
+    match move {
+      :key(choice) => {
+        events = @session.active_events()
+        if not events.is_empty() { @session.send_event(events[choice % events.size]) }
+      }
+      :resize(columns, rows) => @session.resize((columns, rows % 50))
+      :allocate(address, size) =>
+        @append("{time} alloc {address} {size} {place_for(address, size)}\n")
+      :release(address) => @append("{time} free {address} {place_for(address, none)}\n")
+      :wait(seconds) => time += seconds
+      :restart => @append("{time} start\n")
+    }
+
+    check(@app)
+  }
+
+  _ = @frame()
+}
+
+test "any keys work at any size, as the log goes on" (moves: List<Move>) {
+  var screen = Screen {}
+  screen.play(
+    moves,
+    (address, _) => "p{address % 5}",
+    app => { expect app.findings == rank(app.replay.ledger, app.span) },
+  )
+
+  expect screen.app.findings.sum(finding => finding.evidence.bytes)
+    == screen.app.replay.ledger.bytes
+}
+
+fn stack_for(size: u16?) -> Text {
+  stacks: List<Text> = ["f", "a;f", "main;a;f", "main;b;f", "f;f;f", "{"long_name".repeat(9)};g"]
+  if size is some(bytes) { stacks[bytes % stacks.size] } else { "main;free" }
+}
+
+test "with stacks, any keys work at any size, and the rows sum to the row that's open" (
+  moves: List<Move>,
+) {
+  var screen = Screen.of_stacks("")
+  screen.play(
+    moves,
+    (_, size) => stack_for(size),
+    app => {
+      ledger = app.replay.ledger
+      expect app.findings.sum(finding => finding.evidence.bytes)
+        == ledger.blocks.values().sum(block => {
+          if ledger.places.key_at(block.place).starts_with(app.open_path) { block.size } else { 0 }
+        })
+    },
+  )
 }
