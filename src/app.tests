@@ -123,7 +123,9 @@ fn long_run(seed: u32) -> List<Deed> {
   deeds
 }
 
-test "so are those of a run that's long enough for every verdict" (seed: u32) {
+test "the rows are those of plain names in a run that's long enough for every verdict too" (
+  seed: u32,
+) {
   expect_plain_rows_at_every_depth(long_run(seed))
 }
 

@@ -33,7 +33,7 @@ test "each byte is read once as the file grows" {
   expect follower.drain() == "more"
 }
 
-test "a file that was emptied is read from its start, even if it has grown longer since" {
+test "a file that was emptied and given other lines is read from its start, however long" {
   var follower = following("first\n")
   rewritten = each("2\n", "a second, longer one\n")
   file = io.open_to_write("log")
@@ -74,7 +74,7 @@ test "a replacement that differs in a single byte is read from its start" {
   expect follower.drain() == "|{new_log.utf8_lossy()}"
 }
 
-test "so is one that's only the start of what was read, once it has stood still for a second" {
+test "a replacement that's only the start of what was read starts over after a still second" {
   var follower = following("one\ntwo\n")
   replace_log("one\n")
   expect follower.drain() == ""
@@ -125,7 +125,7 @@ fn three_logs() -> Follower {
   Follower.open(["log.2", "log.1", "log"])
 }
 
-test "logs are read in the order given, and only the last is followed and kept open" {
+test "logs are read in the order given, and each is closed for good when the next has lines" {
   var follower = three_logs()
   expect follower.drain() == "one\n>two\n>three\n" and Fs.open_count() == 1
 

@@ -160,7 +160,7 @@ fn save_three_days() {
   for day, name in ["a.log.2", "a.log.1", "a.log"] { io.save("./{name}", logs[day]) }
 }
 
-test "memory from the older logs keeps its age and place, and the last log is followed" {
+test "memory from the older logs keeps its age and place, and the latest with lines is followed" {
   save_three_days()
   watch("a.log.2 a.log.1 a.log", () => {
     shown = screen()

@@ -94,7 +94,7 @@ test "a backlog is growing, though each of its blocks is released in the end" {
   expect run.verdicts() == [("queue", :growing)]
 }
 
-test "a backlog's growth is the pace at which its level rises" {
+test "a backlog's growth is the pace at which its peaks rise" {
   var run = Program.new(second, startup: minute)
 
   // It takes 100 bytes a second, and gives back half as much.
@@ -102,7 +102,7 @@ test "a backlog's growth is the pace at which its level rises" {
   expect 48.0 < rank(run.ledger, :whole_run)[0].growth < 52.0
 }
 
-test "a burst is over four times the usual level" {
+test "a burst is over four times the usual peak" {
   verdicts = [4000, 4001].map(peak => {
     traffic = List.filled_by(600, at => Taken { at: at * minute, size: 1000, life: second })
     spike = Taken { at: 590 * minute + 30 * second, size: peak, life: second }
@@ -245,7 +245,7 @@ test "a place that holds memory and has never released any is never healthy" (de
 }
 
 // Draws a job's spacing, size and first time, and what else its place has done.
-test "a place that keeps memory at regular times is gaining, at the pace that it keeps it" (
+test "a place that adds memory at regular times is gaining, at the pace that it keeps it" (
   seed: u32,
 ) {
   var rng = random.new(seed)
@@ -438,7 +438,7 @@ test "a place isn't healthy just because its bedrock dwarfs what it has kept sin
   expect job_finding(blocks + [earlier], 96 * hour, baseline).verdict == :settled
 }
 
-test "a backlog's growth is the pace of its level, whatever scraps its place keeps" (seed: u32) {
+test "a backlog's growth is the pace of its peaks, whatever scraps its place keeps" (seed: u32) {
   var rng = random.new(seed)
   end = rng.between(24, 168) * hour
 

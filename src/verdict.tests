@@ -3,7 +3,7 @@ fn leaving(residues: [Int], has_fresh_residue: Bool = false) -> Evidence {
   Evidence { bytes: residues.sum(), signs: Signs { periods, has_fresh_residue } }
 }
 
-test "a residue from every period is a leak, however small or uneven" {
+test "a residue from every period that isn't offset is a leak, however small or uneven" {
   expect leaving([1, 1, 1, 1, 1, 1, 1, 1]).verdict() == :leak
   expect leaving([9, 2, 7, 1, 8, 8, 3, 5]).verdict() == :leak
   expect leaving([1, 2, 4, 8, 16, 32, 64, 128]).verdict() == :leak
@@ -30,7 +30,7 @@ test "a leak is only taken for a pool if each quarter left less than the one bef
   expect by_quarter([50, 50, 21, 20]) == :leak
 }
 
-test "and only if the last quarter left at most three quarters of the second" {
+test "a leak is only taken for a pool if its last quarter left at most 3/4 of its second" {
   expect by_quarter([200, 100, 90, 75]) == :warming
   expect by_quarter([200, 100, 90, 76]) == :leak
 }
@@ -60,7 +60,7 @@ test "a spike across two periods is a burst" {
   expect Evidence { ..leaving([0, 0, 0, 0, 0, 0, 70, 90]), has_spiked: true }.verdict() == :burst
 }
 
-test "with no residue, a place is healthy, unless it's too soon to say or its level keeps rising" {
+test "with no residue, a place is healthy, unless it's too soon to say or its peaks keep rising" {
   expect Evidence { ..leaving([0; 8]), bytes: 500 }.verdict() == :healthy
   expect Evidence { bytes: 500 }.verdict() == :learning
   expect Evidence { bytes: 500, signs: Signs { rise: Rise { pace: 1.0 } } }.verdict() == :growing
