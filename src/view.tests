@@ -1,3 +1,4 @@
+// The header, the selection and the keys. The screen's other subjects have a file of tests each.
 import ./app { Reading, Turn }
 import ./event { hour, minute, second }
 import ./programs { Taken, job_log }
@@ -129,54 +130,6 @@ test "Enter charts the selected place alone" {
   expect total_in(screen.after("\r")) == "9,000"
 }
 
-test "a new run drops the baseline and a selection that's gone" {
-  var screen = Screen.of(sample_log())
-  _ = screen.after("b{down}\r")
-  screen.append("0 start\n")
-  expect screen.after("").contains("All places, whole run")
-}
-
-test "unmatched releases are reported apart from the ranking" {
-  var screen = Screen.of(sample_log())
-  expect screen.after("").contains("No unmatched releases")
-
-  screen.append("300 free beef rare\n300 free dead often\n301 free cafe often\n305 alloc 9 0 a\n")
-  chart = screen.after("")
-  expect chart.contains("3 unmatched releases") and not chart.contains("often")
-  expect total_in(chart) == "9,000"
-
-  page = screen.after("u")
-  expect screen.highlighted().words().list() == ["2", "often", "0xcafe", "4s"]
-  expect line_with(page, "rare") == "1 rare 0xbeef 5s"
-  expect screen.after("u").contains("All places")
-}
-
-test "missed releases, bad lines and late lines are reported" {
-  var screen = Screen.of("9 alloc 1 5 a\n1 alloc 1 5 a\n9 alloc 2 many a\n")
-  expect screen.after("").contains("1 missed release, 1 bad line, 1 late line")
-  expect screen.after("u").contains("line 3: the size isn't a number of bytes")
-}
-
-test "every kind of trouble at once fits on the screen" {
-  var screen = Screen.of("9 alloc 1 5 a\n{"1 alloc 1 5 a\n9999999 free 2 b\nbad\n".repeat(1000)}")
-  expect words_of(screen.after("")).contains(
-    "1,000 unmatched releases, 1,000 missed releases, 1,000 bad lines, 1,000 late lines, 1,000 early lines"
-  )
-
-  page = screen.after("u")
-  for text in ["0x2", "A missed release", "latest bad line", "A late line", "really jumped."] {
-    expect page.contains(text)
-  }
-}
-
-test "a log with nothing wrong has no trouble on its page" {
-  var screen = Screen.of(sample_log())
-  page = screen.after("u")
-  for trouble in ["missed release", "bad line", "late line", "early line"] {
-    expect not page.contains(trouble)
-  }
-}
-
 test "? explains the verdicts" {
   var screen = Screen.of("")
   expect line_with(screen.after("?"), "healthy") == "healthy gives its memory back"
@@ -296,145 +249,6 @@ test "a backlog's growth and reason aren't those of a few bytes that its place h
   kept = each<List<Int>>([80], [70, 80], [26, 50, 74]).map(at => Taken { at: at * hour, size: 8 })
   words = job_words(backlog + kept, 96)
   expect words.contains("+6.0 MB/h") and words.contains("What it holds keeps rising")
-}
-
-test "a service that's killed mid-line every hour holds only its last run's memory" {
-  runs = List.filled_by(24, run => {
-    time = run * 3600
-    "@@start\n{time + 1} alloc {run}a 50000000 config.c:31\n{time + 3599} alloc {run}b 64 sess"
-  })
-
-  var screen = Screen.of("{runs.join("")}\n")
-  text = screen.after("")
-  expect total_in(text) == "50,000,064"
-  expect line_with(text, "config.c:31").starts_with("bedrock")
-  expect line_with(text, "bad line") == "23 bad lines"
-}
-
-test "after a start mark the clock begins at the first event, and a place may end in start" {
-  var screen = Screen.of(
-    "1799000000 alloc 0x10 500 a.c:1\n17@@start\n5 alloc 0x20 700 b.c:2\n65 alloc 0x30 100 worker.c:88 start\n"
-  )
-  text = screen.after("")
-  expect line_with(text, "sediment").ends_with("800 B in 2 blocks after 1m")
-  expect bedrock_in_legend(text) == "700"
-  expect text.contains("worker.c:88 start") and not text.contains("a.c:1")
-  expect line_with(text, "bad line") == "1 bad line"
-}
-
-// 1,000 bytes a minute, for these minutes of a run.
-fn steady_leak(first: Int, last: Int, leap: Int = 0) -> Text {
-  var log = ""
-  for nth in first..=last {
-    log.add("{60 * nth + leap} alloc {nth}0 1000 session.c:77\n")
-  }
-
-  log
-}
-
-test "one line that's stamped far ahead doesn't hide a leak" {
-  var screen = Screen.of(
-    "0 start\n{steady_leak(1, 2160)}99999999 alloc f 8 other.c:5\n{steady_leak(2161, 4320)}"
-  )
-  text = screen.after("")
-  expect line_with(text, "sediment").ends_with("after 3d")
-  expect total_in(text) == "4,320,008"
-  expect line_with(text, "session.c:77") == "leak session.c:77 4.3 MB ▇▇▇▇▇▇▇▇ +60.0 kB/h -"
-  expect line_with(text, "early line") == "1 early line"
-  expect screen.after("u").contains("An early line is")
-}
-
-test "a leap of the clock is believed at its second line" {
-  var screen =
-    Screen.of("0 start\n{steady_leak(1, 2160)}{steady_leak(2161, 4320, leap: 2_592_000)}")
-  text = screen.after("")
-  expect line_with(text, "sediment").ends_with("after 33d")
-  expect total_in(text) == "4,320,000"
-  expect line_with(text, "early line") == "1 early line"
-}
-
-test "a line is early only if it's over a week ahead, and its release still counts" {
-  var screen = Screen.of("0 start\n604800 alloc 0x10 5 a.c:1\n")
-  expect line_with(screen.after(""), "sediment").ends_with("5 B in 1 block after 7d")
-  expect screen.after("").contains("No unmatched releases")
-
-  screen.append("1209600.000001 free 0x10 a.c:1\n")
-  expect line_with(screen.after(""), "sediment").ends_with("0 B in 0 blocks after 7d")
-  expect line_with(screen.after(""), "early line") == "1 early line"
-}
-
-test "releases of null don't bury a real unmatched one, and a failed allocation isn't held" {
-  var screen = Screen.of("0 start\n")
-  screen.append(List.filled_by(1000, nth => "{nth + 1} free 0x0 util.c:9\n").join(""))
-  screen.append("1001 free (nil) util.c:9\n1002 free 0x20 util.c:9\n")
-  screen.append("1003 alloc 0x0 8000000000 big.c:4\n")
-  text = screen.after("")
-  expect line_with(text, "sediment").ends_with(" 0 B in 0 blocks after 16m43s")
-  expect screen.app.findings.is_empty() and not text.contains("big.c:4")
-  expect line_with(text, "unmatched release") == "1 unmatched release"
-}
-
-test "lines from a place that isn't UTF-8 count, so they make no false leak" {
-  acute = concat(["caf", [0xe9], ".c:8\n"])
-  grave = concat(["caf", [0xe8], ".c:8\n"])
-  var screen = Screen.of("0 start\n")
-  for time in 60..=3600 by 60 {
-    screen.append(concat(["{time} alloc {time} 1000 req.c:3\n{time + 1} free {time} ", acute]))
-  }
-
-  screen.append(concat(["3601 alloc a 10 ", acute, "3601 alloc b 20 ", grave]))
-  text = screen.after("")
-  expect line_with(text, "req.c:3").starts_with("healthy req.c:3 0 B")
-  expect total_in(text) == "30" and not text.contains("bad line")
-  expect line_with(text, `caf\xE9.c:8`).contains(" 10 B")
-  expect line_with(text, `caf\xE8.c:8`).contains(" 20 B")
-
-  screen.append("3602 free 0x10\n")
-  expect line_with(screen.after(""), "bad line") == "1 bad line"
-}
-
-test "a place that isn't UTF-8 is named in the chart's title and among the unmatched" {
-  var screen = Screen {}
-  screen.append(concat(["0 alloc 1 5 a", [0xff], "\n0 free 2 b", [0x80], "\n"]))
-  expect screen.after("\r").contains(`a\xFF, whole run`)
-  expect line_with(screen.after("u"), "0x2") == `1 b\x80 0x2 0s`
-}
-
-// A piece of a place's name. An escape is the four characters that its byte would be shown as.
-type Piece = byte(u8) | escape(u8) | letter(Char)
-
-fn name_of(pieces: [Piece]) -> List<u8> {
-  middle = pieces.flat_map(piece => match piece {
-    :byte(byte) => concat([[byte]])
-    :escape(byte) => concat(["\\x{byte.hex(2).upper_ascii()}"])
-    :letter(letter) => concat(["{letter}"])
-  })
-
-  concat(["<", middle.filter(byte => byte != '\n'), ">"])
-}
-
-test "a line counts whatever bytes its place has, and different places stay apart" (
-  places: List<List<Piece>>,
-) {
-  var names = Set.of([name_of([:byte(0xe9)]), name_of([:escape(0xe9)])])
-  names.extend(places.map(name_of))
-  var log = List<u8>()
-  for nth, name in names.keys() {
-    for deed in ["alloc {nth}a {nth + 1}", "alloc {nth}b 5", "free {nth}b", "free {nth}c"] {
-      log.extend(concat(["0 {deed} ", name, "\n"]))
-    }
-  }
-
-  var screen = Screen {}
-  screen.append(log)
-  expect screen.app.replay.skipped is none and screen.app.replay.ledger.unmatched.size == names.size
-  expect screen.app.findings.map(finding => finding.evidence.bytes).sorted()
-    == List.filled_by(names.size, nth => nth + 1)
-
-  for row in 0..names.size {
-    screen.app.select_row(row)
-    expect screen.app.selected_row == row
-  }
 }
 
 test "a leak is followed from its wrapper out to main, and back" {
@@ -606,13 +420,6 @@ test "a baseline leaves the path open, and a new run goes back to the top" {
 
   screen.append("@@start\n5 alloc 0x1 9 main;x\n")
   expect rows_in(screen.after("")) == ["bedrock x 9 B"] and screen.after("").contains("All places")
-}
-
-test "a new run goes back to the top, even if it has the same stacks" {
-  var screen = Screen.of_stacks("1 alloc 1 5 a;f\n")
-  _ = screen.after("{right}\r")
-  screen.append("{each("@@start", "0 start")}\n1 alloc 1 5 a;f\n")
-  expect rows_in(screen.after("")) == ["bedrock f 5 B"] and screen.after("").contains("All places")
 }
 
 test "an open row that holds nothing at the baseline has an empty table, until it allocates" {
