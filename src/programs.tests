@@ -1,7 +1,7 @@
 // Made-up programs, for tests to play into a ledger. Times and lives are in microseconds.
 import math
 import random
-import ./event { Address, day, minute, place_text, second }
+import ./event { Address, day, hour, minute, place_text, second }
 import ./ledger { Ledger, Span }
 import ./ranking { Finding, rank }
 import ./verdict { Verdict }
@@ -122,7 +122,14 @@ pub fn draw_time(edit rng: random.Rng, low: Int, high: Int) -> Int {
 // Something that a job allocates. It's never released if `life` is none.
 pub data Taken { at: Int, size: Int, life: Int? = none }
 
-pub const job_place = "job.c:9"
+// A block at 2 o'clock on each of the first few nights.
+pub fn nights(count: Int, size: Int = 60_000_000, life: Int? = none) -> List<Taken> {
+  List.filled_by(count, night => Taken { at: (2 + 24 * night) * hour, size, life })
+}
+
+pub const startup_table = Taken { at: second, size: 100_000_000 }
+
+const job_place = "job.c:9"
 
 // A program with one place, and all its blocks planned.
 fn planned_job(blocks: [Taken], baseline: Int? = none) -> Program {

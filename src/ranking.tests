@@ -244,82 +244,12 @@ test "a place that holds memory and has never released any is never healthy" (de
   }
 }
 
-// Draws a job's spacing, size and first time, and what else its place has done.
-test "a place that adds memory at regular times is gaining, at the pace that it keeps it" (
-  seed: u32,
-) {
-  var rng = random.new(seed)
-  for _ in 0..10 {
-    spacing = rng.between(5, 500) * minute * rng.between(1, 20)
-    size = rng.between(1, 1000) * 1000
-    baseline = if rng.chance(0.3) { rng.below(100 * spacing) } else { none }
-    begin = (baseline else 0) + minute + rng.below(12 * spacing)
-    var blocks =
-      List.filled_by(30, nth => Taken { at: begin + nth * spacing + rng.below(spacing / 20), size })
-
-    if rng.chance(0.5) { blocks.push(Taken { at: second, size: 1 << 30 }) }
-
-    // The job is judged some time after its third block has outlived the place's traffic.
-    life = if rng.chance(0.5) { rng.below(2 * spacing) } else { 0 }
-    end = blocks[2].at + life * 6 / 5 + spacing / 3 + rng.below(spacing << rng.below(4))
-    if life > 0 {
-      for at in (baseline else 0)..end by spacing / 7 {
-        blocks.push(Taken { at, size: 100 * size, life })
-      }
-    }
-
-    finding = job_finding(blocks, end, baseline)
-    expect finding.verdict is :leak | :growing | :warming
-
-    pace = F64(size) * F64(second) / F64(spacing)
-    if finding.verdict is :growing { expect 0.75 * pace < finding.growth < 1.25 * pace }
-  }
-}
-
-test "one more block, at any hour, doesn't hide a nightly leak or set its pace" {
-  for extra in 1..96 {
-    blocks = [2, 26, 50, 74].map(at => Taken { at: at * hour, size: 60_000_000 })
-      + [Taken { at: extra * hour, size: 1 << 30 }]
-
-    for end in [52, 72, 96, 120] {
-      finding = job_finding(blocks, end * hour)
-      expect finding.verdict is :growing | :warming
-
-      // A block at hour 66 is about evenly spaced with those at 26 and 50, so the pace can be off.
-      if finding.verdict is :growing { expect 2e6 < 3600.0 * finding.growth < 3e6 }
-    }
-  }
-}
-
-test "memory that's kept at irregular times is settled" {
-  hours =
-    each<List<Int>>([2, 26], [2, 6, 70], [2, 50, 60], [2, 6, 14, 30, 62], [1, 2, 4, 8, 16, 32])
-  blocks = hours.map(at => Taken { at: at * hour, size: 1000 })
-  expect job_finding(blocks, 72 * hour).verdict == :settled
-}
-
-test "a job that begins late, and comes too often to tell apart, is growing within a few slices" {
-  slice = 4096 * second
-  spacing = each(1..=22) * slice / 10
-  blocks =
-    List.filled_by(400, nth => Taken { at: 90 * slice + slice / 3 + nth * spacing, size: 1000 })
-  ends = List.filled_by(128, nth => nth * slice).filter(end => end >= blocks[2].at + slice)
-  expect ends.count(end => job_finding(blocks, end).verdict is not :growing) <= 4
-}
-
 test "a pool that filled at an even pace stops passing for a leak soon after it's full" {
   full = each(5, 7, 9, 30, 100) * hour
   blocks = List.filled_by(1000, nth => Taken { at: full * nth / 1000, size: 1000 })
   expect job_finding(blocks, full).verdict == :leak
   expect job_finding(blocks, full + full / 5).verdict != :leak
   expect job_finding(blocks, full + full / 2).verdict == :settled
-}
-
-test "gaps of 20 and 28 hours are about even, and 12 and 24 aren't" {
-  expect [[2, 22, 50], [2, 30, 50], [14, 26, 50], [14, 38, 50]].map(hours => {
-    blocks = hours.map(at => Taken { at: at * hour, size: 1000 })
-    job_finding(blocks, 72 * hour).evidence.signs.rhythm is not none
-  }) == [true, true, false, false]
 }
 
 // A block of 1,000 bytes every ten minutes, for a week.

@@ -2,7 +2,8 @@
 import extra/term_ui as ui
 import extra/tui
 import ./app { App, Turn }
-import ./event { second }
+import ./event { hour, second }
+import ./programs { Taken, job_log }
 import ./stacks { Stacks }
 import ./verdict { Verdict }
 import ./view
@@ -93,4 +94,19 @@ pub fn service_log() -> Text {
   }
 
   log
+}
+
+pub fn job_screen(blocks: [Taken], hours: Int) -> Screen {
+  Screen.of(job_log(blocks, hours * hour))
+}
+
+pub fn job_verdict(blocks: [Taken], hours: Int) -> Text {
+  var screen = job_screen(blocks, hours)
+  line_with(screen.after(""), "job.c:9").cut(' ').0
+}
+
+// All that the screen says, with its lines joined.
+pub fn job_words(blocks: [Taken], hours: Int) -> Text {
+  var screen = job_screen(blocks, hours)
+  words_of(screen.after(""))
 }
